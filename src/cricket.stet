@@ -1,0 +1,172 @@
+// How a delivery moves an innings on. Nothing here knows about scorebooks. A batter is a place in
+// the batting order, and a bowler is a place in the list of bowlers. Both count from 0.
+
+pub const balls_per_over = 6
+
+pub type Runs = Int where 0 <= it <= 4_294_967_295
+
+// The umpire's call. Only a fair delivery counts toward the over.
+pub table Call | penalty: Runs {
+  fair         | 0
+  wide         | 1
+  no_ball      | 1
+}
+
+// Where the runs from a delivery go. `call` adds them to the wide or the no-ball.
+pub type Credit = bat | call | byes | leg_byes
+
+// The ways that a batter's innings can end. `is_bowlers` says that the bowler takes the wicket.
+pub table How | words: Str              | is_wicket: Bool | is_bowlers: Bool {
+  bowled      | "bowled"                | true            | true
+  caught      | "caught"                | true            | true
+  lbw         | "lbw"                   | true            | true
+  stumped     | "stumped"               | true            | true
+  hit_wicket  | "hit wicket"            | true            | true
+  run_out     | "run out"               | true            | false
+  obstructing | "obstructing the field" | true            | false
+  retired_out | "retired out"           | true            | false
+  retired     | "retired"               | false           | false
+}
+
+// The batters' roles as the ball is bowled.
+pub type Role = striker | non_striker
+
+// `has_crossed` says that the batters had passed each other on a run that didn't count, so the
+// new batter goes to the other end.
+pub data Exit { who: Role, how: How, has_crossed: Bool = false }
+
+// What happens on one delivery. `runs` leaves out the penalty for a wide or a no-ball.
+pub data Play {
+  bowler: Size,
+  call: Call = :fair,
+  runs: Runs = 0,
+  credit: Credit = :bat,
+  exit: Exit? = none,
+}
+
+pub fn Play.runs_for(self, credit: Credit) -> Runs {
+  if @credit == credit { @runs } else { 0 }
+}
+
+pub fn Play.team_runs(self) -> Int { @call.penalty + @runs }
+
+// Byes and leg byes aren't charged to the bowler.
+pub fn Play.runs_conceded(self) -> Int { @call.penalty + @runs_for(:bat) + @runs_for(:call) }
+
+pub fn Play.takes_wicket(self) -> Bool { @exit is some(exit) and exit.how.is_wicket }
+
+// The state of the innings between two deliveries.
+pub data Situation {
+  valid_balls: Size = 0,
+  runs: Int = 0,
+  wickets: Int = 0,
+  striker: Size = 0,
+  non_striker: Size = 1,
+} where striker != non_striker
+
+// The over that the next delivery belongs to, and its place in that over. Both count from 1.
+pub fn Situation.over(self) -> Int { @valid_balls / balls_per_over + 1 }
+pub fn Situation.ball(self) -> Int { @valid_balls % balls_per_over + 1 }
+
+pub fn Situation.batter(self, role: Role) -> Size {
+  match role {
+    :striker => @striker
+    :non_striker => @non_striker
+  }
+}
+
+// Batters come in in order, so the latest to arrive is always one of the two at the crease.
+pub fn Situation.next_batter(self) -> Size { max(@striker, @non_striker) + 1 }
+
+pub fn Situation.after(self, play: Play) -> Situation {
+  claim result.valid_balls == @valid_balls + Int(play.call == :fair)
+
+  // Odd runs pass the strike to the other batter, and so does the sixth valid ball. The two
+  // together cancel out.
+  claim if play.exit is none {
+    if (play.runs % 2 == 1) != (play.call == :fair and @valid_balls % 6 == 5) {
+      result.striker == @non_striker and result.non_striker == @striker
+    } else {
+      result.striker == @striker and result.non_striker == @non_striker
+    }
+  }
+
+  var striker = @striker, non_striker = @non_striker
+  if play.exit is some(exit) {
+    match exit.who {
+      :striker => striker = @next_batter()
+      :non_striker => non_striker = @next_batter()
+    }
+
+    if exit.has_crossed { swap(edit striker, edit non_striker) }
+  }
+
+  if play.runs % 2 == 1 { swap(edit striker, edit non_striker) }
+
+  is_valid = play.call == :fair
+  if is_valid and @ball() == balls_per_over { swap(edit striker, edit non_striker) }
+
+  Situation {
+    valid_balls: @valid_balls + Int(is_valid),
+    runs: @runs + play.team_runs(),
+    wickets: @wickets + Int(play.takes_wicket()),
+    striker,
+    non_striker,
+  }
+}
+
+pub data Delivery { before: Situation, play: Play }
+
+// The batter whose innings ended on this delivery.
+pub fn Delivery.departed(self) -> Size? { @before.batter((try @play.exit).who) }
+
+// A sequence of deliveries. It can only grow by `bowl`, so any Innings obeys these claims.
+pub type Innings {
+  pub readonly deliveries: List<Delivery> = [],
+  pub readonly now: Situation = Situation {},
+}
+  // A dismissed batter is never at the crease again, at either end.
+  claim every later in 0..@deliveries.size {
+    every earlier in 0..later {
+      if @deliveries[earlier].departed() is some(gone) { has_left(gone, @deliveries[later].before) }
+    }
+  }
+  claim every delivery in @deliveries {
+    if delivery.departed() is some(gone) { has_left(gone, @now) }
+  }
+
+  // Only fair deliveries count toward the six.
+  claim every at, delivery in @deliveries {
+    delivery.before.valid_balls == @deliveries[..at].count(each => each.play.call == :fair)
+  }
+  claim @now.valid_balls == @deliveries.count(each => each.play.call == :fair)
+
+spec fn has_left(batter: Int, situation: Situation) -> Bool {
+  batter != situation.striker
+    and batter != situation.non_striker
+    and batter < max(situation.striker, situation.non_striker)
+}
+
+pub fn Innings.new() -> Innings { Innings {} }
+
+pub fn Innings.bowl(edit self, play: Play) {
+  claim @deliveries == old @deliveries + [Delivery { before: old @now, play }]
+  claim @now == (old @now).after(play)
+
+  next = @now.after(play)
+  @deliveries.push(Delivery { before: @now, play })
+  @now = next
+}
+
+// A wide or a no-ball is bowled again as the same ball of the same over, whatever else happens on
+// it. A fair ball moves on by exactly one, and an over has six.
+pub proof fn only_fair_balls_advance_the_over(before: Situation, play: Play, next: Situation) {
+  require next == before.after(play)
+  claim if play.call != :fair {
+    next.over() == before.over() and next.ball() == before.ball()
+  } else if before.ball() == 6 {
+    next.over() == before.over() + 1 and next.ball() == 1
+  } else {
+    next.over() == before.over() and next.ball() == before.ball() + 1
+  }
+}

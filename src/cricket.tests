@@ -1,0 +1,42 @@
+const dot = Play { bowler: 0 }
+
+fn strikers(plays: [Play]) -> List<Int> {
+  var innings = Innings.new()
+  for play in plays { innings.bowl(play) }
+  innings.deliveries.map(delivery => Int(delivery.before.striker))
+}
+
+test "odd runs swap the batters, however they're scored" {
+  play = Play { ..dot, call: :no_ball, runs: 3, credit: each(Credit.all) }
+  expect strikers([play, Play { ..dot, runs: 4 }, dot]) == [0, 1, 1]
+}
+
+test "the penalty for a wide isn't a run that the batters take" {
+  expect strikers([Play { ..dot, call: :wide }, dot]) == [0, 0]
+}
+
+test "the bowling changes ends after six valid balls" {
+  again = Play { ..dot, call: each(:wide, :no_ball) }
+  expect strikers([dot, dot, dot, dot, dot, again, dot, dot]) == [0, 0, 0, 0, 0, 0, 0, 1]
+}
+
+test "a single from the last ball keeps the strike" {
+  expect strikers([dot, dot, dot, dot, dot, Play { ..dot, runs: 1 }, dot]) == [0, 0, 0, 0, 0, 0, 0]
+}
+
+test "a new batter takes the empty end" {
+  bowled = Play { ..dot, exit: Exit { who: :striker, how: :bowled } }
+  crossed = Play { ..dot, exit: Exit { who: :striker, how: :caught, has_crossed: true } }
+  run_out = Play { ..dot, runs: 1, exit: Exit { who: :non_striker, how: :run_out } }
+  expect strikers([bowled, crossed, run_out, dot]) == [0, 2, 1, 4]
+}
+
+test "byes count for the team and not against the bowler" {
+  play = Play { ..dot, call: :no_ball, runs: 4, credit: each(:byes, :leg_byes) }
+  expect play.team_runs() == 5 and play.runs_conceded() == 1
+}
+
+test "a retirement isn't a wicket" {
+  play = Play { ..dot, exit: Exit { who: :striker, how: :retired } }
+  expect Situation {}.after(play) == Situation { valid_balls: 1, striker: 2 }
+}
