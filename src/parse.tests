@@ -1,0 +1,92 @@
+const openers = "batter A | not out | | 0\nbatter B | not out | | 0\n"
+
+fn refusal(text: Str) -> Text {
+  _ = book(text) catch e { return "{e.line else 0}: {e.message}" }
+  "accepted"
+}
+
+fn mark(word: Str) -> Mark { read_mark(Line { number: 1, text: word }, word) }
+
+test "a book has its batters, bowlers, extras and total" {
+  text = """
+    # A comment
+    batter Smith, J. | caught | de Wet | 5 | fell at 7
+      4
+      1
+    batter Roe | not out | | 0
+
+    bowler de Wet | 1.1-0-5-1
+      3: 4 1
+      W
+    leg-byes 1 1
+    catches never-cross
+    total 7/1
+    """
+  out = Dismissal { how: :caught, bowler: 0, fell_at: 7 }
+  expect book(text) == Book {
+    batters: [
+      Batter { line: 2, name: "Smith, J.", runs: 5, strokes: [4, 1], out },
+      Batter { line: 5, name: "Roe", runs: 0, strokes: [], out: none },
+    ],
+    bowlers: [
+      Bowler {
+        line: 7,
+        name: "de Wet",
+        figures: Figures { valid_balls: 7, maidens: 0, runs: 5, wickets: 1 },
+        overs: [
+          Over { line: 8, number: 3, marks: [Mark { runs: 4 }, Mark { runs: 1 }] },
+          Over { line: 9, number: none, marks: [Mark { is_wicket: true }] },
+        ],
+      },
+    ],
+    byes: [],
+    leg_byes: [1, 1],
+    total: Total { line: 12, runs: 7, wickets: 1 },
+    may_cross_on_catch: false,
+  }
+
+  // The same book, from an editor that adds a byte-order mark, CR LF and tabs.
+  expect book("\u{feff}" + text.replace("\n", "\r\n").replace("  ", "\t")) == book(text)
+}
+
+expect mark(".") == Mark {}
+expect mark("lb2") == Mark { runs: 2, credit: :leg_byes }
+expect mark("wd") == Mark { call: :wide }
+expect mark("wd+4") == Mark { call: :wide, runs: 4 }
+expect mark("wd+W") == Mark { call: :wide, is_wicket: true }
+expect mark("nb+1") == Mark { call: :no_ball, runs: 1 }
+expect mark("nb+b4") == Mark { call: :no_ball, runs: 4, credit: :byes }
+
+test "a mark that can't happen is refused" {
+  word = each("x", "0", "-1", "+1", "b", "b0", "w", "wd+", "wd+b1", "nb+W", "1+W", "99999999999")
+  expect mark(word) fails Unreadable { line: some(1), .. }
+}
+
+test "a refusal says where the mistake is" {
+  (text, expected) = each(
+    ("", "0: the total is missing"),
+    ("total 0", "3: expected runs and wickets"),
+    ("total 5000000000/0", "3: 5000000000 is too large"),
+    ("total 0/0\ntotal 0/0", "4: 'total' is given twice"),
+    ("wides 3", "3: expected one of batter, bowler"),
+    ("byes 1\n  2", "4: an indented line belongs"),
+    ("catches sometimes\ntotal 0/0", "3: expected 'catches may-cross'"),
+    ("  1 0", "3: list only the balls that were scored from"),
+    ("  1 . 2", "3: expected a number, but found '.'"),
+    ("batter A | not out | | 0", "3: A is listed twice"),
+    ("batter | not out | | 0", "3: the name is missing"),
+    ("batter C | not out | 0", "3: expected 'batter NAME"),
+    ("batter C | not out | | 0 | fell at 0", "3: a batter who is not out"),
+    ("batter C | gone | | 0", "3: expected one of not out, bowled"),
+    ("batter C | bowled | X | 0", "3: X isn't one of the bowlers"),
+    ("batter C | run out | X | 0", "3: no bowler is credited"),
+    ("batter C | run out | | 0 | 12", "3: expected 'fell at N'"),
+    ("bowler X", "3: expected 'bowler NAME"),
+    ("bowler X | 1-0-0", "3: expected overs, maidens"),
+    ("bowler X | 0.6-0-0-0", "3: a part of an over"),
+    ("bowler X | 0-0-0-0\n  1:", "4: this over has no deliveries"),
+  )
+  expect refusal(openers + text).starts_with(expected)
+}
+
+expect refusal("batter A | not out | | 0\ntotal 0/0") == "0: an innings needs two batters"

@@ -1,0 +1,52 @@
+// One innings, as a scorebook has it. Each `line` is a line of the text that it was read from.
+import ./cricket { Call, Credit, How, Runs }
+
+pub data Book {
+  batters: List<Batter>,  // in the order that they came in
+  bowlers: List<Bowler>,  // in the order that they came on
+  byes: List<Runs>,       // in the order that they were scored
+  leg_byes: List<Runs>,
+  total: Total,
+  may_cross_on_catch: Bool = true,
+}
+
+pub data Total { line: Int, runs: Runs, wickets: Runs }
+
+// `strokes` has only the balls that the batter scored from. `out` is none for "not out".
+pub data Batter { line: Int, name: Text, runs: Runs, strokes: List<Runs>, out: Dismissal? }
+
+// `bowler` and `fell_at`, the team's score when the batter left, are none if the book omits them.
+pub data Dismissal { how: How, bowler: Size?, fell_at: Runs? }
+
+pub data Bowler { line: Int, name: Text, figures: Figures, overs: List<Over> }
+
+pub data Figures { valid_balls: Int, maidens: Int, runs: Int, wickets: Int }
+
+Figures is Shown {
+  fn text(self) -> Text {
+    overs = @valid_balls / cricket.balls_per_over
+    balls = @valid_balls % cricket.balls_per_over
+    "{overs}{if balls > 0 { ".{balls}" } else { "" }}-{@maidens}-{@runs}-{@wickets}"
+  }
+}
+
+// `number` is the over's place in the innings, from 1, if the scorer wrote it down.
+pub data Over { line: Int, number: Runs?, marks: List<Mark> }
+
+// One delivery in a bowler's analysis. `credit` is none where the mark doesn't say whose the runs
+// are. A mark with no runs may hide byes, and any mark may hide a run out.
+pub data Mark {
+  call: Call = :fair,
+  runs: Runs = 0,
+  credit: Credit? = none,
+  is_wicket: Bool = false,
+}
+
+pub fn Over.valid_balls(self) -> Int { @marks.count(mark => mark.call == :fair) }
+
+pub fn Over.is_complete(self) -> Bool { @valid_balls() == cricket.balls_per_over }
+
+// Every mark in the book, bowler by bowler.
+pub fn Book.marks(self) -> List<Mark> {
+  @bowlers.flat_map(bowler => bowler.overs.flat_map(over => over.marks))
+}
