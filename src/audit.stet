@@ -1,0 +1,144 @@
+// The sums that a scorer checks at the close of play. They don't depend on the order of the
+// deliveries, so a book that fails one has no fitting sequence, and can be told exactly why.
+import ./cricket { Credit, Runs }
+import ./scorebook { Book, Figures, Over }
+
+// `line` is none if no one line is to blame.
+pub data Mismatch { line: Int?, message: Text }
+
+pub fn mismatches(book: Book) -> List<Mismatch> {
+  in_overs(book)
+    + in_figures(book)
+    + in_strokes(book)
+    + in_wickets(book)
+    + in_byes(book, :byes, book.byes)
+    + in_byes(book, :leg_byes, book.leg_byes)
+    + in_total(book)
+}
+
+fn in_overs(book: Book) -> List<Mismatch> {
+  overs = book.bowlers.flat_map(bowler => bowler.overs).sorted_by(over => over.line)
+  var found = List<Mismatch>(), numbers = Set<Int>()
+  unfinished = overs.count(over => over.valid_balls() < cricket.balls_per_over)
+  for over in overs {
+    line = over.line
+    if over.marks[..over.marks.size - 1].count(mark => mark.call == :fair)
+        >= cricket.balls_per_over {
+      found.push(Mismatch { line, message: "this over goes on after its sixth valid ball" })
+    } else if not over.is_complete() and unfinished > 1 {
+      message =
+        "this over has {over.valid_balls()} valid balls, and only one over can be unfinished"
+      found.push(Mismatch { line, message })
+    }
+
+    number = over.number else continue
+    if number < 1 or number > overs.size {
+      found.push(Mismatch { line, message: "the overs are numbered from 1 to {overs.size}" })
+    } else if numbers.has(number) {
+      found.push(Mismatch { line, message: "another over is numbered {number}" })
+    }
+
+    numbers.add(number)
+  }
+
+  found
+}
+
+// Byes and leg byes that are marked in the analysis aren't charged to the bowler.
+fn runs_conceded(over: Over) -> Int {
+  over.marks.sum(mark => mark.call.penalty + if mark.credit is none { mark.runs } else { 0 })
+}
+
+fn figures_from_marks(overs: [Over]) -> Figures {
+  Figures {
+    valid_balls: overs.sum(over => over.valid_balls()),
+    maidens: overs.count(over => over.is_complete() and runs_conceded(over) == 0),
+    runs: overs.sum(runs_conceded),
+    wickets: overs.sum(over => over.marks.count(mark => mark.is_wicket)),
+  }
+}
+
+fn in_figures(book: Book) -> List<Mismatch> {
+  book.bowlers.filter_map(bowler => {
+    marked = figures_from_marks(bowler.overs)
+    if marked == bowler.figures { return none }
+    message = "{bowler.name}'s deliveries come to {marked}, not {bowler.figures}"
+    Mismatch { line: bowler.line, message }
+  })
+}
+
+fn in_strokes(book: Book) -> List<Mismatch> {
+  var found = book.batters.filter_map(batter => {
+    scored = batter.strokes.sum(runs => Int(runs))
+    if scored == batter.runs { return none }
+    message = "{batter.name}'s scores come to {scored}, not {batter.runs}"
+    Mismatch { line: batter.line, message }
+  })
+
+  // The runs from a fair ball are always a batter's, and those from a no-ball may be.
+  strokes = book.batters.flat_map(batter => batter.strokes)
+  marks = book.marks().filter(mark => mark.runs > 0 and mark.credit is none and mark.call != :wide)
+  for runs in Set.of(strokes + marks.map(mark => mark.runs)).keys().sorted() {
+    hit = strokes.count(each => each == runs)
+    least = marks.count(mark => mark.runs == runs and mark.call == :fair)
+    most = marks.count(mark => mark.runs == runs)
+    if least <= hit <= most { continue }
+    message = "the batters have {hit.with_noun("score", "scores")} of {runs}, "
+      + "and the bowlers have {hit.clamp(least, most)}"
+    found.push(Mismatch { line: none, message })
+  }
+
+  found
+}
+
+fn in_wickets(book: Book) -> List<Mismatch> {
+  victims = book.batters.filter_map(batter => batter.out).filter(out => out.how.is_bowlers)
+  var found = List<Mismatch>()
+  for index, bowler in book.bowlers {
+    named = victims.count(out => out.bowler == index)
+    if named <= bowler.figures.wickets { continue }
+    message = "the batters give {bowler.name} {named.with_noun("wicket", "wickets")}, "
+      + "and the figures have {bowler.figures.wickets}"
+    found.push(Mismatch { line: bowler.line, message })
+  }
+
+  taken = book.marks().count(mark => mark.is_wicket)
+  if taken != victims.size {
+    message = "the batters give the bowlers {victims.size.with_noun("wicket", "wickets")}, "
+      + "and the deliveries have {taken}"
+    found.push(Mismatch { line: none, message })
+  }
+
+  found
+}
+
+fn in_byes(book: Book, credit: Credit, listed: [Runs]) -> List<Mismatch> {
+  marked = book.marks().filter(mark => mark.credit == credit).map(mark => mark.runs)
+  Set.of(marked).keys().filter_map(runs => {
+    if marked.count(each => each == runs) <= listed.count(each => each == runs) { return none }
+    (mark, keyword) = if credit == :byes { ("b", "byes") } else { ("lb", "leg-byes") }
+    Mismatch {
+      line: none,
+      message: "the bowlers have a {mark}{runs} that '{keyword}' doesn't list",
+    }
+  })
+}
+
+fn in_total(book: Book) -> List<Mismatch> {
+  var found = List<Mismatch>()
+  total = book.total
+  runs = book.bowlers.sum(bowler => bowler.figures.runs)
+    + (book.byes + book.leg_byes).sum(each => Int(each))
+  if runs != total.runs {
+    message = "the bowlers' runs, byes and leg byes come to {runs}, not {total.runs}"
+    found.push(Mismatch { line: total.line, message })
+  }
+
+  wickets = book.batters.count(batter => batter.out is some(out) and out.how.is_wicket)
+  if wickets != total.wickets {
+    message = "the batters who are out come to {wickets}, not {total.wickets}"
+    found.push(Mismatch { line: total.line, message })
+  }
+
+  found
+}

@@ -1,0 +1,53 @@
+import ./parse
+
+const village: Str = embed "../examples/village.txt"
+
+// What the audit says of the example after one slip of the pen.
+fn after_slip(right: Str, wrong: Str) -> List<Text> {
+  expect village.count(right) == 1
+  mismatches(parse.book(village.replace(right, wrong)))
+    .map(each => "{each.line else 0}: {each.message}")
+}
+
+expect mismatches(parse.book(village)).is_empty()
+
+test "each sum is checked" {
+  (right, wrong, expected) = each(
+    ("| 7 ", "| 8 ", "2: Ames's scores come to 7, not 8"),
+    ("2-0-13-1", "2-1-13-1", "11: Khan's deliveries come to 2-0-13-1, not 2-1-13-1"),
+    ("1-0-14-0", "0.5-0-14-0", "14: Lee's deliveries come to 1-0-14-0, not 0.5-0-14-0"),
+    ("28/2", "29/2", "18: the bowlers' runs, byes and leg byes come to 28, not 29"),
+    ("28/2", "28/3", "18: the batters who are out come to 2, not 3"),
+    ("| Khan |", "| Lee |", "14: the batters give Lee 1 wicket, and the figures have 0"),
+    ("run out", "bowled", "0: the batters give the bowlers 2 wickets, and the deliveries have 1"),
+    (". 1 .", "b1 1 .", "0: the bowlers have a b1 that 'byes' doesn't list"),
+    (". 1 .", "lb1 1 lb1", "0: the bowlers have a lb1 that 'leg-byes' doesn't list"),
+    ("wd . . nb+6 . 4 .", ". . nb+6 . 4 . wd", "15: this over goes on after its sixth valid ball"),
+    ("W 1", "4: W 1", "13: the overs are numbered from 1 to 3"),
+    ("W 1", "0: W 1", "13: the overs are numbered from 1 to 3"),
+    (". 4 . 1 . 2\n  W", "1: . 4 . 1 . 2\n  1: W", "13: another over is numbered 1"),
+  )
+  expect after_slip(right, wrong) == [expected]
+}
+
+test "the batters and the bowlers have to agree on each score, and not only on the sum" {
+  expect after_slip("4 1 2", "4 3") == [
+    "0: the batters have 3 scores of 1, and the bowlers have 4",
+    "0: the batters have 1 score of 2, and the bowlers have 2",
+    "0: the batters have 2 scores of 3, and the bowlers have 1",
+  ]
+}
+
+test "only one over may be unfinished" {
+  found = after_slip(". 4 . 1 . 2", ". 4 .\n  1 . 2")
+  expect found == [12, 13].map(line => {
+    "{line}: this over has 3 valid balls, and only one over can be unfinished"
+  })
+}
+
+test "byes don't spoil a maiden, and a wide does" {
+  (marks, figures) =
+    each((". b4 lb1 . . W", "1-1-0-1"), (". . . wd . . .", "1-0-1-0"), (".", "0.1-0-0-0"))
+  book = parse.book(village.replace("2 wd . . nb+6 . 4 .", marks))
+  expect "{figures_from_marks(book.bowlers[1].overs)}" == figures
+}
