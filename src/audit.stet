@@ -1,13 +1,16 @@
 // The sums that a scorer checks at the close of play. They don't depend on the order of the
 // deliveries, so a book that fails one has no fitting sequence, and can be told exactly why.
 import ./cricket { Credit, Runs }
+import ./rota
 import ./scorebook { Book, Figures, Over }
 
 // `line` is none if no one line is to blame.
 pub data Mismatch { line: Int?, message: Text }
 
 pub fn mismatches(book: Book) -> List<Mismatch> {
-  in_overs(book)
+  // Spacing means little while the overs themselves are wrong.
+  overs = in_overs(book)
+  (if overs.is_empty() { in_spacing(book) } else { overs })
     + in_figures(book)
     + in_strokes(book)
     + in_wickets(book)
@@ -42,6 +45,19 @@ fn in_overs(book: Book) -> List<Mismatch> {
   }
 
   found
+}
+
+fn in_spacing(book: Book) -> List<Mismatch> {
+  book.bowlers.filter_map(bowler => {
+    for at, deadline in rota.deadlines(bowler.overs, book.over_count()) {
+      if deadline < (bowler.overs[at].number else 1) {
+        message = "{bowler.name}'s overs can't be bowled in this order without two in a row"
+        return Mismatch { line: bowler.line, message }
+      }
+    }
+
+    none
+  })
 }
 
 // Byes and leg byes that are marked in the analysis aren't charged to the bowler.

@@ -23,6 +23,7 @@ test "each sum is checked" {
     (". 1 .", "b1 1 .", "0: the bowlers have a b1 that 'byes' doesn't list"),
     (". 1 .", "lb1 1 lb1", "0: the bowlers have a lb1 that 'leg-byes' doesn't list"),
     ("wd . . nb+6 . 4 .", ". . nb+6 . 4 . wd", "15: this over goes on after its sixth valid ball"),
+    ("W 1", "2: W 1", "11: Khan's overs can't be bowled in this order without two in a row"),
     ("W 1", "4: W 1", "13: the overs are numbered from 1 to 3"),
     ("W 1", "0: W 1", "13: the overs are numbered from 1 to 3"),
     (". 4 . 1 . 2\n  W", "1: . 4 . 1 . 2\n  1: W", "13: another over is numbered 1"),

@@ -46,6 +46,8 @@ pub fn Over.valid_balls(self) -> Int { @marks.count(mark => mark.call == :fair) 
 
 pub fn Over.is_complete(self) -> Bool { @valid_balls() == cricket.balls_per_over }
 
+pub fn Book.over_count(self) -> Int { @bowlers.sum(bowler => bowler.overs.size) }
+
 // Every mark in the book, bowler by bowler.
 pub fn Book.marks(self) -> List<Mark> {
   @bowlers.flat_map(bowler => bowler.overs.flat_map(over => over.marks))
