@@ -1,0 +1,94 @@
+import ./parse
+
+const waiting = "not out | | 0"
+
+// A book whose openers' columns are `striker` and `partner`, and whose bowler X has one `mark`.
+fn book_with(mark: Str, striker: Str, partner: Str, more: Str) -> Book {
+  parse.book(
+    "batter A | {striker}\nbatter B | {partner}\n"
+      + "bowler X | 0-0-0-0\n  {mark}\nbowler Y | 0-0-0-0\ntotal 0/0\n{more}"
+  )
+}
+
+fn first_plays(book: Book) -> List<Play> {
+  var plays = List<Play>()
+  Progress.new(book).each_reading(book, 0, book.marks()[0], play => plays.push(play))
+  plays
+}
+
+// What the mark can mean as the first ball of the innings.
+fn readings(mark: Str, striker: Str = waiting, partner: Str = waiting, more: Str = "") -> Text {
+  described = first_plays(book_with(mark, striker, partner, more)).map(play => {
+    score = "{play.runs} {play.credit.name}"
+    exit = play.exit else return score
+    "{score} {exit.who.name} out{if exit.has_crossed { " crossed" } else { "" }}"
+  })
+
+  described.join(", ")
+}
+
+test "runs from a fair ball have to be the striker's next score" {
+  expect readings("4", "not out | | 5\n  4 1") == "4 bat"
+  expect readings("1", "not out | | 5\n  4 1", "not out | | 1\n  1") == ""
+}
+
+test "runs from a no-ball may be extras, and those from a wide always are" {
+  expect readings("nb+4", "not out | | 4\n  4") == "4 bat, 4 call"
+  expect readings("wd+4", "not out | | 4\n  4") == "4 call"
+}
+
+test "a dot or a no-ball may hide the next byes or leg byes" {
+  more = "byes 4 1\nleg-byes 2"
+  expect readings(each(".", "nb"), more: more) == "0 bat, 4 byes, 2 leg_byes"
+  expect readings("wd", more: more) == "0 bat"
+}
+
+test "marked byes have to be next in their list, and aren't also hidden" {
+  expect readings("b4", more: "byes 4 1") == "4 byes"
+  expect readings("b1", more: "byes 4 1") == ""
+  expect readings(". b4", more: "byes 4") == "0 bat"
+}
+
+test "a W takes the striker, if the bowler and the scores agree" {
+  expect readings("W", each("bowled | X | 0", "lbw | | 0 | fell at 0"), more: "byes 1")
+    == "0 bat striker out"
+}
+
+test "a W can't take anyone else" {
+  striker =
+    each(waiting, "bowled | Y | 0", "bowled | X | 1\n  1", "lbw | | 0 | fell at 1", "run out | | 0")
+  expect readings("W", striker, "bowled | X | 0") == ""
+}
+
+test "a wide can stump a batter and can't bowl one" {
+  expect readings("wd+W", "stumped | X | 0 | fell at 1") == "0 bat striker out"
+  expect readings("wd+W", "bowled | X | 0") == ""
+}
+
+test "the batters may have crossed on a catch, unless the book rules it out" {
+  expect readings("W", "caught | X | 0") == "0 bat striker out, 0 bat striker out crossed"
+  expect readings("W", "caught | X | 0", more: "catches never-cross") == "0 bat striker out"
+}
+
+test "any ball may hide a run out or a retirement, at either end" {
+  expect readings("1", "retired | | 1\n  1", "run out | | 0")
+    == "1 bat, 1 bat striker out, 1 bat non_striker out, 1 bat non_striker out crossed"
+}
+
+test "an innings is complete only when nothing in the book is left over" {
+  (striker, more, expected) = each(
+    (waiting, "", true),
+    (waiting, "byes 1", false),
+    (waiting, "leg-byes 1", false),
+    (waiting, "batter C | not out | | 0", false),
+    ("not out | | 1\n  1", "", false),
+    ("run out | | 0", "", false),
+  )
+  book = book_with(".", striker, waiting, more)
+  expect Progress.new(book).after(Mark {}, Play { bowler: 0 }).is_complete(book) == expected
+}
+
+test "the last ball may take the last wicket" {
+  book = book_with("W", "bowled | X | 0", waiting, "")
+  expect Progress.new(book).after(book.marks()[0], first_plays(book)[0]).is_complete(book)
+}
