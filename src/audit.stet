@@ -91,9 +91,8 @@ fn in_strokes(book: Book) -> List<Mismatch> {
     Mismatch { line: batter.line, message }
   })
 
-  // The runs from a fair ball are always a batter's, and those from a no-ball may be.
   strokes = book.batters.flat_map(batter => batter.strokes)
-  marks = book.marks().filter(mark => mark.runs > 0 and mark.credit is none and mark.call != :wide)
+  marks = book.marks().filter(mark => mark.may_be_stroke())
   for runs in Set.of(strokes + marks.map(mark => mark.runs)).keys().sorted() {
     hit = strokes.count(each => each == runs)
     least = marks.count(mark => mark.runs == runs and mark.call == :fair)

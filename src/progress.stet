@@ -9,6 +9,7 @@ pub type Progress {
   non_striker_strokes: Size = 0,
   byes: ByesUsed,
   leg_byes: ByesUsed,
+  no_ball_extras: Int,  // the runs still to come from no-balls that are in no batter's scores
 }
 
 // `unmarked` counts those still to come that no mark shows, and so have to hide behind a dot.
@@ -21,6 +22,8 @@ pub fn Progress.new(book: Book) -> Progress {
     leg_byes: ByesUsed {
       unmarked: book.leg_byes.size - marks.count(mark => mark.credit == :leg_byes),
     },
+    no_ball_extras: marks.filter(mark => mark.may_be_stroke()).sum(mark => Int(mark.runs))
+      - book.batters.sum(batter => Int(batter.runs)),
   }
 }
 
@@ -36,6 +39,7 @@ pub fn Progress.after(self, mark: Mark, play: Play) -> Progress {
   if play.runs_for(:bat) > 0 { next.striker_strokes += 1 }
   if play.credit == :byes { next.byes.use(mark) }
   if play.credit == :leg_byes { next.leg_byes.use(mark) }
+  if play.call == :no_ball { next.no_ball_extras -= play.runs_for(:call) }
 
   situation = @situation.after(play)
   Progress {
@@ -92,8 +96,10 @@ fn Progress.each_score(self, book: Book, mark: Mark, visit: fn(Runs, Credit)) {
     if @next_byes(book, credit) == mark.runs { visit(mark.runs, credit) }
   } else if mark.runs > 0 {
     stroke = book.batters[@situation.striker].strokes.get(@striker_strokes)
-    if mark.call != :wide and stroke == mark.runs { visit(mark.runs, :bat) }
-    if mark.call != :fair { visit(mark.runs, :call) }
+    if mark.may_be_stroke() and stroke == mark.runs { visit(mark.runs, :bat) }
+    if mark.call == :wide or (mark.call == :no_ball and mark.runs <= @no_ball_extras) {
+      visit(mark.runs, :call)
+    }
   } else {
     visit(0, :bat)
     if mark.call == :wide or mark.is_wicket { return }

@@ -33,7 +33,8 @@ test "runs from a fair ball have to be the striker's next score" {
 }
 
 test "runs from a no-ball may be extras, and those from a wide always are" {
-  expect readings("nb+4", "not out | | 4\n  4") == "4 bat, 4 call"
+  expect readings("nb+4 nb+4", "not out | | 4\n  4") == "4 bat, 4 call"
+  expect readings("nb+4", "not out | | 4\n  4") == "4 bat"
   expect readings("wd+4", "not out | | 4\n  4") == "4 call"
 }
 

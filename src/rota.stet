@@ -1,6 +1,6 @@
 // The orders in which a book's overs could have been bowled. A book keeps each bowler's overs in
 // order, but needn't say how the bowlers took turns.
-import ./scorebook { Book, Over }
+import ./scorebook { Book, Mark, Over }
 
 // A point in the innings: how many overs each bowler has begun, and who began the latest. Orders
 // that reach the same stage can go on in the same ways.
@@ -19,6 +19,8 @@ pub type Rota {
 
 // An over that can be bowled next. `over` is its place among that bowler's.
 pub data Turn { bowler: Size, over: Size, stage: StageId }
+
+pub fn Turn.marks(self, book: Book) -> [Mark] { book.bowlers[@bowler].overs[@over].marks }
 
 // The latest that each of one bowler's overs can come in an innings of `over_count`, given that
 // nobody bowls two in a row and that a numbered over can't move.

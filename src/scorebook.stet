@@ -42,6 +42,9 @@ pub data Mark {
   is_wicket: Bool = false,
 }
 
+// The runs from a fair ball are always a batter's, and those from a no-ball may be.
+pub fn Mark.may_be_stroke(self) -> Bool { @runs > 0 and @credit is none and @call != :wide }
+
 pub fn Over.valid_balls(self) -> Int { @marks.count(mark => mark.call == :fair) }
 
 pub fn Over.is_complete(self) -> Bool { @valid_balls() == cricket.balls_per_over }

@@ -1,0 +1,57 @@
+import ./cricket { Innings }
+import ./parse
+
+const village: Str = embed "../examples/village.txt"
+
+// The initial of whoever faced each ball.
+fn strikers(text: Str) -> Text {
+  book = parse.book(text)
+  var innings = Innings.new()
+  for play in find(book) { innings.bowl(play) }
+  innings.deliveries.map(each => book.batters[each.before.striker].name.first_bytes(1)).join("")
+}
+
+expect strikers(village) == "AAAABB" + "AAAABBBB" + "ACBCBD"
+
+test "an odd leg bye is placed where the batters' scores need it" {
+  text = """
+    batter A | not out | | 4
+      4
+    batter B | not out | | 2
+      2
+    bowler X | 0.4-0-6-0
+      . 4 . 2
+    leg-byes 1
+    total 7/0
+    """
+  expect strikers(text) == "AAAB"
+}
+
+test "the batters' scores settle the order of the overs" {
+  text = """
+    batter A | not out | | 10
+      4 6
+    batter B | not out | | 2
+      2
+    bowler X | 2-0-10-0
+      4 . . . . .
+      6 . . . . .
+    bowler Y | 1-1-0-0
+      . . . . . .
+    bowler Z | 1-0-2-0
+      2 . . . . .
+    total 12/0
+    """
+  expect find(parse.book(text)).chunks(6).map(over => Int(over[0].bowler)) == [0, 1, 0, 2]
+}
+
+test "an innings may have no deliveries" {
+  expect strikers("batter A | not out | | 0\nbatter B | not out | | 0\ntotal 0/0") == ""
+}
+
+test "a book that doesn't fit says how far the best attempt got" {
+  expect find(parse.book(village.replace("2 6 4 1", "2 6 1 4"))) fails NoFit {
+    deliveries: 12,
+    situation: Situation { valid_balls: 10, runs: 18, striker: 1, .. },
+  }
+}
