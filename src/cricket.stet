@@ -53,6 +53,18 @@ pub fn Play.team_runs(self) -> Int { @call.penalty + @runs }
 // Byes and leg byes aren't charged to the bowler.
 pub fn Play.runs_conceded(self) -> Int { @call.penalty + @runs_for(:bat) + @runs_for(:call) }
 
+pub data Extras { wides: Int, no_balls: Int, byes: Int, leg_byes: Int }
+
+pub fn Play.extras(self) -> Extras {
+  from_call = @call.penalty + @runs_for(:call)
+  Extras {
+    wides: if @call == :wide { from_call } else { 0 },
+    no_balls: if @call == :no_ball { from_call } else { 0 },
+    byes: @runs_for(:byes),
+    leg_byes: @runs_for(:leg_byes),
+  }
+}
+
 pub fn Play.takes_wicket(self) -> Bool { @exit is some(exit) and exit.how.is_wicket }
 
 // The state of the innings between two deliveries.

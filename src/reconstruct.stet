@@ -2,21 +2,29 @@
 // and accepted only if it reproduces the book.
 import ./audit { Mismatch }
 import ./cricket { Delivery, Innings }
+import ./doubt { Field }
 import ./scorebook { Batter, Book, Figures }
 import ./search
 
 pub data DoesNotAddUp { mismatches: List<Mismatch> }
 
-pub fn innings(book: Book) -> Innings {
-  claim if succeeds { reproduces(book, result.deliveries) }
+// `inferred` has the doubtful fields of each delivery.
+pub data Reconstruction { innings: Innings, inferred: List<List<Field>> }
+
+pub fn from_book(book: Book) -> Reconstruction {
+  claim if succeeds { reproduces(book, result.innings.deliveries) }
 
   mismatches = audit.mismatches(book)
   if not mismatches.is_empty() { fail DoesNotAddUp { mismatches } }
 
-  var played = Innings.new()
-  for play in search.find(book) { played.bowl(play) }
-  if not reproduces(book, played.deliveries) { panic("the search's sequence doesn't fit the book") }
-  played
+  choices = search.find(book)
+  var innings = Innings.new()
+  for choice in choices { innings.bowl(choice.delivery.play) }
+  if not reproduces(book, innings.deliveries) {
+    panic("the search's sequence doesn't fit the book")
+  }
+
+  Reconstruction { innings, inferred: choices.map(choice => choice.inferred) }
 }
 
 // Keeps the score afresh from the deliveries. It shares no code with the audit or the search.

@@ -1,6 +1,7 @@
 // Interleaves the bowlers' overs with the batters' scores, a delivery at a time, and backtracks
 // from each dead end. Every sequence has the same length, which is the number of marks in the book.
-import ./cricket { Play, Situation }
+import ./cricket { Delivery, Play, Situation }
+import ./doubt { Choice }
 import ./progress { Progress }
 import ./rota { Rota, Turn }
 import ./scorebook { Book }
@@ -14,40 +15,60 @@ data Position { progress: Progress, turn: Turn? = none, bowled: Size = 0 }
 
 data Step { play: Play, to: Position }
 
-// A position on the current attempt. The last of `untried` is the step that's being followed.
-data Frame { position: Position, untried: List<Step> }
+// A position on the current attempt. The last of `untried` is the step that's being followed, and
+// `fits` says that some way on from here has been found to complete the innings.
+data Frame { position: Position, untried: List<Step>, fits: Bool }
 
-// The book has to have passed the audit.
-pub fn find(book: Book) -> List<Play> {
+// Returns the first sequence that fits. The search goes on through all the others to see where they
+// differ from it, but explores each position only once. The book has to have passed the audit.
+pub fn find(book: Book) -> List<Choice> {
   length = book.marks().size
   start = Position { progress: Progress.new(book) }
-  var order = Rota.new(book), dead_ends = Set<Position>()
+  var order = Rota.new(book), explored = Map<Position, Bool>()
+  var choices = List<Choice?>.filled(length, none)
   var furthest = NoFit { deliveries: 0, situation: Situation {} }
 
   // This is a loop and not a recursion, so that the stack doesn't limit the length of an innings.
-  var path: List<Frame> = [Frame { position: start, untried: steps_from(book, edit order, start) }]
-  loop {
+  var path: List<Frame> = [new_frame(book, edit order, start, is_end: length == 0)]
+  while edit path.last() is some(frame) {
     depth = path.size - 1
-    position = path[depth].position
-    if depth > furthest.deliveries {
-      furthest = NoFit { deliveries: depth, situation: position.progress.situation }
-    }
+    situation = frame.position.progress.situation
+    if depth > furthest.deliveries { furthest = NoFit { deliveries: depth, situation } }
 
-    if depth == length and position.progress.is_complete(book) {
-      return path[..depth].map(frame => frame.untried[frame.untried.size - 1].play)
-    }
-
-    if path[depth].untried.last()?.to is some(next) {
-      if dead_ends.has(next) {
-        _ = path[depth].untried.pop()
-      } else {
-        path.push(Frame { position: next, untried: steps_from(book, edit order, next) })
-      }
-    } else {
-      if depth == 0 { fail furthest }
-      dead_ends.add(position)
+    step = frame.untried.last() else {
+      explored[frame.position] = frame.fits
       _ = path.pop()
+      continue
     }
+
+    fits = explored.get(step.to) else {
+      path.push(new_frame(book, edit order, step.to, is_end: depth + 1 == length))
+      continue
+    }
+
+    if fits {
+      frame.fits = true
+      note(edit choices[depth], Delivery { before: situation, play: step.play })
+    }
+
+    _ = frame.untried.pop()
+  }
+
+  if not explored[start] { fail furthest }
+  choices.map(choice => choice else panic("a fitting sequence has every delivery"))
+}
+
+// The search backs out of the first fitting sequence before it tries anything else at the same
+// depth, so the deliveries that are noted first all belong to that one sequence.
+fn note(edit choice: Choice?, delivery: Delivery) {
+  if edit choice is some(first) { first.add_rival(delivery) } else { choice = Choice.new(delivery) }
+}
+
+fn new_frame(book: Book, edit order: Rota, position: Position, is_end: Bool) -> Frame {
+  Frame {
+    position,
+    untried: steps_from(book, edit order, position),
+    fits: is_end and position.progress.is_complete(book),
   }
 }
 

@@ -1,4 +1,3 @@
-import ./cricket { Innings }
 import ./parse
 
 const village: Str = embed "../examples/village.txt"
@@ -6,9 +5,12 @@ const village: Str = embed "../examples/village.txt"
 // The initial of whoever faced each ball.
 fn strikers(text: Str) -> Text {
   book = parse.book(text)
-  var innings = Innings.new()
-  for play in find(book) { innings.bowl(play) }
-  innings.deliveries.map(each => book.batters[each.before.striker].name.first_bytes(1)).join("")
+  find(book).map(each => book.batters[each.delivery.before.striker].name.first_bytes(1)).join("")
+}
+
+// The inferred fields of each delivery.
+fn inferred(text: Str) -> List<Text> {
+  find(parse.book(text)).map(each => each.inferred.map(field => field.name).join(" "))
 }
 
 expect strikers(village) == "AAAABB" + "AAAABBBB" + "ACBCBD"
@@ -25,6 +27,40 @@ test "an odd leg bye is placed where the batters' scores need it" {
     total 7/0
     """
   expect strikers(text) == "AAAB"
+  expect inferred(text) == ["", "", "", ""]
+}
+
+test "a bye that could be on either of two balls leaves both in doubt, and the score between" {
+  text = """
+    batter A | not out | | 6
+      4 2
+    batter B | not out | | 0
+    bowler X | 0.4-0-6-0
+      . 4 . 2
+    byes 4
+    total 10/0
+    """
+  expect inferred(text) == ["extras", "score", "score extras", ""]
+}
+
+test "who faces after a catch is in doubt if the batters may have crossed" {
+  text = """
+    batter A | caught | X | 0
+    batter B | not out | | 0
+    batter C | not out | | 0
+    bowler X | 0.2-0-0-1
+      W .
+    total 0/1
+    """
+  expect inferred(text) == ["", "striker non_striker"]
+  expect inferred(text + "\ncatches never-cross") == ["", ""]
+}
+
+test "two maidens that could change places put only the bowler in doubt" {
+  maiden = "  . . . . . .\n"
+  text = "batter A | not out | | 0\nbatter B | not out | | 0\ntotal 0/0\n"
+    + "bowler X | 2-2-0-0\n{maiden}{maiden}bowler Y | 1-1-0-0\n{maiden}bowler Z | 1-1-0-0\n{maiden}"
+  expect inferred(text) == List.filled(12, Text("")) + List.filled(12, Text("bowler"))
 }
 
 test "the batters' scores settle the order of the overs" {
@@ -42,7 +78,8 @@ test "the batters' scores settle the order of the overs" {
       2 . . . . .
     total 12/0
     """
-  expect find(parse.book(text)).chunks(6).map(over => Int(over[0].bowler)) == [0, 1, 0, 2]
+  expect find(parse.book(text)).chunks(6).map(over => Int(over[0].delivery.play.bowler))
+    == [0, 1, 0, 2]
 }
 
 test "an innings may have no deliveries" {

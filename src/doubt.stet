@@ -1,0 +1,44 @@
+// What the fitting sequences disagree about.
+import ./cricket { Delivery }
+
+// The fields of a delivery's record that can be inferred. The names appear in the output.
+pub type Field =
+  | over
+  | ball
+  | score
+  | bowler
+  | striker
+  | non_striker
+  | call
+  | bat_runs
+  | extras
+  | out
+
+pub fn differs(field: Field, a: Delivery, b: Delivery) -> Bool {
+  match field {
+    :over => a.before.over() != b.before.over()
+    :ball => a.before.ball() != b.before.ball()
+    :score => a.before.runs != b.before.runs or a.before.wickets != b.before.wickets
+    :bowler => a.play.bowler != b.play.bowler
+    :striker => a.before.striker != b.before.striker
+    :non_striker => a.before.non_striker != b.before.non_striker
+    :call => a.play.call != b.play.call
+    :bat_runs => a.play.runs_for(:bat) != b.play.runs_for(:bat)
+    :extras => a.play.extras() != b.play.extras()
+    :out => a.departed() != b.departed() or a.play.exit?.how != b.play.exit?.how
+  }
+}
+
+// One delivery of the chosen sequence, and the fields in which another sequence differs there.
+pub type Choice { pub readonly delivery: Delivery, pub readonly inferred: List<Field> = [] }
+
+pub fn Choice.new(delivery: Delivery) -> Choice { Choice { delivery } }
+
+pub fn Choice.add_rival(edit self, rival: Delivery) {
+  claim @delivery == old @delivery
+  claim every field: Field {
+    @inferred.has(field) == ((old @inferred).has(field) or differs(field, @delivery, rival))
+  }
+
+  @inferred = Field.all.filter(field => @inferred.has(field) or differs(field, @delivery, rival))
+}
