@@ -1,0 +1,108 @@
+// The records that the game reads.
+import json { Json }
+import ./cricket { Call, Delivery, Extras, How }
+import ./doubt { Field }
+import ./reconstruct { Reconstruction }
+import ./scorebook { Book }
+
+pub data Score { runs: Int, wickets: Int }
+pub data Out { batter: Text, how: How }
+
+// `score` is the score as the bowler runs in. `inferred` names the fields that are a guess.
+pub data Record {
+  number: Int,
+  over: Int,
+  ball: Int,
+  score: Score,
+  bowler: Text,
+  striker: Text,
+  non_striker: Text,
+  call: Call,
+  bat_runs: Int,
+  extras: Extras,
+  out: Out?,
+  inferred: List<Field>,
+}
+
+// An unbroken run of records that each have something inferred, by their numbers.
+pub data Stretch { first: Int, last: Int, inferred: List<Field> }
+
+pub data Report { total: Score, deliveries: List<Record>, inferred_stretches: List<Stretch> }
+
+Score is Json
+Record is Json { writes_null = true }
+Stretch is Json
+
+pub fn report(book: Book, found: Reconstruction) -> Report {
+  var deliveries = List<Record>()
+  for at, delivery in found.innings.deliveries {
+    deliveries.push(record(book, at + 1, delivery, found.inferred[at]))
+  }
+
+  end = found.innings.now
+  Report {
+    total: Score { runs: end.runs, wickets: end.wickets },
+    inferred_stretches: stretches(deliveries),
+    deliveries,
+  }
+}
+
+fn record(book: Book, number: Int, delivery: Delivery, inferred: [Field]) -> Record {
+  Delivery { before, play } = delivery
+  Record {
+    number,
+    over: before.over(),
+    ball: before.ball(),
+    score: Score { runs: before.runs, wickets: before.wickets },
+    bowler: book.bowlers[play.bowler].name,
+    striker: book.batters[before.striker].name,
+    non_striker: book.batters[before.non_striker].name,
+    call: play.call,
+    bat_runs: play.runs_for(:bat),
+    extras: play.extras(),
+    out: play.exit.map(exit => Out {
+      batter: book.batters[before.batter(exit.who)].name,
+      how: exit.how,
+    }),
+    inferred,
+  }
+}
+
+// No part of a record escapes the comparison: if no field is said to differ between two
+// deliveries, the game couldn't tell their records apart.
+pub proof fn every_difference_is_a_field(book: Book, number: Int, a: Delivery, b: Delivery) {
+  require names_players_in(book, a), names_players_in(book, b)
+  require Field.all.all(field => not doubt.differs(field, a, b))
+  claim record(book, number, a, []) == record(book, number, b, [])
+}
+
+spec fn names_players_in(book: Book, delivery: Delivery) -> Bool {
+  delivery.play.bowler < book.bowlers.size
+    and max(delivery.before.striker, delivery.before.non_striker) < book.batters.size
+}
+
+fn stretches(deliveries: [Record]) -> List<Stretch> {
+  deliveries.chunks_by(each => each.inferred.is_empty()).filter_map(run => {
+    inferred = Field.all.filter(field => run.any(each => each.inferred.has(field)))
+    if inferred.is_empty() { return none }
+    Stretch { first: run[0].number, last: run[run.size - 1].number, inferred }
+  })
+}
+
+// Each record has a line of its own, so that two conversions can be compared with diff.
+pub fn Report.json(self) -> Text {
+  deliveries = json_lines(@deliveries.map(each => json.encode(each)))
+  doubtful = json_lines(@inferred_stretches.map(each => json.encode(each)))
+  """
+    \{
+      "total": {json.encode(@total)},
+      "deliveries": {deliveries},
+      "inferred_stretches": {doubtful}
+    }
+
+    """
+}
+
+fn json_lines(items: [Text]) -> Text {
+  if items.is_empty() { "[]" } else { "[\n    {items.join(",\n    ")}\n  ]" }
+}
