@@ -1,0 +1,265 @@
+// A made-up match and its scorer, for tests. It's written from the laws and README.md, and calls
+// none of the program's code: it follows the two ends of the pitch, where the program follows the
+// striker.
+import random { Rng }
+
+// One ball as it really happened. `call` is "", "wd" or "nb", and `kind` is "bat", "extra", "b" or
+// "lb". `is_shown` says that the scorer marks its byes in the bowler's analysis.
+pub data Ball {
+  bowler: Int = 0,
+  call: Text = "",
+  runs: Int = 0,
+  kind: Text = "bat",
+  is_shown: Bool = false,
+  how: Text = "",
+  is_striker_out: Bool = true,
+  has_crossed: Bool = false,
+}
+
+pub data Line {
+  scores: List<Int> = [],
+  how: Text = "not out",
+  bowler: Int? = none,
+  fell_at: Int? = none,
+}
+
+pub data Box {
+  number: Int?,
+  marks: List<Text> = [],
+  balls: Int = 0,
+  runs: Int = 0,
+  wickets: Int = 0,
+}
+
+pub data Page {
+  batters: List<Line> = [Line {}, Line {}],
+  bowlers: List<List<Box>> = [],
+  byes: List<Int> = [],
+  leg_byes: List<Int> = [],
+  runs: Int = 0,
+  wickets: Int = 0,
+  may_cross: Bool = true,
+}
+
+pub data Match {
+  page: Page,
+  side: Int,  // how many batters the team has
+  ends: [Int; 2] = [0, 1],
+  facing: Int = 0,
+  over: Int = 1,
+  balls: Int = 0,
+  is_over_begun: Bool = false,
+  last_bowler: Int = -1,
+  is_all_out: Bool = false,
+}
+
+fn is_bowlers(how: Str) -> Bool {
+  how is "bowled" | "caught" | "lbw" | "stumped" | "hit wicket"
+}
+
+pub fn Ball.is_possible(self, may_cross: Bool) -> Bool {
+  is_byes = @kind is "b" | "lb"
+  if @runs == 0 and @kind != "bat" { return false }
+  if @runs > 0 and @call == "wd" and @kind != "extra" { return false }
+  if @call == "" and @kind == "extra" { return false }
+  if @is_shown and not is_byes { return false }
+  if @has_crossed and @how is not "run out" | "obstructing the field" {
+    if @how != "caught" or not may_cross { return false }
+  }
+
+  if not is_bowlers(@how) { return true }
+  @is_striker_out
+    and @runs == 0
+    and (@call == "" or (@call == "wd" and @how is "stumped" | "hit wicket"))
+}
+
+pub fn Ball.mark(self) -> Text {
+  outcome = if is_bowlers(@how) {
+    "W"
+  } else if @is_shown {
+    "{@kind}{@runs}"
+  } else if @runs > 0 and @kind is "bat" | "extra" {
+    "{@runs}"
+  } else {
+    return if @call == "" { "." } else { @call }
+  }
+
+  if @call == "" { outcome } else { "{@call}+{outcome}" }
+}
+
+pub fn Match.batter(self, is_striker: Bool) -> Int {
+  @ends[if is_striker { @facing } else { 1 - @facing }]
+}
+
+// The values of the ball's record, in the order of its fields.
+pub fn Match.row(self, ball: Ball) -> List<Text> {
+  taken = if ball.kind == "extra" { ball.runs } else { 0 }
+  extras = [
+    if ball.call == "wd" { 1 + taken } else { 0 },
+    if ball.call == "nb" { 1 + taken } else { 0 },
+    if ball.kind == "b" { ball.runs } else { 0 },
+    if ball.kind == "lb" { ball.runs } else { 0 },
+  ]
+  [
+    "{@over}",
+    "{@balls + 1}",
+    "{@page.runs}/{@page.wickets}",
+    "Bowler {ball.bowler}",
+    "Batter {@batter(true)}",
+    "Batter {@batter(false)}",
+    match ball.call {
+      "wd" => "wide"
+      "nb" => "no_ball"
+      else => "fair"
+    },
+    "{if ball.kind == "bat" { ball.runs } else { 0 }}",
+    "{extras}",
+    if ball.how == "" { "" } else { "Batter {@batter(ball.is_striker_out)} {ball.how}" },
+  ]
+}
+
+pub fn Match.bowl(edit self, ball: Ball) {
+  penalty = Int(ball.call != "")
+  @page.runs += penalty + ball.runs
+  if ball.kind == "b" { @page.byes.push(ball.runs) }
+  if ball.kind == "lb" { @page.leg_byes.push(ball.runs) }
+  if ball.kind == "bat" and ball.runs > 0 { @page.batters[@batter(true)].scores.push(ball.runs) }
+
+  if ball.bowler == @page.bowlers.size { @page.bowlers.push([]) }
+  edit boxes = @page.bowlers[ball.bowler]
+  if not @is_over_begun { boxes.push(Box { number: @over }) }
+  edit box = boxes[boxes.size - 1]
+  box.marks.push(ball.mark())
+  box.balls += 1 - penalty
+  box.runs += penalty + if ball.kind is "b" | "lb" { 0 } else { ball.runs }
+  box.wickets += Int(is_bowlers(ball.how))
+
+  victim = @batter(ball.is_striker_out)
+  for _ in 0..ball.runs + Int(ball.has_crossed) { @ends.swap(0, 1) }
+  if ball.how != "" { @dismiss(victim, ball) }
+
+  @last_bowler = ball.bowler
+  @balls += 1 - penalty
+  @is_over_begun = @balls < 6
+  if @balls == 6 { (@over, @balls, @facing) = (@over + 1, 0, 1 - @facing) }
+}
+
+fn Match.dismiss(edit self, victim: Int, ball: Ball) {
+  if ball.how != "retired" { @page.wickets += 1 }
+  edit line = @page.batters[victim]
+  line.how = ball.how
+  line.fell_at = @page.runs
+  if is_bowlers(ball.how) { line.bowler = ball.bowler }
+
+  @is_all_out = @page.batters.size == @side
+  if @is_all_out { return }
+  @ends[Int(@ends[1] == victim)] = @page.batters.size
+  @page.batters.push(Line {})
+}
+
+pub fn Page.text(self) -> Text {
+  var text = ""
+  for index, line in @batters {
+    bowler = if line.bowler is some(number) { "Bowler {number}" } else { "" }
+    fall = if line.fell_at is some(score) { " | fell at {score}" } else { "" }
+    text.add("batter Batter {index} | {line.how} | {bowler} | {line.scores.sum()}{fall}\n")
+    for row in line.scores.chunks(40) { text.add("  {spaced(row)}\n") }
+  }
+
+  for index, boxes in @bowlers {
+    balls = boxes.sum(box => box.balls)
+    maidens = boxes.count(box => box.balls == 6 and box.runs == 0)
+    text.add("bowler Bowler {index} | {balls / 6}.{balls % 6}-{maidens}")
+    text.add("-{boxes.sum(box => box.runs)}-{boxes.sum(box => box.wickets)}\n")
+    for box in boxes {
+      text.add(
+        "  {if box.number is some(number) { "{number}: " } else { "" }}{box.marks.join(" ")}\n"
+      )
+    }
+  }
+
+  text.add("byes {spaced(@byes)}\nleg-byes {spaced(@leg_byes)}\ntotal {@runs}/{@wickets}\n")
+  if not @may_cross { text.add("catches never-cross\n") }
+  text
+}
+
+fn spaced(numbers: [Int]) -> Text { numbers.map(number => "{number}").join(" ") }
+
+// The odds are one in so many balls.
+pub data Conditions { deliveries: Int, side: Int, bowlers: Int, dots: F64, wicket: Int, extra: Int }
+
+// A finished innings, and the true record of each ball.
+pub data Played { page: Page, rows: List<List<Text>> }
+
+const hows: List<Text> = [
+  "bowled",
+  "caught",
+  "caught",
+  "caught",
+  "caught",
+  "lbw",
+  "stumped",
+  "hit wicket",
+  "run out",
+  "run out",
+  "obstructing the field",
+  "retired",
+  "retired out",
+]
+
+fn random_ball(edit rng: Rng, conditions: Conditions) -> Ball {
+  var ball = Ball {}
+  if not rng.chance(conditions.dots) {
+    ball.runs = [1, 1, 1, 1, 1, 1, 2, 2, 3, 4, 4, 6][rng.below(12)]
+  }
+
+  if rng.below(conditions.extra) == 0 {
+    ball.call = if rng.chance(0.5) { "wd" } else { "nb" }
+  }
+
+  if rng.below(conditions.extra) == 0 {
+    ball.kind = ["extra", "b", "lb"][rng.below(3)]
+    ball.runs = [1, 1, 2, 4][rng.below(4)]
+    ball.is_shown = rng.chance(0.2)
+  }
+
+  if rng.below(conditions.wicket) == 0 {
+    ball.how = hows[rng.below(hows.size)]
+    ball.is_striker_out = rng.chance(0.8)
+    ball.has_crossed = rng.chance(0.3)
+  }
+
+  ball
+}
+
+pub fn play(edit rng: Rng, conditions: Conditions) -> Played {
+  var game = Match { page: Page { may_cross: rng.chance(0.7) }, side: conditions.side }
+  var rows = List<List<Text>>(), attack = [0, 1]
+  while rows.size < conditions.deliveries and not game.is_all_out {
+    if not game.is_over_begun and game.over > 2 and rng.chance(0.3) {
+      change = rng.below(min(game.page.bowlers.size + 1, conditions.bowlers))
+      if change != game.last_bowler { attack[game.facing] = change }
+    }
+
+    ball = Ball { ..random_ball(edit rng, conditions), bowler: attack[game.facing] }
+    if not ball.is_possible(game.page.may_cross) { continue }
+    rows.push(game.row(ball))
+    game.bowl(ball)
+  }
+
+  Played { page: game.page, rows }
+}
+
+// Rubs out each of the things that a book may omit, with the given probability.
+pub fn Page.forget(edit self, edit rng: Rng, probability: F64) {
+  for edit line in @batters {
+    if rng.chance(probability) { line.fell_at = none }
+    if rng.chance(probability / 2.0) { line.bowler = none }
+  }
+
+  for edit boxes in @bowlers {
+    for edit box in boxes {
+      if rng.chance(probability) { box.number = none }
+    }
+  }
+}
