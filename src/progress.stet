@@ -27,6 +27,19 @@ pub fn Progress.new(book: Book) -> Progress {
   }
 }
 
+// Tells apart the sequences that have used the same marks. The rest of a Progress, such as the
+// score, follows from those marks and this.
+pub type Summary { batters: [u32; 2], strokes: [u32; 2], byes: u32, leg_byes: u32 }
+
+pub fn Progress.summary(self) -> Summary {
+  Summary {
+    batters: [u32(@situation.striker), u32(@situation.non_striker)],
+    strokes: [u32(@striker_strokes), u32(@non_striker_strokes)],
+    byes: u32(@byes.used),
+    leg_byes: u32(@leg_byes.used),
+  }
+}
+
 fn Progress.strokes_made(self, batter: Size) -> Size {
   if batter == @situation.striker { return @striker_strokes }
   if batter == @situation.non_striker { return @non_striker_strokes }

@@ -2,8 +2,8 @@
 // from each dead end. Every sequence has the same length, which is the number of marks in the book.
 import ./cricket { Delivery, Play, Situation }
 import ./doubt { Choice }
-import ./progress { Progress }
-import ./rota { Rota, Turn }
+import ./progress { Progress, Summary }
+import ./rota { Rota, StageId, Turn }
 import ./scorebook { Book }
 
 // The furthest that any attempt got.
@@ -12,6 +12,14 @@ pub data NoFit { deliveries: Int, situation: Situation }
 // A point between two deliveries. `turn` is the latest delivery's over, and `bowled` counts the
 // marks of that over that have been used. What can follow doesn't depend on how it was reached.
 data Position { progress: Progress, turn: Turn? = none, bowled: Size = 0 }
+
+// A hard book has millions of positions, so they're remembered in this smaller form. It's only
+// unique among those with the same number of deliveries behind them.
+data Key { stage: u32, summary: Summary }
+
+fn Position.stage(self) -> StageId { @turn?.stage else rota.start }
+
+fn Position.key(self) -> Key { Key { stage: u32(@stage()), summary: @progress.summary() } }
 
 data Step { play: Play, to: Position }
 
@@ -24,7 +32,8 @@ data Frame { position: Position, untried: List<Step>, fits: Bool }
 pub fn find(book: Book) -> List<Choice> {
   length = book.marks().size
   start = Position { progress: Progress.new(book) }
-  var order = Rota.new(book), explored = Map<Position, Bool>()
+  var order = Rota.new(book)
+  var explored = List.filled(length + 1, Map<Key, Bool>())  // at each depth, whether it fits
   var choices = List<Choice?>.filled(length, none)
   var furthest = NoFit { deliveries: 0, situation: Situation {} }
 
@@ -36,12 +45,12 @@ pub fn find(book: Book) -> List<Choice> {
     if depth > furthest.deliveries { furthest = NoFit { deliveries: depth, situation } }
 
     step = frame.untried.last() else {
-      explored[frame.position] = frame.fits
+      explored[depth][frame.position.key()] = frame.fits
       _ = path.pop()
       continue
     }
 
-    fits = explored.get(step.to) else {
+    fits = explored[depth + 1].get(step.to.key()) else {
       path.push(new_frame(book, edit order, step.to, is_end: depth + 1 == length))
       continue
     }
@@ -54,7 +63,7 @@ pub fn find(book: Book) -> List<Choice> {
     _ = frame.untried.pop()
   }
 
-  if not explored[start] { fail furthest }
+  if not explored[0][start.key()] { fail furthest }
   choices.map(choice => choice else panic("a fitting sequence has every delivery"))
 }
 
@@ -78,7 +87,7 @@ fn steps_from(book: Book, edit order: Rota, from: Position) -> List<Step> {
   if from.turn is some(turn) and from.bowled < turn.marks(book).size {
     add_steps(edit steps, book, from.progress, turn, from.bowled)
   } else {
-    for turn in order.turns_after(book, from.turn?.stage else rota.start) {
+    for turn in order.turns_after(book, from.stage()) {
       add_steps(edit steps, book, from.progress, turn, 0)
     }
   }
