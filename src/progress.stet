@@ -13,15 +13,21 @@ pub type Progress {
 }
 
 // `unmarked` counts those still to come that no mark shows, and so have to hide behind a dot.
-data ByesUsed { used: Size = 0, unmarked: Int }
+// `spacing` is how many balls there would be between them if they were spread evenly.
+data ByesUsed { used: Size = 0, unmarked: Int, spacing: Int }
+
+fn ByesUsed.new(marks: [Mark], credit: Credit, listed: Size) -> ByesUsed {
+  ByesUsed {
+    unmarked: listed - marks.count(mark => mark.credit == credit),
+    spacing: marks.count(mark => mark.call == :fair) / (listed + 1),
+  }
+}
 
 pub fn Progress.new(book: Book) -> Progress {
   marks = book.marks()
   Progress {
-    byes: ByesUsed { unmarked: book.byes.size - marks.count(mark => mark.credit == :byes) },
-    leg_byes: ByesUsed {
-      unmarked: book.leg_byes.size - marks.count(mark => mark.credit == :leg_byes),
-    },
+    byes: ByesUsed.new(marks, :byes, book.byes.size),
+    leg_byes: ByesUsed.new(marks, :leg_byes, book.leg_byes.size),
     no_ball_extras: marks.filter(mark => mark.may_be_stroke()).sum(mark => Int(mark.runs))
       - book.batters.sum(batter => Int(batter.runs)),
   }
@@ -80,7 +86,7 @@ pub fn Progress.is_complete(self, book: Book) -> Bool {
     })
 }
 
-// Passes `visit` each play that `mark` could stand for at this point.
+// Passes `visit` each play that `mark` could stand for at this point, the likelier first.
 pub fn Progress.each_reading(self, book: Book, bowler: Size, mark: Mark, visit: fn(Play)) {
   if not @can_bat(book, :striker) or not @can_bat(book, :non_striker) { return }
 
@@ -113,13 +119,20 @@ fn Progress.each_score(self, book: Book, mark: Mark, visit: fn(Runs, Credit)) {
     if mark.call == :wide or (mark.call == :no_ball and mark.runs <= @no_ball_extras) {
       visit(mark.runs, :call)
     }
-  } else {
+  } else if mark.call == :wide or mark.is_wicket {
     visit(0, :bat)
-    if mark.call == :wide or mark.is_wicket { return }
-    if @byes.unmarked > 0 and @next_byes(book, :byes) is some(runs) { visit(runs, :byes) }
-    if @leg_byes.unmarked > 0 and @next_byes(book, :leg_byes) is some(runs) {
-      visit(runs, :leg_byes)
-    }
+  } else {
+    // If the plain dot always came first, the chosen sequence would save its byes for the end.
+    @each_hidden_bye(book, is_due: true, visit: visit)
+    visit(0, :bat)
+    @each_hidden_bye(book, is_due: false, visit: visit)
+  }
+}
+
+fn Progress.each_hidden_bye(self, book: Book, is_due: Bool, visit: fn(Runs, Credit)) {
+  for (credit, byes) in [(Credit.byes, @byes), (Credit.leg_byes, @leg_byes)] {
+    if is_due != (@situation.valid_balls >= (byes.used + 1) * byes.spacing) { continue }
+    if byes.unmarked > 0 and @next_byes(book, credit) is some(runs) { visit(runs, credit) }
   }
 }
 

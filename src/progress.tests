@@ -40,7 +40,7 @@ test "runs from a no-ball may be extras, and those from a wide always are" {
 
 test "a dot or a no-ball may hide the next byes or leg byes" {
   more = "byes 4 1\nleg-byes 2"
-  expect readings(each(".", "nb"), more: more) == "0 bat, 4 byes, 2 leg_byes"
+  expect readings(each(".", "nb"), more: more) == "4 byes, 2 leg_byes, 0 bat"
   expect readings("wd", more: more) == "0 bat"
 }
 

@@ -11,7 +11,12 @@ pub data NoFit { deliveries: Int, situation: Situation }
 
 // A point between two deliveries. `turn` is the latest delivery's over, and `bowled` counts the
 // marks of that over that have been used. What can follow doesn't depend on how it was reached.
-data Position { progress: Progress, turn: Turn? = none, bowled: Size = 0 }
+data Position {
+  progress: Progress,
+  turn: Turn? = none,
+  bowled: Size = 0,
+  other_end: Size? = none,  // who bowled the over before, which only affects what's tried first
+}
 
 // A hard book has millions of positions, so they're remembered in this smaller form. It's only
 // unique among those with the same number of deliveries behind them.
@@ -85,10 +90,14 @@ fn new_frame(book: Book, edit order: Rota, position: Position, is_end: Bool) -> 
 fn steps_from(book: Book, edit order: Rota, from: Position) -> List<Step> {
   var steps = List<Step>()
   if from.turn is some(turn) and from.bowled < turn.marks(book).size {
-    add_steps(edit steps, book, from.progress, turn, from.bowled)
+    add_steps(edit steps, book, from, turn)
   } else {
-    for turn in order.turns_after(book, from.stage()) {
-      add_steps(edit steps, book, from.progress, turn, 0)
+    // Bowlers work in spells, so the likeliest is whoever bowled last from this end.
+    var turns = order.turns_after(book, from.stage())
+    turns.sort_by(turn => from.other_end != turn.bowler)
+    for turn in turns {
+      opening = Position { progress: from.progress, turn, other_end: from.turn?.bowler }
+      add_steps(edit steps, book, opening, turn)
     }
   }
 
@@ -96,12 +105,10 @@ fn steps_from(book: Book, edit order: Rota, from: Position) -> List<Step> {
   steps
 }
 
-fn add_steps(edit steps: List<Step>, book: Book, from: Progress, turn: Turn, at: Size) {
-  mark = turn.marks(book)[at]
-  from.each_reading(book, turn.bowler, mark, play => {
-    steps.push(Step {
-      play,
-      to: Position { progress: from.after(mark, play), turn, bowled: at + 1 },
-    })
+fn add_steps(edit steps: List<Step>, book: Book, from: Position, turn: Turn) {
+  mark = turn.marks(book)[from.bowled]
+  from.progress.each_reading(book, turn.bowler, mark, play => {
+    to = Position { ..from, progress: from.progress.after(mark, play), bowled: from.bowled + 1 }
+    steps.push(Step { play, to })
   })
 }

@@ -82,6 +82,28 @@ test "the batters' scores settle the order of the overs" {
     == [0, 1, 0, 2]
 }
 
+// A book of maidens, with this many from each bowler.
+fn maidens(counts: [Int], byes: [Int] = []) -> Book {
+  var text = "batter A | not out | | 0\nbatter B | not out | | 0\ntotal {byes.sum()}/0\n"
+  text.add("byes {byes.map(runs => "{runs}").join(" ")}\n")
+  for index, count in counts {
+    text.add("bowler {index} | {count}-{count}-0-0\n" + "  . . . . . .\n".repeat(count))
+  }
+
+  parse.book(text)
+}
+
+test "given a choice, bowlers keep to their spells" {
+  var book = maidens([2, 2, 2])
+  book.bowlers[2].overs[0].number = 3
+  expect find(book).chunks(6).map(over => Int(over[0].delivery.play.bowler)) == [0, 1, 2, 1, 2, 0]
+}
+
+test "given a choice, byes are spread through the innings" {
+  with_byes = find(maidens([2, 1], [4, 2])).filter(each => each.delivery.play.runs > 0)
+  expect with_byes.map(each => Int(each.delivery.before.valid_balls)) == [6, 12]
+}
+
 test "an innings may have no deliveries" {
   expect strikers("batter A | not out | | 0\nbatter B | not out | | 0\ntotal 0/0") == ""
 }
