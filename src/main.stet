@@ -32,6 +32,10 @@ fn complain(line: Int?, message: Str) {
   Log.line("scorebook: {system.unquoted_line(place + message)}")
 }
 
+fn warn_of_long_search() {
+  complain(none, "still searching, which may take a lot of memory: numbering some overs would help")
+}
+
 fn explain(book: Book, furthest: search.NoFit) -> Text {
   at = furthest.situation
   attempt = "no sequence of deliveries fits the book: the best attempt"
@@ -56,7 +60,7 @@ fn main() -> u8 {
     return exit_unreadable
   }
 
-  found = reconstruct.from_book(book) catch e {
+  found = reconstruct.from_book(book, warn_of_long_search) catch e {
     match e {
       reconstruct.DoesNotAddUp(sums) => for each in sums.mismatches {
         complain(each.line, each.message)

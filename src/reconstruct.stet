@@ -11,13 +11,13 @@ pub data DoesNotAddUp { mismatches: List<Mismatch> }
 // `inferred` has the doubtful fields of each delivery.
 pub data Reconstruction { innings: Innings, inferred: List<List<Field>> }
 
-pub fn from_book(book: Book) -> Reconstruction {
+pub fn from_book(book: Book, on_long_search: fn()) -> Reconstruction {
   claim if succeeds { reproduces(book, result.innings.deliveries) }
 
   mismatches = audit.mismatches(book)
   if not mismatches.is_empty() { fail DoesNotAddUp { mismatches } }
 
-  choices = search.find(book)
+  choices = search.find(book, on_long_search)
   var innings = Innings.new()
   for choice in choices { innings.bowl(choice.delivery.play) }
   if not reproduces(book, innings.deliveries) {

@@ -2,17 +2,21 @@ import ./parse
 
 const village: Str = embed "../examples/village.txt"
 
+fn from_text(text: Str) -> Reconstruction {
+  from_book(parse.book(text), () => {})
+}
+
 test "an accepted innings ends on the book's total" {
-  now = from_book(parse.book(village)).innings.now
+  now = from_text(village).innings.now
   expect (now.valid_balls, now.runs, now.wickets) == (18, 28, 2)
 }
 
 test "a book that doesn't add up isn't searched" {
-  expect from_book(parse.book(village.replace("28/2", "29/2"))) fails DoesNotAddUp { .. }
+  expect from_text(village.replace("28/2", "29/2")) fails DoesNotAddUp { .. }
 }
 
 test "the final check notices any figure that's out" {
-  deliveries = from_book(parse.book(village)).innings.deliveries
+  deliveries = from_text(village).innings.deliveries
   (right, wrong) = each(
     ("| 7 ", "| 8 "),
     ("4 1 2", "4 2 1"),

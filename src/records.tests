@@ -6,7 +6,7 @@ import ./search
 
 fn convert(page: Page) -> List<Record> {
   book = parse.book(page.text())
-  report(book, reconstruct.from_book(book)).deliveries
+  report(book, reconstruct.from_book(book, () => {})).deliveries
 }
 
 // The values of a record's fields, in the order of `Field` and as the scorer writes them.

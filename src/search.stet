@@ -6,6 +6,9 @@ import ./progress { Progress, Summary }
 import ./rota { Rota, StageId, Turn }
 import ./scorebook { Book }
 
+// This many positions take a few seconds, and a few hundred megabytes.
+const long_search = 5_000_000
+
 // The furthest that any attempt got.
 pub data NoFit { deliveries: Int, situation: Situation }
 
@@ -34,10 +37,11 @@ data Frame { position: Position, untried: List<Step>, fits: Bool }
 
 // Returns the first sequence that fits. The search goes on through all the others to see where they
 // differ from it, but explores each position only once. The book has to have passed the audit.
-pub fn find(book: Book) -> List<Choice> {
+// `on_long_search` is called once, if that turns out to be a lot of work.
+pub fn find(book: Book, on_long_search: fn()) -> List<Choice> {
   length = book.marks().size
   start = Position { progress: Progress.new(book) }
-  var order = Rota.new(book)
+  var order = Rota.new(book), positions = 0
   var explored = List.filled(length + 1, Map<Key, Bool>())  // at each depth, whether it fits
   var choices = List<Choice?>.filled(length, none)
   var furthest = NoFit { deliveries: 0, situation: Situation {} }
@@ -52,6 +56,8 @@ pub fn find(book: Book) -> List<Choice> {
     step = frame.untried.last() else {
       explored[depth][frame.position.key()] = frame.fits
       _ = path.pop()
+      positions += 1
+      if positions == long_search { on_long_search() }
       continue
     }
 

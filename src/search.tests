@@ -2,15 +2,17 @@ import ./parse
 
 const village: Str = embed "../examples/village.txt"
 
+fn choices(book: Book) -> List<Choice> { find(book, () => panic("these books are small")) }
+
 // The initial of whoever faced each ball.
 fn strikers(text: Str) -> Text {
   book = parse.book(text)
-  find(book).map(each => book.batters[each.delivery.before.striker].name.first_bytes(1)).join("")
+  choices(book).map(each => book.batters[each.delivery.before.striker].name.first_bytes(1)).join("")
 }
 
 // The inferred fields of each delivery.
 fn inferred(text: Str) -> List<Text> {
-  find(parse.book(text)).map(each => each.inferred.map(field => field.name).join(" "))
+  choices(parse.book(text)).map(each => each.inferred.map(field => field.name).join(" "))
 }
 
 expect strikers(village) == "AAAABB" + "AAAABBBB" + "ACBCBD"
@@ -78,7 +80,7 @@ test "the batters' scores settle the order of the overs" {
       2 . . . . .
     total 12/0
     """
-  expect find(parse.book(text)).chunks(6).map(over => Int(over[0].delivery.play.bowler))
+  expect choices(parse.book(text)).chunks(6).map(over => Int(over[0].delivery.play.bowler))
     == [0, 1, 0, 2]
 }
 
@@ -96,11 +98,12 @@ fn maidens(counts: [Int], byes: [Int] = []) -> Book {
 test "given a choice, bowlers keep to their spells" {
   var book = maidens([2, 2, 2])
   book.bowlers[2].overs[0].number = 3
-  expect find(book).chunks(6).map(over => Int(over[0].delivery.play.bowler)) == [0, 1, 2, 1, 2, 0]
+  expect choices(book).chunks(6).map(over => Int(over[0].delivery.play.bowler))
+    == [0, 1, 2, 1, 2, 0]
 }
 
 test "given a choice, byes are spread through the innings" {
-  with_byes = find(maidens([2, 1], [4, 2])).filter(each => each.delivery.play.runs > 0)
+  with_byes = choices(maidens([2, 1], [4, 2])).filter(each => each.delivery.play.runs > 0)
   expect with_byes.map(each => Int(each.delivery.before.valid_balls)) == [6, 12]
 }
 
@@ -109,7 +112,7 @@ test "an innings may have no deliveries" {
 }
 
 test "a book that doesn't fit says how far the best attempt got" {
-  expect find(parse.book(village.replace("2 6 4 1", "2 6 1 4"))) fails NoFit {
+  expect choices(parse.book(village.replace("2 6 4 1", "2 6 1 4"))) fails NoFit {
     deliveries: 12,
     situation: Situation { valid_balls: 10, runs: 18, striker: 1, .. },
   }

@@ -1,0 +1,26 @@
+#!/bin/sh
+# Runs the built program, $PROGRAM, on a hard book and on a very long one.
+set -eu
+
+count_records() { grep -c '"number":' out; }
+
+book=$(dirname "$0")/bare-innings.txt
+"$PROGRAM" "$book" > out 2> err
+[ "$(count_records)" = 637 ]
+grep -qF "$(sed -n 's|^total \(.*\)/\(.*\)|"total": {"runs":\1,"wickets":\2}|p' "$book")" out
+[ "$(grep -c 'still searching' err)" = 1 ]
+
+# An innings far longer than any that's been played mustn't run out of stack. Every ball is a
+# single, so nothing is in doubt.
+awk 'BEGIN {
+  for (n = 1; n <= 2; n++) {
+    print "batter " n " | not out | | 60000"
+    for (i = 0; i < 10000; i++) print "  1 1 1 1 1 1"
+    print "bowler " n " | 10000-0-60000-0"
+    for (i = 0; i < 10000; i++) print "  1 1 1 1 1 1"
+  }
+  print "total 120000/0"
+}' > long
+"$PROGRAM" long > out
+[ "$(count_records)" = 120000 ]
+grep -qF '"inferred_stretches": []' out
