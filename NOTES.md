@@ -1,9 +1,15 @@
 # Notes
 
 ## Open questions
-- The spec gives no format for a scorebook or for the records. Both are ours.
-- Which year's Laws apply? We score as they do today: a wide or a no-ball costs one run on top of
-  any that are taken, and is charged to the bowler.
+- The spec gives no format for a scorebook or for the records. Both are ours, and README.md has them.
+- Which year's Laws apply? A wide or a no-ball costs one run on top of any that are taken, and is
+  charged to the bowler, as it is today. A book from before 2000 may count them differently, and then
+  won't add up until it's adjusted.
+- Can the book's order be trusted? We take it that the first batter listed faced the first ball, and
+  that bowlers are listed as they came on. Neither is marked as inferred.
+- Are the rarer events needed? A book has no way to record an over that two bowlers shared, an over
+  that the umpire miscounted, penalty runs, a short run, or two batters leaving between the same two
+  balls. The search doesn't consider them, so such a book is usually refused.
 
 ## Rules that must always hold
 1. An accepted innings gives every batter their runs, every bowler their figures and the team its
@@ -14,3 +20,18 @@
 5. A guess is never passed off as a fact: whatever differs between two fitting sequences is marked
    as inferred, and nothing else is.
 6. A book is refused only if it can't be read or no sequence fits it.
+
+## Other rules
+- Nobody bowls two overs in a row, and only the last over of the innings may be unfinished.
+- A maiden is a complete over with nothing charged to the bowler, so byes don't spoil one.
+- Only a stumping or a hit wicket can be the bowler's wicket from a wide.
+- After a run out or an obstruction, the new batter may be at either end.
+- A retirement appears as `out` on the ball before it. `retired` isn't a wicket, and `retired out`
+  is. A batter who comes back needs a second line under another name, such as "Ames (resumed)".
+- Two batters can't share a name, and nor can two bowlers.
+- Among fitting sequences, the search first tries to keep bowlers in their spells, to spread unmarked
+  byes through the innings, and to leave batters uncrossed. The same book always gives the same
+  records.
+- The search has no limit on time or memory. After five million positions it says once, on standard
+  error, that numbering some overs would help.
+- A number in a book can be at most 4,294,967,295. Nothing is printed for a book that's refused.
