@@ -80,7 +80,7 @@ overs: with all of them numbered, it's milliseconds again.
 **Proved**, of the sequence that the records are written from:
 - A dismissed batter is never at the crease again.
 - A wide or a no-ball never counts toward the six, and an over ends on its sixth valid ball.
-- On a ball that dismisses nobody, the strike changes after odd runs or at the end of the over, and
+- Unless a batter leaves, the strike changes after odd runs or at the end of the over, and
   stays if both or neither happen.
 - Two deliveries whose records would differ also differ in a field that can be marked, and comparing
   the chosen delivery with a rival marks exactly those fields. Finding the rivals is only tested.
