@@ -92,16 +92,7 @@ pub fn Situation.next_batter(self) -> Size { max(@striker, @non_striker) + 1 }
 
 pub fn Situation.after(self, play: Play) -> Situation {
   claim result.valid_balls == @valid_balls + Int(play.call == :fair)
-
-  // Odd runs pass the strike to the other batter, and so does the sixth valid ball. The two
-  // together cancel out.
-  claim if play.exit is none {
-    if (play.runs % 2 == 1) != (play.call == :fair and @valid_balls % 6 == 5) {
-      result.striker == @non_striker and result.non_striker == @striker
-    } else {
-      result.striker == @striker and result.non_striker == @non_striker
-    }
-  }
+  claim takes_the_right_ends(self, play, result)
 
   var striker = @striker, non_striker = @non_striker
   if play.exit is some(exit) {
@@ -127,6 +118,22 @@ pub fn Situation.after(self, play: Play) -> Situation {
   }
 }
 
+// Who is at which end after a ball. Odd runs pass the strike to the other batter, and so do the
+// sixth valid ball and a crossing. Any two of those cancel out. The next batter in the order takes
+// the place of one who leaves, and the other stays in.
+pub spec fn takes_the_right_ends(before: Situation, play: Play, next: Situation) -> Bool {
+  newcomer = max(before.striker, before.non_striker) + 1
+  facing = if play.exit?.who == :striker { newcomer } else { before.striker }
+  partner = if play.exit?.who == :non_striker { newcomer } else { before.non_striker }
+  ends_over = play.call == :fair and before.valid_balls % 6 == 5
+  has_crossed = play.exit is some(exit) and exit.has_crossed
+  if (play.runs + Int(ends_over) + Int(has_crossed)) % 2 == 1 {
+    next.striker == partner and next.non_striker == facing
+  } else {
+    next.striker == facing and next.non_striker == partner
+  }
+}
+
 pub data Delivery { before: Situation, play: Play }
 
 // The batter whose innings ended on this delivery.
@@ -145,6 +152,20 @@ pub type Innings {
   }
   claim every delivery in @deliveries {
     if delivery.departed() is some(gone) { has_left(gone, @now) }
+  }
+
+  // Nobody else is lost: a batter who has come in is at the crease, or left on some delivery.
+  claim every batter in 0..max(@now.striker, @now.non_striker) {
+    if has_left(batter, @now) {
+      any delivery in @deliveries { delivery.departed() == batter }
+    }
+  }
+
+  // The first batter faces the first ball, and each ball leaves the ends as the next one has them.
+  claim (if @deliveries.is_empty() { @now } else { @deliveries[0].before }) == Situation {}
+  claim every at, delivery in @deliveries {
+    next = if at + 1 < @deliveries.size { @deliveries[at + 1].before } else { @now }
+    takes_the_right_ends(delivery.before, delivery.play, next)
   }
 
   // Only fair deliveries count toward the six.

@@ -40,3 +40,21 @@ test "a retirement isn't a wicket" {
   play = Play { ..dot, exit: Exit { who: :striker, how: :retired } }
   expect Situation {}.after(play) == Situation { valid_balls: 1, striker: 2 }
 }
+
+test "who is at which end after a batter leaves" {
+  (who, runs, has_crossed, ends) = each(
+    (Role.striker, 0, false, (2, 1)),
+    (Role.striker, 0, true, (1, 2)),
+    (Role.striker, 1, false, (1, 2)),
+    (Role.striker, 1, true, (2, 1)),
+    (Role.non_striker, 0, false, (0, 2)),
+    (Role.non_striker, 0, true, (2, 0)),
+    (Role.non_striker, 1, false, (2, 0)),
+    (Role.non_striker, 1, true, (0, 2)),
+  )
+  play = Play { ..dot, runs, exit: Exit { who, how: :run_out, has_crossed } }
+  mid_over = Situation { valid_balls: 4 }.after(play)
+  expect (Int(mid_over.striker), Int(mid_over.non_striker)) == ends
+  new_over = Situation { valid_balls: 5 }.after(play)
+  expect (Int(new_over.non_striker), Int(new_over.striker)) == ends
+}
