@@ -174,6 +174,19 @@ pub type Innings {
   }
   claim @now.valid_balls == @deliveries.count(each => each.play.call == :fair)
 
+  // One bowler bowls the whole of an over, and another bowls the next.
+  claim every later in 0..@deliveries.size {
+    every earlier in 0..later { bowlers_take_turns(@deliveries[earlier], @deliveries[later]) }
+  }
+
+pub spec fn bowlers_take_turns(earlier: Delivery, later: Delivery) -> Bool {
+  match later.before.over() - earlier.before.over() {
+    0 => later.play.bowler == earlier.play.bowler
+    1 => later.play.bowler != earlier.play.bowler
+    else => later.before.over() > earlier.before.over()
+  }
+}
+
 spec fn has_left(batter: Int, situation: Situation) -> Bool {
   batter != situation.striker
     and batter != situation.non_striker
@@ -182,7 +195,13 @@ spec fn has_left(batter: Int, situation: Situation) -> Bool {
 
 pub fn Innings.new() -> Innings { Innings {} }
 
+pub fn Innings.may_bowl(self, bowler: Size) -> Bool {
+  last = @deliveries.last() else return true
+  (bowler == last.play.bowler) == (@now.over() == last.before.over())
+}
+
 pub fn Innings.bowl(edit self, play: Play) {
+  require @may_bowl(play.bowler)
   claim @deliveries == old @deliveries + [Delivery { before: old @now, play }]
   claim @now == (old @now).after(play)
 

@@ -1,9 +1,17 @@
 const dot = Play { bowler: 0 }
 
-fn strikers(plays: [Play]) -> List<Int> {
+// Bowlers 0 and 1 bowl the plays, an over each in turn.
+fn played(plays: [Play]) -> Innings {
   var innings = Innings.new()
-  for play in plays { innings.bowl(play) }
-  innings.deliveries.map(delivery => Int(delivery.before.striker))
+  for play in plays {
+    innings.bowl(Play { ..play, bowler: (innings.now.over() - 1) % 2 })
+  }
+
+  innings
+}
+
+fn strikers(plays: [Play]) -> List<Int> {
+  played(plays).deliveries.map(delivery => Int(delivery.before.striker))
 }
 
 test "odd runs swap the batters, however they're scored" {
@@ -57,4 +65,17 @@ test "who is at which end after a batter leaves" {
   expect (Int(mid_over.striker), Int(mid_over.non_striker)) == ends
   new_over = Situation { valid_balls: 5 }.after(play)
   expect (Int(new_over.non_striker), Int(new_over.striker)) == ends
+}
+
+test "a bowler finishes the over, and then somebody else bowls" {
+  (dots, wides, allowed) = each(
+    (0, 0, [true, true, true]),
+    (0, 1, [true, false, false]),
+    (5, 1, [true, false, false]),
+    (6, 0, [false, true, true]),
+    (6, 1, [false, true, false]),
+    (12, 0, [true, false, true]),
+  )
+  innings = played(List.filled(dots, dot) + List.filled(wides, Play { ..dot, call: :wide }))
+  expect [innings.may_bowl(0), innings.may_bowl(1), innings.may_bowl(2)] == allowed
 }
