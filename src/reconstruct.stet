@@ -13,7 +13,7 @@ pub data DoesNotAddUp { mismatches: List<Mismatch> }
 pub data Reconstruction { innings: Innings, inferred: List<List<Field>> }
 
 pub fn from_book(book: Book, on_long_search: fn()) -> Reconstruction {
-  claim if succeeds { reproduces(book, result.innings.deliveries) }
+  claim if succeeds { reproduces(book, result.innings) }
 
   mismatches = audit.mismatches(book)
   if not mismatches.is_empty() { fail DoesNotAddUp { mismatches } }
@@ -21,9 +21,7 @@ pub fn from_book(book: Book, on_long_search: fn()) -> Reconstruction {
   choices = search.find(book, on_long_search)
   var innings = Innings.new()
   for choice in choices { innings.bowl(choice.delivery.play) }
-  if not reproduces(book, innings.deliveries) {
-    panic("the search's sequence doesn't fit the book")
-  }
+  if not reproduces(book, innings) { panic("the search's sequence doesn't fit the book") }
 
   Reconstruction { innings, inferred: choices.map(choice => choice.inferred) }
 }

@@ -4,6 +4,7 @@ import ./cricket { Call, Delivery, Extras, How }
 import ./doubt { Field }
 import ./reconstruct { Reconstruction }
 import ./scorebook { Book }
+import ./verify { names_players_in }
 
 pub data Score { runs: Int, wickets: Int }
 pub data Out { batter: Text, how: How }
@@ -74,11 +75,6 @@ pub proof fn every_difference_is_a_field(book: Book, number: Int, a: Delivery, b
   require names_players_in(book, a), names_players_in(book, b)
   require Field.all.all(field => not doubt.differs(field, a, b))
   claim record(book, number, a, []) == record(book, number, b, [])
-}
-
-spec fn names_players_in(book: Book, delivery: Delivery) -> Bool {
-  delivery.play.bowler < book.bowlers.size
-    and max(delivery.before.striker, delivery.before.non_striker) < book.batters.size
 }
 
 fn stretches(deliveries: [Record]) -> List<Stretch> {

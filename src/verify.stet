@@ -1,22 +1,38 @@
 // The final check, which keeps the score afresh from the deliveries. It shares no code with the
 // audit or the search.
-import ./cricket { Delivery }
-import ./scorebook { Batter, Book, Figures }
+import ./cricket { Credit, Delivery, Innings, Play, Runs }
+import ./scorebook { Batter, Book, Bowler, Figures, Mark, Over }
 
-pub fn reproduces(book: Book, deliveries: [Delivery]) -> Bool {
+pub fn reproduces(book: Book, innings: Innings) -> Bool {
   claim if result {
-    deliveries.sum(each => each.play.team_runs()) == book.total.runs
-      and deliveries.count(each => each.play.takes_wicket()) == book.total.wickets
+    innings.deliveries.sum(each => each.play.team_runs()) == book.total.runs
+      and innings.deliveries.count(each => each.play.takes_wicket()) == book.total.wickets
   }
 
   claim if result {
-    every index, batter in book.batters { runs_scored(index, deliveries) == batter.runs }
+    every index, batter in book.batters {
+      runs_scored(index, innings.deliveries) == batter.runs
+        and follows_line(index, batter, innings.deliveries)
+    }
   }
 
   claim if result {
-    every index, bowler in book.bowlers { figures(index, deliveries) == bowler.figures }
+    every index, bowler in book.bowlers {
+      figures(index, innings.deliveries) == bowler.figures
+        and follows_analysis(index, bowler, innings.deliveries)
+    }
   }
 
+  claim if result {
+    scores_of(:byes, innings.deliveries) == book.byes
+      and scores_of(:leg_byes, innings.deliveries) == book.leg_byes
+  }
+
+  claim if result {
+    every each in innings.deliveries { names_players_in(book, each) and is_lawful(book, each.play) }
+  }
+
+  deliveries = innings.deliveries
   for index, batter in book.batters {
     if runs_scored(index, deliveries) != batter.runs { return false }
     if not follows_line(index, batter, deliveries) { return false }
@@ -24,11 +40,50 @@ pub fn reproduces(book: Book, deliveries: [Delivery]) -> Bool {
 
   for index, bowler in book.bowlers {
     if figures(index, deliveries) != bowler.figures { return false }
+    if not follows_analysis(index, bowler, deliveries) { return false }
   }
 
-  deliveries.all(each => each.before.next_batter() <= book.batters.size)
+  deliveries.all(each => names_players_in(book, each) and is_lawful(book, each.play))
+    and everyone_comes_in_order(book, innings)
+    and scores_of(:byes, deliveries) == book.byes
+    and scores_of(:leg_byes, deliveries) == book.leg_byes
     and deliveries.sum(each => each.play.team_runs()) == book.total.runs
     and deliveries.count(each => each.play.takes_wicket()) == book.total.wickets
+}
+
+pub fn names_players_in(book: Book, delivery: Delivery) -> Bool {
+  delivery.play.bowler < book.bowlers.size
+    and max(delivery.before.striker, delivery.before.non_striker) < book.batters.size
+}
+
+// Every batter who's listed comes in, and the bowlers come on as they're listed.
+fn everyone_comes_in_order(book: Book, innings: Innings) -> Bool {
+  innings.now.next_batter() >= book.batters.size
+    and Set.of(innings.deliveries.map(each => each.play.bowler)).keys().is_sorted()
+}
+
+// Whether the runs and the dismissal could come from such a ball at all.
+fn is_lawful(book: Book, play: Play) -> Bool {
+  can_score = match play.credit {
+    :call => play.call != :fair
+    :bat | :byes | :leg_byes => play.call != :wide
+  }
+
+  if play.runs > 0 and not can_score { return false }
+  exit = play.exit else return true
+  if exit.how.is_bowlers and (exit.who != :striker or play.runs > 0) { return false }
+  match exit.how {
+    :bowled | :lbw => play.call == :fair and not exit.has_crossed
+    :caught => play.call == :fair and (book.may_cross_on_catch or not exit.has_crossed)
+    :stumped | :hit_wicket => play.call != :no_ball and not exit.has_crossed
+    :run_out | :obstructing => true
+    :retired | :retired_out => not exit.has_crossed
+  }
+}
+
+// What was scored in this way, in order, leaving out the balls on which nothing was.
+fn scores_of(credit: Credit, deliveries: [Delivery]) -> List<Runs> {
+  deliveries.map(each => each.play.runs_for(credit)).filter(runs => runs > 0)
 }
 
 fn runs_scored(batter: Int, deliveries: [Delivery]) -> Int {
@@ -42,8 +97,7 @@ fn runs_scored(batter: Int, deliveries: [Delivery]) -> Int {
 // Whether the batter makes the book's scores in the book's order, and leaves as it says.
 fn follows_line(index: Int, batter: Batter, deliveries: [Delivery]) -> Bool {
   faced = deliveries.filter(each => each.before.striker == index)
-  strokes = faced.map(each => each.play.runs_for(:bat)).filter(runs => runs > 0)
-  if strokes != batter.strokes { return false }
+  if scores_of(:bat, faced) != batter.strokes { return false }
 
   last = deliveries.first_where(each => each.departed() == index) else return batter.out is none
   out = batter.out else return false
@@ -58,10 +112,41 @@ fn figures(bowler: Int, deliveries: [Delivery]) -> Figures {
     valid_balls: bowled.count(each => each.play.call == :fair),
     maidens: bowled.chunks_by(each => each.before.over()).count(is_maiden),
     runs: bowled.sum(each => each.play.runs_conceded()),
-    wickets: bowled.count(each => each.play.exit is some(exit) and exit.how.is_bowlers),
+    wickets: bowled.count(each => is_bowlers_wicket(each.play)),
   }
 }
 
 fn is_maiden(over: [Delivery]) -> Bool {
   over.size == cricket.balls_per_over and over.all(each => each.play.runs_conceded() == 0)
+}
+
+fn is_bowlers_wicket(play: Play) -> Bool { play.exit is some(exit) and exit.how.is_bowlers }
+
+// Whether the bowler bowls the book's overs, in the book's order.
+fn follows_analysis(index: Int, bowler: Bowler, deliveries: [Delivery]) -> Bool {
+  bowled = deliveries.filter(each => each.play.bowler == index)
+  overs = bowled.chunks_by(each => each.before.over())
+  if overs.size != bowler.overs.size { return false }
+  for at, over in bowler.overs {
+    if not follows_over(over, overs[at]) { return false }
+  }
+
+  true
+}
+
+fn follows_over(over: Over, deliveries: [Delivery]) -> Bool {
+  if deliveries.size != over.marks.size { return false }
+  for at, each in deliveries {
+    if over.number is some(number) and number != each.before.over() { return false }
+    if not may_be_marked(each.play, over.marks[at]) { return false }
+  }
+
+  true
+}
+
+// A scorer always marks the runs that are charged to the bowler, and may leave byes out.
+fn may_be_marked(play: Play, mark: Mark) -> Bool {
+  if mark.call != play.call or mark.is_wicket != is_bowlers_wicket(play) { return false }
+  if mark.credit is some(credit) { return play.credit == credit and play.runs == mark.runs }
+  play.runs_for(:bat) + play.runs_for(:call) == mark.runs
 }

@@ -1,10 +1,18 @@
+import ./cricket { Call, Exit, How, Role }
 import ./parse
+import ./scorer { Ball }
 import ./reconstruct
 
 const village: Str = embed "../examples/village.txt"
 
+// Whether the innings that's found for a book still passes once the book has been changed.
+fn passes_after_change(text: Str, right: Str, wrong: Str) -> Bool {
+  expect text.contains(right)
+  innings = reconstruct.from_book(parse.book(text), () => {}).innings
+  reproduces(parse.book(text.replace(right, wrong)), innings)
+}
+
 test "the final check notices any figure that's out" {
-  deliveries = reconstruct.from_book(parse.book(village), () => {}).innings.deliveries
   (right, wrong) = each(
     ("| 7 ", "| 8 "),
     ("4 1 2", "4 2 1"),
@@ -21,5 +29,85 @@ test "the final check notices any figure that's out" {
     ("28/2", "27/2"),
     ("28/2", "28/1"),
   )
-  expect not reproduces(parse.book(village.replace(right, wrong)), deliveries)
+  expect not passes_after_change(village, right, wrong)
+}
+
+test "the final check notices a mark, an over or a bye that's out, though every sum is right" {
+  (right, wrong) = each(
+    (". 4 . 1 . 2", "4 . . 1 . 2"),
+    ("2 wd . .", "2 nb . ."),
+    ("W 1 1 1 . 3", ". 1 1 1 W 3"),
+    ("W 1 1 1 . 3", "W 1 1 1 ."),
+    ("W 1 1 1 . 3", "W 1 1 1 . 3\n  ."),
+    (". 4 . 1 . 2\n  W 1 1 1 . 3", "W 1 1 1 . 3\n  . 4 . 1 . 2"),
+    (". 4 . 1 . 2", "lb1 4 . 1 . 2"),
+    ("nb+6", "nb"),
+    ("W 1", "2: W 1"),
+    ("leg-byes 1", "byes 1"),
+    ("leg-byes 1", "leg-byes 1\nbyes 4"),
+    ("leg-byes 1", ""),
+    ("total", "batter Ede | not out | | 0\ntotal"),
+  )
+  expect not passes_after_change(village, right, wrong)
+}
+
+test "the final check accepts more detail, if it's true" {
+  (right, fuller) = each(("W 1", "3: W 1"), ("wd . .", "wd . lb1"))
+  expect passes_after_change(village, right, fuller)
+}
+
+const idle_batters = "batter A | not out | | 0\nbatter B | not out | | 0\n"
+
+test "the final check follows marked byes, and the order of each list" {
+  text = "{idle_batters}bowler X | 0.4-0-0-0\n  b2 b4 lb2 lb4\nbyes 2 4\nleg-byes 2 4\ntotal 12/0"
+  (right, wrong) = each(
+    ("b2 b4", "b4 b2"),
+    ("b2 b4 lb2", "lb2 b4 b2"),
+    ("\nbyes 2 4", "\nbyes 4 2"),
+    ("leg-byes 2 4", "leg-byes 4 2"),
+  )
+  expect not passes_after_change(text, right, wrong)
+}
+
+test "the final check has the bowlers come on in order, and knows no others" {
+  maiden = " | 1-1-0-0\n  . . . . . .\n"
+  book = parse.book("{idle_batters}bowler X{maiden}bowler Y{maiden}total 0/0")
+  order = each("01", "10", "012")
+  var innings = Innings.new()
+  for digit in order.bytes {
+    for _ in 0..6 { innings.bowl(Play { bowler: digit - '0' }) }
+  }
+
+  expect reproduces(book, innings) == (order == "01")
+}
+
+test "the final check refuses a crossing that the book rules out" {
+  text = "batter A | caught | X | 0\nbatter B | not out | | 4\n  4\nbatter C | not out | | 0\n"
+    + "bowler X | 0.2-0-4-1\n  W 4\ntotal 4/1"
+  expect not passes_after_change(text, "total", "catches never-cross\ntotal")
+}
+
+test "a play is lawful just if the made-up scorer thinks it possible" {
+  book = Book { ..parse.book(village), may_cross_on_catch: each(false, true) }
+  (call, call_mark) = each((Call.fair, ""), (Call.wide, "wd"), (Call.no_ball, "nb"))
+  (runs, credit, kind) = each(
+    (0, Credit.bat, "bat"),
+    (1, Credit.bat, "bat"),
+    (1, Credit.call, "extra"),
+    (1, Credit.byes, "b"),
+    (1, Credit.leg_byes, "lb"),
+  )
+  play = Play { bowler: 0, call, runs, credit }
+  ball = Ball { call: call_mark, runs, kind }
+  expect is_lawful(book, play) == ball.is_possible(book.may_cross_on_catch)
+
+  for how in How.all {
+    for who in Role.all {
+      for has_crossed in [false, true] {
+        out = Ball { ..ball, how: how.words, is_striker_out: who == :striker, has_crossed }
+        expect is_lawful(book, Play { ..play, exit: Exit { who, how, has_crossed } })
+          == out.is_possible(book.may_cross_on_catch)
+      }
+    }
+  }
 }
