@@ -32,7 +32,11 @@ pub fn differs(field: Field, a: Delivery, b: Delivery) -> Bool {
 // One delivery of the chosen sequence, and the fields in which another sequence differs there.
 pub type Choice { pub readonly delivery: Delivery, pub readonly inferred: List<Field> = [] }
 
-pub fn Choice.new(delivery: Delivery) -> Choice { Choice { delivery } }
+pub fn Choice.new(delivery: Delivery) -> Choice {
+  claim result.delivery == delivery and result.inferred.is_empty()
+
+  Choice { delivery }
+}
 
 pub fn Choice.add_rival(edit self, rival: Delivery) {
   claim @delivery == old @delivery

@@ -1,16 +1,19 @@
 // Turns a book into an innings. The search only proposes one: it's played out again by the laws,
 // and accepted only if it reproduces the book.
 import ./audit { Mismatch }
-import ./cricket { Innings }
-import ./doubt { Field }
+import ./cricket { Delivery, Innings }
+import ./doubt { Choice }
 import ./scorebook { Book }
 import ./search
 import ./verify { reproduces }
 
 pub data DoesNotAddUp { mismatches: List<Mismatch> }
 
-// `inferred` has the doubtful fields of each delivery.
-pub data Reconstruction { innings: Innings, inferred: List<List<Field>> }
+// `choices` has the doubtful fields of each delivery.
+pub type Reconstruction { pub readonly innings: Innings, pub readonly choices: List<Choice> }
+  // The doubts were worked out on the very deliveries that the innings has.
+  claim @choices.size == @innings.deliveries.size
+  claim every at, choice in @choices { choice.delivery == @innings.deliveries[at] }
 
 pub fn from_book(book: Book, on_long_search: fn()) -> Reconstruction {
   claim if succeeds { reproduces(book, result.innings) }
@@ -18,10 +21,19 @@ pub fn from_book(book: Book, on_long_search: fn()) -> Reconstruction {
   mismatches = audit.mismatches(book)
   if not mismatches.is_empty() { fail DoesNotAddUp { mismatches } }
 
-  choices = search.find(book, on_long_search)
-  var innings = Innings.new()
-  for choice in choices { innings.bowl(choice.delivery.play) }
-  if not reproduces(book, innings) { panic("the search's sequence doesn't fit the book") }
+  replay(book, search.find(book, on_long_search))
+    else panic("the search's sequence doesn't fit the book")
+}
 
-  Reconstruction { innings, inferred: choices.map(choice => choice.inferred) }
+// None if the laws or the book disagree with anything that the search proposed.
+fn replay(book: Book, take choices: List<Choice>) -> Reconstruction? {
+  var innings = Innings.new()
+  for choice in choices {
+    Delivery { before, play } = choice.delivery
+    if before != innings.now or not innings.may_bowl(play.bowler) { return none }
+    innings.bowl(play)
+  }
+
+  if not reproduces(book, innings) { return none }
+  Reconstruction { innings, choices }
 }

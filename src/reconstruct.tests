@@ -1,3 +1,4 @@
+import ./cricket { Play, Situation }
 import ./parse
 
 const village: Str = embed "../examples/village.txt"
@@ -13,4 +14,30 @@ test "an accepted innings ends on the book's total" {
 
 test "a book that doesn't add up isn't searched" {
   expect from_text(village.replace("28/2", "29/2")) fails DoesNotAddUp { .. }
+}
+
+test "a proposal is refused if any delivery isn't the one that the replay gives" {
+  book = parse.book(village)
+  var choices = search.find(book, () => {})
+  expect replay(book, choices) is not none
+
+  at = each(0..choices.size)
+  Delivery { before, play } = choices[at].delivery
+  choices[at] = Choice.new(
+    each(
+      Delivery { before: Situation { ..before, runs: before.runs + 1 }, play },
+      Delivery { before: Situation { ..before, wickets: before.wickets + 1 }, play },
+      Delivery { before: Situation { ..before, valid_balls: before.valid_balls + 1 }, play },
+      Delivery { before: Situation { ..before, non_striker: 9 }, play },
+      Delivery { before, play: Play { ..play, bowler: 1 - play.bowler } },
+    )
+  )
+  expect replay(book, choices) is none
+}
+
+test "a proposal is refused if it stops short" {
+  book = parse.book(village)
+  var choices = search.find(book, () => {})
+  choices.truncate(each(0..choices.size))
+  expect replay(book, choices) is none
 }

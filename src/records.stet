@@ -37,7 +37,7 @@ Stretch is Json
 pub fn report(book: Book, found: Reconstruction) -> Report {
   var deliveries = List<Record>()
   for at, delivery in found.innings.deliveries {
-    deliveries.push(record(book, at + 1, delivery, found.inferred[at]))
+    deliveries.push(record(book, at + 1, delivery, found.choices[at].inferred))
   }
 
   end = found.innings.now

@@ -1,7 +1,7 @@
 // Interleaves the bowlers' overs with the batters' scores, a delivery at a time, and backtracks
 // from each dead end. Every sequence has the same length, which is the number of marks in the book.
 import ./cricket { Delivery, Play, Situation }
-import ./doubt { Choice }
+import ./doubt { Choice, Field }
 import ./progress { Progress, Summary }
 import ./rota { Rota, StageId, Turn }
 import ./scorebook { Book }
@@ -81,6 +81,16 @@ pub fn find(book: Book, on_long_search: fn()) -> List<Choice> {
 // The search backs out of the first fitting sequence before it tries anything else at the same
 // depth, so the deliveries that are noted first all belong to that one sequence.
 fn note(edit choice: Choice?, delivery: Delivery) {
+  // The first delivery to be noted is kept, and each later one marks just where it differs.
+  claim choice?.delivery == ((old choice)?.delivery else delivery)
+  claim if choice is some(kept) {
+    every field: Field {
+      kept.inferred.has(field)
+        == (old choice is some(first)
+          and (first.inferred.has(field) or doubt.differs(field, first.delivery, delivery)))
+    }
+  }
+
   if edit choice is some(first) { first.add_rival(delivery) } else { choice = Choice.new(delivery) }
 }
 
