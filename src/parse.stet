@@ -23,6 +23,8 @@ table Keyword | word: Str  | has_rows: Bool | may_repeat: Bool {
 }
 
 pub fn book(text: Str) -> Book {
+  claim if succeeds { result.has_distinct_names() }
+
   entries = read_entries(text)
   bowlers = entries.filter(entry => entry.keyword == :bowler).map(read_bowler)
   batters =
@@ -84,6 +86,12 @@ fn heading_of(entries: [Entry], keyword: Keyword) -> Line? {
 
 // The records name players, so two with one name couldn't be told apart.
 fn check_names_differ(names: [Line]) {
+  claim if succeeds {
+    every i in 0..names.size {
+      every j in 0..i { names[i].text != names[j].text }
+    }
+  }
+
   var seen = Set<Text>()
   for name in names {
     if name.text.is_empty() { fail name.error("the name is missing") }

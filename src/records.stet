@@ -77,6 +77,28 @@ pub proof fn every_difference_is_a_field(book: Book, number: Int, a: Delivery, b
   claim record(book, number, a, []) == record(book, number, b, [])
 }
 
+// A difference is put down to the field that shows it, and to no other.
+pub proof fn each_field_means_its_name(book: Book, field: Field, a: Delivery, b: Delivery) {
+  require book.has_distinct_names(), names_players_in(book, a), names_players_in(book, b)
+  claim doubt.differs(field, a, b)
+    == shows_difference(field, record(book, 1, a, []), record(book, 1, b, []))
+}
+
+spec fn shows_difference(field: Field, a: Record, b: Record) -> Bool {
+  match field {
+    :over => a.over != b.over
+    :ball => a.ball != b.ball
+    :score => a.score != b.score
+    :bowler => a.bowler != b.bowler
+    :striker => a.striker != b.striker
+    :non_striker => a.non_striker != b.non_striker
+    :call => a.call != b.call
+    :bat_runs => a.bat_runs != b.bat_runs
+    :extras => a.extras != b.extras
+    :out => a.out != b.out
+  }
+}
+
 fn stretches(deliveries: [Record]) -> List<Stretch> {
   deliveries.chunks_by(each => each.inferred.is_empty()).filter_map(run => {
     inferred = Field.all.filter(field => run.any(each => each.inferred.has(field)))

@@ -49,6 +49,16 @@ pub fn Over.valid_balls(self) -> Int { @marks.count(mark => mark.call == :fair) 
 
 pub fn Over.is_complete(self) -> Bool { @valid_balls() == cricket.balls_per_over }
 
+// The records name players, so they mean nothing if two batters or two bowlers share a name.
+pub spec fn Book.has_distinct_names(self) -> Bool {
+  (every i in 0..@batters.size {
+    every j in 0..i { @batters[i].name != @batters[j].name }
+  })
+    and (every i in 0..@bowlers.size {
+      every j in 0..i { @bowlers[i].name != @bowlers[j].name }
+    })
+}
+
 pub fn Book.over_count(self) -> Int { @bowlers.sum(bowler => bowler.overs.size) }
 
 // Every mark in the book, bowler by bowler.
