@@ -17,6 +17,7 @@ pub type Reconstruction { pub readonly innings: Innings, pub readonly choices: L
 
 pub fn from_book(book: Book, on_long_search: fn()) -> Reconstruction {
   claim if succeeds { reproduces(book, result.innings) }
+  claim if succeeds { verify.adds_up(book, result.innings.deliveries) }
 
   mismatches = audit.mismatches(book)
   if not mismatches.is_empty() { fail DoesNotAddUp { mismatches } }

@@ -1,7 +1,10 @@
 // The records that the game reads.
+part proofs/records
+
 import json { Json }
 import ./cricket { Call, Delivery, Extras, How }
 import ./doubt { Field }
+import ./promises
 import ./reconstruct { Reconstruction }
 import ./scorebook { Book }
 import ./verify { names_players_in }
@@ -35,9 +38,20 @@ Record is Json { writes_null = true }
 Stretch is Json
 
 pub fn report(book: Book, found: Reconstruction) -> Report {
+  proved require book.has_distinct_names(), verify.adds_up(book, found.innings.deliveries)
+  claim promises.give_total(result.deliveries, book.total)
+  claim every batter in book.batters { promises.give_runs(result.deliveries, batter) }
+
   var deliveries = List<Record>()
   for at, delivery in found.innings.deliveries {
+    invariant all_show(book, deliveries, found.innings.deliveries[..at])
+
     deliveries.push(record(book, at + 1, delivery, found.choices[at].inferred))
+  }
+
+  proof total_carries_over(book, deliveries, found.innings.deliveries)
+  prove every index, batter in book.batters { promises.give_runs(deliveries, batter) } by {
+    runs_carry_over(book, deliveries, found.innings.deliveries, index)
   }
 
   end = found.innings.now

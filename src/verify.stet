@@ -4,11 +4,7 @@ import ./cricket { Credit, Delivery, Innings, Play, Runs }
 import ./scorebook { Batter, Book, Bowler, Figures, Mark, Over }
 
 pub fn reproduces(book: Book, innings: Innings) -> Bool {
-  claim if result {
-    innings.deliveries.sum(each => each.play.team_runs()) == book.total.runs
-      and innings.deliveries.count(each => each.play.takes_wicket()) == book.total.wickets
-  }
-
+  claim if result { adds_up(book, innings.deliveries) }
   claim if result {
     every index, batter in book.batters {
       runs_scored(index, innings.deliveries) == batter.runs
@@ -26,10 +22,6 @@ pub fn reproduces(book: Book, innings: Innings) -> Bool {
   claim if result {
     scores_of(:byes, innings.deliveries) == book.byes
       and scores_of(:leg_byes, innings.deliveries) == book.leg_byes
-  }
-
-  claim if result {
-    every each in innings.deliveries { names_players_in(book, each) and is_lawful(book, each.play) }
   }
 
   deliveries = innings.deliveries
@@ -51,6 +43,18 @@ pub fn reproduces(book: Book, innings: Innings) -> Bool {
     and deliveries.count(each => each.play.takes_wicket()) == book.total.wickets
 }
 
+// The part of the check that the records' own sums are proved from.
+pub spec fn adds_up(book: Book, deliveries: [Delivery]) -> Bool {
+  (every each in deliveries { names_players_in(book, each) and is_lawful(book, each.play) })
+    and deliveries.sum(each => each.play.team_runs()) == book.total.runs
+    and deliveries.count(each => each.play.takes_wicket()) == book.total.wickets
+    and (every index, batter in book.batters { runs_off_bat(index, deliveries) == batter.runs })
+}
+
+pub spec fn runs_off_bat(batter: Int, deliveries: [Delivery]) -> Int {
+  deliveries.sum(each => if each.before.striker == batter { each.play.runs_for(:bat) } else { 0 })
+}
+
 pub fn names_players_in(book: Book, delivery: Delivery) -> Bool {
   delivery.play.bowler < book.bowlers.size
     and max(delivery.before.striker, delivery.before.non_striker) < book.batters.size
@@ -63,7 +67,7 @@ fn everyone_comes_in_order(book: Book, innings: Innings) -> Bool {
 }
 
 // Whether the runs and the dismissal could come from such a ball at all.
-fn is_lawful(book: Book, play: Play) -> Bool {
+pub fn is_lawful(book: Book, play: Play) -> Bool {
   can_score = match play.credit {
     :call => play.call != :fair
     :bat | :byes | :leg_byes => play.call != :wide
@@ -87,6 +91,8 @@ fn scores_of(credit: Credit, deliveries: [Delivery]) -> List<Runs> {
 }
 
 fn runs_scored(batter: Int, deliveries: [Delivery]) -> Int {
+  claim result == runs_off_bat(batter, deliveries)
+
   deliveries.sum(each => if each.before.striker == batter {
     Int(each.play.runs_for(:bat))
   } else {
