@@ -41,6 +41,7 @@ pub fn report(book: Book, found: Reconstruction) -> Report {
   proved require book.has_distinct_names(), verify.adds_up(book, found.innings.deliveries)
   claim promises.give_total(result.deliveries, book.total)
   claim every batter in book.batters { promises.give_runs(result.deliveries, batter) }
+  claim every bowler in book.bowlers { promises.give_figures(result.deliveries, bowler) }
 
   var deliveries = List<Record>()
   for at, delivery in found.innings.deliveries {
@@ -52,6 +53,10 @@ pub fn report(book: Book, found: Reconstruction) -> Report {
   proof total_carries_over(book, deliveries, found.innings.deliveries)
   prove every index, batter in book.batters { promises.give_runs(deliveries, batter) } by {
     runs_carry_over(book, deliveries, found.innings.deliveries, index)
+  }
+
+  prove every index, bowler in book.bowlers { promises.give_figures(deliveries, bowler) } by {
+    figures_carry_over(book, deliveries, found.innings.deliveries, index)
   }
 
   end = found.innings.now

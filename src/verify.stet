@@ -49,10 +49,28 @@ pub spec fn adds_up(book: Book, deliveries: [Delivery]) -> Bool {
     and deliveries.sum(each => each.play.team_runs()) == book.total.runs
     and deliveries.count(each => each.play.takes_wicket()) == book.total.wickets
     and (every index, batter in book.batters { runs_off_bat(index, deliveries) == batter.runs })
+    and (every index, bowler in book.bowlers {
+      come_to(deliveries.filter(each => each.play.bowler == index), bowler.figures)
+    })
 }
 
 pub spec fn runs_off_bat(batter: Int, deliveries: [Delivery]) -> Int {
   deliveries.sum(each => if each.before.striker == batter { each.play.runs_for(:bat) } else { 0 })
+}
+
+pub spec fn come_to(bowled: [Delivery], analysis: Figures) -> Bool {
+  bowled.count(each => each.play.call == :fair) == analysis.valid_balls
+    and maidens(bowled) == analysis.maidens
+    and bowled.sum(each => each.play.runs_conceded()) == analysis.runs
+    and bowled.count(each => is_bowlers_wicket(each.play)) == analysis.wickets
+}
+
+pub spec fn maidens(bowled: [Delivery]) -> Int {
+  bowled.chunks_by(each => each.before.over()).count(concedes_nothing)
+}
+
+pub spec fn concedes_nothing(over: [Delivery]) -> Bool {
+  over.size == 6 and every each in over { each.play.runs_conceded() == 0 }
 }
 
 pub fn names_players_in(book: Book, delivery: Delivery) -> Bool {
@@ -113,6 +131,8 @@ fn follows_line(index: Int, batter: Batter, deliveries: [Delivery]) -> Bool {
 }
 
 fn figures(bowler: Int, deliveries: [Delivery]) -> Figures {
+  claim come_to(deliveries.filter(each => each.play.bowler == bowler), result)
+
   bowled = deliveries.filter(each => each.play.bowler == bowler)
   Figures {
     valid_balls: bowled.count(each => each.play.call == :fair),
@@ -123,10 +143,12 @@ fn figures(bowler: Int, deliveries: [Delivery]) -> Figures {
 }
 
 fn is_maiden(over: [Delivery]) -> Bool {
+  claim result == concedes_nothing(over)
+
   over.size == cricket.balls_per_over and over.all(each => each.play.runs_conceded() == 0)
 }
 
-fn is_bowlers_wicket(play: Play) -> Bool { play.exit is some(exit) and exit.how.is_bowlers }
+pub fn is_bowlers_wicket(play: Play) -> Bool { play.exit is some(exit) and exit.how.is_bowlers }
 
 // Whether the bowler bowls the book's overs, in the book's order.
 fn follows_analysis(index: Int, bowler: Bowler, deliveries: [Delivery]) -> Bool {

@@ -37,3 +37,59 @@ proof fn runs_carry_over(book: Book, records: [Record], deliveries: [Delivery], 
   require verify.runs_off_bat(index, deliveries) == book.batters[index].runs
   claim promises.give_runs(records, book.batters[index])
 }
+
+proof fn figures_carry_over(book: Book, records: [Record], deliveries: [Delivery], index: Size) {
+  require book.has_distinct_names(), all_show(book, records, deliveries)
+  require every each in deliveries { verify.is_lawful(book, each.play) }
+  require index < book.bowlers.size
+
+  spec bowler = book.bowlers[index]
+  spec bowled = deliveries.filter(each => each.play.bowler == index)
+
+  require verify.come_to(bowled, bowler.figures)
+
+  claim promises.give_figures(records, bowler)
+
+  spec own = records.filter(each => each.bowler == bowler.name)
+  name_picks_bowler(book, records, deliveries, index)
+  sums_carry_over(book, own, bowled)
+  maidens_carry_over(book, own, bowled)
+}
+
+proof fn name_picks_bowler(book: Book, records: [Record], deliveries: [Delivery], index: Size) {
+  require book.has_distinct_names(), all_show(book, records, deliveries)
+  require index < book.bowlers.size
+  claim all_show(
+    book,
+    records.filter(each => each.bowler == book.bowlers[index].name),
+    deliveries.filter(each => each.play.bowler == index),
+  )
+
+  if records.size > 0 {
+    name_picks_bowler(book, records[..records.size - 1], deliveries[..records.size - 1], index)
+  }
+}
+
+proof fn sums_carry_over(book: Book, records: [Record], bowled: [Delivery]) {
+  require all_show(book, records, bowled)
+  require every each in bowled { verify.is_lawful(book, each.play) }
+  claim records.count(each => each.call == :fair) == bowled.count(each => each.play.call == :fair)
+  claim records.sum(promises.charged) == bowled.sum(each => each.play.runs_conceded())
+  claim records.count(promises.is_bowlers_wicket)
+    == bowled.count(each => verify.is_bowlers_wicket(each.play))
+}
+
+proof fn maidens_carry_over(book: Book, records: [Record], bowled: [Delivery]) {
+  require all_show(book, records, bowled)
+  require every each in bowled { verify.is_lawful(book, each.play) }
+  decreases records.size
+  claim promises.maidens(records) == verify.maidens(bowled)
+
+  if records.size > 0 {
+    prove identical(records.map(each => each.over), bowled.map(each => each.before.over()))
+    spec end = records.chunks_by(each => each.over)[0].size
+    prove bowled.chunks_by(each => each.before.over())[0].size == end
+    prove promises.is_maiden(records[..end]) == verify.concedes_nothing(bowled[..end])
+    maidens_carry_over(book, records[end..], bowled[end..])
+  }
+}
