@@ -174,10 +174,19 @@ pub type Innings {
   }
   claim @now.valid_balls == @deliveries.count(each => each.play.call == :fair)
 
+  // The score is that of the deliveries so far.
+  claim every at, delivery in @deliveries { is_score_of(delivery.before, @deliveries[..at]) }
+  claim is_score_of(@now, @deliveries)
+
   // One bowler bowls the whole of an over, and another bowls the next.
   claim every later in 0..@deliveries.size {
     every earlier in 0..later { bowlers_take_turns(@deliveries[earlier], @deliveries[later]) }
   }
+
+pub spec fn is_score_of(situation: Situation, deliveries: [Delivery]) -> Bool {
+  situation.runs == deliveries.sum(each => each.play.team_runs())
+    and situation.wickets == deliveries.count(each => each.play.takes_wicket())
+}
 
 pub spec fn bowlers_take_turns(earlier: Delivery, later: Delivery) -> Bool {
   match later.before.over() - earlier.before.over() {

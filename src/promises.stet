@@ -40,3 +40,49 @@ pub spec fn maidens(bowled: [Record]) -> Int {
 pub spec fn is_maiden(over: [Record]) -> Bool {
   over.size == 6 and every each in over { each.call == :fair and charged(each) == 0 }
 }
+
+// A record has the number, the over, the ball and the score that the `earlier` ones come to. So a
+// wide or a no-ball never counts toward the six, and a replay can start from any record.
+pub spec fn carries_on_from(earlier: [Record], record: Record) -> Bool {
+  valid_balls = earlier.count(each => each.call == :fair)
+  record.number == earlier.size + 1
+    and record.over == valid_balls / 6 + 1
+    and record.ball == valid_balls % 6 + 1
+    and record.score.runs == earlier.sum(scored)
+    and record.score.wickets == earlier.count(is_wicket)
+}
+
+pub spec fn is_at_crease(name: Str, record: Record) -> Bool {
+  record.striker == name or record.non_striker == name
+}
+
+pub spec fn dismissed_stay_out(records: [Record]) -> Bool {
+  every later in 0..records.size {
+    every earlier in 0..later {
+      if records[earlier].out is some(out) { not is_at_crease(out.batter, records[later]) }
+    }
+  }
+}
+
+pub spec fn bowlers_take_turns(records: [Record]) -> Bool {
+  every a in records {
+    every b in records {
+      (if b.over == a.over { b.bowler == a.bowler })
+        and (if b.over == a.over + 1 { b.bowler != a.bowler })
+    }
+  }
+}
+
+// A batter who isn't out is still in for the next ball. Their end is settled by the runs and the
+// over, unless the two may have crossed as the other was caught, run out or obstructing.
+pub spec fn ends_follow(record: Record, next: Record) -> Bool {
+  runs_taken = scored(record) - Int(record.call != :fair)
+  swaps = (runs_taken % 2 == 1) != (next.over != record.over)
+  may_have_crossed = record.out is some(out) and out.how is :caught | :run_out | :obstructing
+  every name in [record.striker, record.non_striker] {
+    if record.out?.batter != name {
+      is_at_crease(name, next)
+        and (may_have_crossed or (next.striker == name) == ((record.striker == name) != swaps))
+    }
+  }
+}

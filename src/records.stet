@@ -42,6 +42,23 @@ pub fn report(book: Book, found: Reconstruction) -> Report {
   claim promises.give_total(result.deliveries, book.total)
   claim every batter in book.batters { promises.give_runs(result.deliveries, batter) }
   claim every bowler in book.bowlers { promises.give_figures(result.deliveries, bowler) }
+  claim result.total.runs == book.total.runs and result.total.wickets == book.total.wickets
+  claim promises.dismissed_stay_out(result.deliveries)
+  claim promises.bowlers_take_turns(result.deliveries)
+  claim every at, each in result.deliveries {
+    promises.carries_on_from(result.deliveries[..at], each)
+  }
+
+  claim every at in 1..result.deliveries.size {
+    promises.ends_follow(result.deliveries[at - 1], result.deliveries[at])
+  }
+
+  // Each record shows the delivery that its inferred fields were worked out on.
+  claim result.deliveries.size == found.choices.size
+  claim every at, choice in found.choices {
+    shows(book, result.deliveries[at], choice.delivery)
+      and result.deliveries[at].inferred == choice.inferred
+  }
 
   var deliveries = List<Record>()
   for at, delivery in found.innings.deliveries {
