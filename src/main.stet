@@ -49,7 +49,20 @@ fn explain(book: Book, furthest: search.NoFit) -> Text {
     + "with {striker} on strike and {partner} at the other end"
 }
 
+fn print_report(report: records.Report) {
+  claim if succeeds { io.printed() == report.json().bytes }
+
+  io.with_stdout(add => add(report.json()))
+}
+
 fn main() -> u8 {
+  // The only records that are printed are those of the book that was read, and only once.
+  claim never uses Stdout except [print_report, cli.read, cli.report]
+  claim print_report.calls.size <= 1
+  claim before print_report(report) {
+    any read_book(_) returned book { records.report(book, _) returned report }
+  }
+
   options = cli.read<Options>("scorebook") catch e { return cli.report(e) }
   book = read_book(options.file) catch e {
     match e {
@@ -71,7 +84,7 @@ fn main() -> u8 {
     return exit_no_fit
   }
 
-  io.with_stdout(add => add(records.report(book, found).json())) catch e {
+  print_report(records.report(book, found)) catch e {
     complain(none, "the output is incomplete: {e}")
     return exit_output_lost
   }
