@@ -4,10 +4,12 @@ import ./parse
 import ./scorer { Conditions, Page }
 import ./search
 
-fn convert(page: Page) -> List<Record> {
-  book = parse.book(page.text())
-  report(book, reconstruct.from_book(book, () => {})).deliveries
+fn report_for(text: Str) -> Report {
+  book = parse.book(text)
+  report(book, reconstruct.from_book(book, () => {}))
 }
+
+fn convert(page: Page) -> List<Record> { report_for(page.text()).deliveries }
 
 // The values of a record's fields, in the order of `Field` and as the scorer writes them.
 fn Record.row(self) -> List<Text> {
@@ -82,4 +84,48 @@ test "the records are a fitting sequence, marked just where the model's sequence
       fits.any(rows => rows[at][Int(field)] != fits[0][at][Int(field)])
     })
   }
+}
+
+// The report of an eventful innings of up to 90 deliveries. Seed 0 gives one with none.
+fn made_up_report(seed: Int, name: Str = "Batter") -> Report {
+  var rng = random.new(seed)
+  deliveries = if seed == 0 { 0 } else { rng.below(90) }
+  conditions = Conditions { deliveries, side: 11, bowlers: 4, dots: 0.4, wicket: 8, extra: 10 }
+  var page = scorer.play(edit rng, conditions).page
+  page.forget(edit rng, 0.5)
+  report_for(page.text().replace("Batter", name))
+}
+
+data Printed is Json { total: Score, deliveries: List<Record>, inferred_stretches: List<Stretch> }
+
+test "the JSON reads back as the report, whatever the players are called" {
+  written = made_up_report(each(0..20), each("Batter", `O"Neil \ {Zoë},`, "\u{1b}\u{2028}"))
+  Report { total, deliveries, inferred_stretches } = written
+  expect json.decode_strict<Printed>(written.json())
+    == Printed { total, deliveries, inferred_stretches }
+}
+
+test "each way out has its name in the JSON" {
+  names = "bowled caught lbw stumped hit_wicket run_out obstructing retired_out retired"
+  how = each(How.all)
+  out = Record { ..made_up_report(1).deliveries[0], out: Out { batter: "A", how } }
+  expect json.encode(out).contains(`"how":"` + names.words().list()[Int(how)] + `"`)
+}
+
+test "the stretches are the unbroken runs of records with something inferred" {
+  found = made_up_report(each(0..60))
+  var expected = List<Stretch>()
+  for each in found.deliveries {
+    if each.inferred.is_empty() { continue }
+    if expected.last()?.last != each.number - 1 {
+      expected.push(Stretch { first: each.number, last: each.number, inferred: [] })
+    }
+
+    edit stretch = expected[expected.size - 1]
+    stretch.last = each.number
+    for field in each.inferred { stretch.inferred.push_unique(field) }
+    stretch.inferred.sort_by(field => Int(field))
+  }
+
+  expect found.inferred_stretches == expected
 }
