@@ -19,22 +19,93 @@ fn play_on(
 ) {
   if not is_start_of(given, game.page) { return }
   if is_all_of(given, game.page) { fits.push(rows) }
-  if game.is_all_out { return }
+  for ball in next_balls(given, by_mark, game) {
+    var next = game
+    next.bowl(ball)
+    rows.push(game.row(ball))
+    play_on(given, by_mark, next, edit rows, edit fits)
+    _ = rows.pop()
+  }
+}
+
+fn next_balls(given: Page, by_mark: Map<Text, List<Ball>>, game: Match) -> List<Ball> {
+  var balls = List<Ball>()
+  if game.is_all_out { return balls }
 
   for bowler in 0..min(game.page.bowlers.size + 1, given.bowlers.size) {
     if (bowler == game.last_bowler) != game.is_over_begun { continue }
     mark = next_mark(given, game, bowler) else continue
     for kind in by_mark[mark] {
-      ball = Ball { ..kind, bowler }
-      if ball.how != "" and ball.how != given.batters[game.batter(ball.is_striker_out)].how {
-        continue
+      if kind.how == "" or kind.how == given.batters[game.batter(kind.is_striker_out)].how {
+        balls.push(Ball { ..kind, bowler })
       }
+    }
+  }
 
-      var next = game
-      next.bowl(ball)
-      rows.push(game.row(ball))
-      play_on(given, by_mark, next, edit rows, edit fits)
-      _ = rows.pop()
+  balls
+}
+
+// A ball with this record takes one match to another. Each is numbered among those of its length.
+pub data Link { from: Int, row: List<Text>, to: Int }
+
+// For each delivery, the links that are in some fitting sequence, or none if nothing fits. A full
+// innings has too many sequences to list, so this plays all the matches a ball at a time, and
+// merges those that have become the same in every part, scorer's page and all.
+pub fn fitting_links(given: Page) -> List<List<Link>>? {
+  by_mark = balls_by_mark(given)
+  var games = Set<Match>(), layers = List<List<Link>>()
+  games.add(Match { page: Page { may_cross: given.may_cross }, side: given.batters.size })
+  for _ in 0..given.bowlers.sum(boxes => boxes.sum(box => box.marks.size)) {
+    var reached = Map<Match, Bool>(), links = List<Link>()
+    for from, game in games.keys() {
+      for ball in next_balls(given, by_mark, game) {
+        var next = copy game
+        next.bowl(ball)
+        if not is_start_of(given, next.page) { continue }
+        omit_as_in(given, edit next.page)
+        links.push(Link { from, row: game.row(ball), to: reached.position_or_insert(next, true) })
+      }
+    }
+
+    games = Set.of(reached.keys())
+    layers.push(links)
+  }
+
+  var fitting = Set<Int>()
+  for at, game in games.keys() {
+    if is_all_of(given, game.page) { fitting.add(at) }
+  }
+
+  if fitting.is_empty() { return none }
+  for edit links in reverse layers {
+    links.retain(link => fitting.has(link.to))
+    fitting = Set.of(links.map(link => link.from))
+  }
+
+  layers
+}
+
+// Whether the rows are one whole sequence, and not parts of several.
+pub fn is_path(layers: [List<Link>], rows: [List<Text>]) -> Bool {
+  if rows.size != layers.size { return false }
+  var games: List<Int> = [0]
+  for at, row in rows {
+    games = layers[at].filter(link => games.has(link.from) and link.row == row).map(link => link.to)
+  }
+
+  not games.is_empty()
+}
+
+// Rubs out what the given page leaves out.
+fn omit_as_in(given: Page, edit written: Page) {
+  for index, edit line in written.batters {
+    if given.batters[index].bowler is none { line.bowler = none }
+    if given.batters[index].fell_at is none { line.fell_at = none }
+  }
+
+  for bowler, edit boxes in written.bowlers {
+    for at, edit box in boxes {
+      if given.bowlers[bowler][at].number is none { box.number = none }
     }
   }
 }

@@ -72,6 +72,7 @@ test "the records are a fitting sequence, marked just where the model's sequence
   if each(false, true) { miscopy(edit page, edit rng) }
 
   fits = model.all_fits(page)
+  expect_links_of(fits, model.fitting_links(page))
   if fits.is_empty() {
     expect convert(page) fails reconstruct.DoesNotAddUp { .. } | search.NoFit { .. }
     return
@@ -84,6 +85,80 @@ test "the records are a fitting sequence, marked just where the model's sequence
       fits.any(rows => rows[at][Int(field)] != fits[0][at][Int(field)])
     })
   }
+}
+
+// The model for full innings has to agree with the one that lists every sequence.
+fn expect_links_of(fits: [List<List<Text>>], found: List<List<model.Link>>?) {
+  expect (found is none) == fits.is_empty()
+  layers = found else return
+  expect fits.all(rows => model.is_path(layers, rows))
+  for at, links in layers {
+    expect Set.of(links.map(link => link.row)) == Set.of(fits.map(rows => rows[at]))
+  }
+}
+
+fn expect_as_modeled(page: Page) {
+  layers = model.fitting_links(page) else {
+    expect convert(page) fails reconstruct.DoesNotAddUp { .. } | search.NoFit { .. }
+    return
+  }
+
+  found = convert(page)
+  expect model.is_path(layers, found.map(each => each.row()))
+  for at, each in found {
+    row = each.row()
+    expect each.inferred == Field.all.filter(field => {
+      layers[at].any(link => link.row[Int(field)] != row[Int(field)])
+    })
+  }
+}
+
+fn made_up_page(edit rng: Rng, conditions: Conditions, forgotten: F64) -> Page {
+  var page = scorer.play(edit rng, conditions).page
+  page.forget(edit rng, forgotten)
+  page
+}
+
+test "a whole side's short innings is marked, or refused, just as the model has it" {
+  set_time_limit(120s)
+  var rng = random.new(each(0..25))
+  conditions = each(
+    Conditions { deliveries: 60, side: 11, bowlers: 4, dots: 0.5, wicket: 3, extra: 6 },
+    Conditions { deliveries: 125, side: 11, bowlers: 6, dots: 0.35, wicket: 10, extra: 15 },
+  )
+  var page = made_up_page(edit rng, conditions, each(0.5, 1.0))
+  if each(false, true) { miscopy(edit page, edit rng) }
+  expect_as_modeled(page)
+}
+
+test "an innings of 50 overs is marked just as the model has it" {
+  set_time_limit(120s)
+  var rng = random.new(each(0..4))
+  conditions = Conditions {
+    deliveries: 310,
+    side: 11,
+    bowlers: 6,
+    dots: 0.55,
+    wicket: 25,
+    extra: 35,
+  }
+
+  expect_as_modeled(made_up_page(edit rng, conditions, each(0.5, 1.0)))
+}
+
+test "an innings of 100 overs is marked just as the model has it" {
+  set_time_limit(120s)
+  var rng = random.new(each(0..4))
+  conditions = Conditions {
+    deliveries: 620,
+    side: 11,
+    bowlers: 6,
+    dots: 0.7,
+    wicket: 50,
+    extra: 60,
+  }
+
+  expect_as_modeled(made_up_page(edit rng, conditions, 0.4))
 }
 
 // The report of an eventful innings of up to 90 deliveries. Seed 0 gives one with none.
