@@ -46,6 +46,17 @@ pub fn Progress.summary(self) -> Summary {
   }
 }
 
+// However a Summary is packed, it loses nothing that the marks don't settle.
+pub proof fn summary_loses_nothing(a: Progress, b: Progress) {
+  require a.summary() == b.summary()
+  claim a.situation.striker == b.situation.striker
+    and a.situation.non_striker == b.situation.non_striker
+    and a.striker_strokes == b.striker_strokes
+    and a.non_striker_strokes == b.non_striker_strokes
+    and a.byes.used == b.byes.used
+    and a.leg_byes.used == b.leg_byes.used
+}
+
 fn Progress.strokes_made(self, batter: Size) -> Size {
   if batter == @situation.striker { return @striker_strokes }
   if batter == @situation.non_striker { return @non_striker_strokes }

@@ -131,6 +131,21 @@ test "a whole side's short innings is marked, or refused, just as the model has 
   expect_as_modeled(page)
 }
 
+test "a quiet innings, whose overs fit in many orders, is marked just as the model has it" {
+  set_time_limit(120s)
+  var rng = random.new(each(0..12))
+  conditions = Conditions {
+    deliveries: 130,
+    side: 11,
+    bowlers: 7,
+    dots: 0.85,
+    wicket: 40,
+    extra: 60,
+  }
+
+  expect_as_modeled(made_up_page(edit rng, conditions, 1.0))
+}
+
 test "an innings of 50 overs is marked just as the model has it" {
   set_time_limit(120s)
   var rng = random.new(each(0..4))

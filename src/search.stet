@@ -27,7 +27,12 @@ data Key { stage: u32, summary: Summary }
 
 fn Position.stage(self) -> StageId { @turn?.stage else rota.start }
 
-fn Position.key(self) -> Key { Key { stage: u32(@stage()), summary: @progress.summary() } }
+fn Position.key(self) -> Key {
+  // Positions that shared a key would share an answer, and a fitting sequence could be missed.
+  claim result.stage == @stage() and result.summary == @progress.summary()
+
+  Key { stage: u32(@stage()), summary: @progress.summary() }
+}
 
 data Step { play: Play, to: Position }
 

@@ -19,6 +19,7 @@ pub fn reproduces(book: Book, innings: Innings) -> Bool {
     }
   }
 
+  claim if result { everyone_comes_in_order(book, innings) }
   claim if result {
     scores_of(:byes, innings.deliveries) == book.byes
       and scores_of(:leg_byes, innings.deliveries) == book.leg_byes
