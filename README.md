@@ -71,10 +71,22 @@ the `deliveries`, and the `inferred_stretches`. This is one delivery:
 - A stretch, such as `{"first":18,"last":19,"inferred":["score","striker","out"]}`, is an unbroken
   run of records with something inferred.
 
-Over numbers, falls of wickets and marked byes all leave less to infer, and shorten the search. With
-no numbers or falls, made-up innings of 50 overs took milliseconds, and those of 130 overs took up to
-3 seconds and 500 MB. At 200 overs they can take minutes and many gigabytes, so number some of the
-overs: with all of them numbered, it's milliseconds again.
+## Time and memory
+**Number some of the overs of any long innings.** The search has no limit, and without over numbers
+or falls of wickets its cost varies a thousandfold between books that look alike. These are made-up
+innings with six bowlers, three dots in four, and a dozen or so byes and leg byes, mostly unmarked.
+
+| Overs, at most | Over numbers and falls | Books | Median | Slowest |
+|-|-|-|-|-|
+| 50 | none | 48 | under 0.1 s | 1.8 s, 300 MB |
+| 110 | none | 48 | 0.5 s | 20 s, 2.7 GB |
+| 110 | a fifth | 48 | under 0.1 s | 0.9 s, 190 MB |
+| 200 | a fifth | 36 | 0.2 s | 5.5 s, 700 MB |
+| 200 | all | 48 | under 0.1 s | under 0.1 s |
+
+The slowest isn't a limit. Five of those 48 bare innings of 110 overs took over 10 seconds and 1.2 GB.
+So did five of another 24, and two of those were stopped unfinished at 30 seconds and about 3 GB. A
+bare innings of 200 overs can take minutes, or run out of memory.
 
 ## What's proved, checked and tested
 **Proved**, of the sequence that the records are written from:

@@ -176,6 +176,24 @@ test "an innings of 100 overs is marked just as the model has it" {
   expect_as_modeled(made_up_page(edit rng, conditions, 0.4))
 }
 
+test "with a fifth of the over numbers and falls, 110 slow overs aren't a long search" {
+  set_time_limit(120s)
+  var rng = random.new(each(0..8))
+  conditions = Conditions {
+    deliveries: 680,
+    side: 11,
+    bowlers: 6,
+    dots: 0.75,
+    wicket: 80,
+    extra: 35,
+  }
+
+  book = parse.book(made_up_page(edit rng, conditions, 0.8).text())
+  var is_long = false
+  _ = search.find(book, () => { is_long = true })
+  expect not is_long
+}
+
 // The report of an eventful innings of up to 90 deliveries. Seed 0 gives one with none.
 fn made_up_report(seed: Int, name: Str = "Batter") -> Report {
   var rng = random.new(seed)
