@@ -1,7 +1,7 @@
 // What the game can rely on, worded from the records alone. records.report is proved to keep each
 // of these. They share no arithmetic with the code that writes or checks the deliveries.
 import ./records { Record }
-import ./scorebook { Batter, Bowler, Total }
+import ./scorebook { Batter, Book, Bowler, Total }
 
 pub spec fn charged(record: Record) -> Int {
   record.bat_runs + record.extras.wides + record.extras.no_balls
@@ -23,6 +23,17 @@ pub spec fn give_total(records: [Record], total: Total) -> Bool {
 
 pub spec fn give_runs(records: [Record], batter: Batter) -> Bool {
   records.sum(each => if each.striker == batter.name { each.bat_runs } else { 0 }) == batter.runs
+}
+
+// Each extra is in its own column, and the byes and leg byes come as the book lists them.
+pub spec fn give_extras(records: [Record], book: Book) -> Bool {
+  records.map(each => each.extras.byes).filter(runs => runs > 0) == book.byes.map(runs => Int(runs))
+    and records.map(each => each.extras.leg_byes).filter(runs => runs > 0)
+      == book.leg_byes.map(runs => Int(runs))
+    and every each in records {
+      (each.extras.wides > 0) == (each.call == :wide)
+        and (each.extras.no_balls > 0) == (each.call == :no_ball)
+    }
 }
 
 pub spec fn give_figures(records: [Record], bowler: Bowler) -> Bool {

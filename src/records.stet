@@ -2,7 +2,7 @@
 part proofs/records
 
 import json { Json }
-import ./cricket { Call, Delivery, Extras, How }
+import ./cricket { Call, Delivery, Extras, How, Innings }
 import ./doubt { Field }
 import ./promises
 import ./reconstruct { Reconstruction }
@@ -42,6 +42,7 @@ pub fn report(book: Book, found: Reconstruction) -> Report {
   claim promises.give_total(result.deliveries, book.total)
   claim every batter in book.batters { promises.give_runs(result.deliveries, batter) }
   claim every bowler in book.bowlers { promises.give_figures(result.deliveries, bowler) }
+  claim promises.give_extras(result.deliveries, book)
   claim result.total.runs == book.total.runs and result.total.wickets == book.total.wickets
   claim promises.dismissed_stay_out(result.deliveries)
   claim promises.bowlers_take_turns(result.deliveries)
@@ -67,6 +68,7 @@ pub fn report(book: Book, found: Reconstruction) -> Report {
     deliveries.push(record(book, at + 1, delivery, found.choices[at].inferred))
   }
 
+  proof extras_carry_over(book, deliveries, found.innings.deliveries)
   proof total_carries_over(book, deliveries, found.innings.deliveries)
   prove every index, batter in book.batters { promises.give_runs(deliveries, batter) } by {
     runs_carry_over(book, deliveries, found.innings.deliveries, index)
@@ -74,6 +76,11 @@ pub fn report(book: Book, found: Reconstruction) -> Report {
 
   prove every index, bowler in book.bowlers { promises.give_figures(deliveries, bowler) } by {
     figures_carry_over(book, deliveries, found.innings.deliveries, index)
+  }
+
+  // The claim holds without this step, but takes a long search.
+  prove every at, each in deliveries { promises.carries_on_from(deliveries[..at], each) } by {
+    counts_carry_over(book, deliveries, found.innings, at)
   }
 
   end = found.innings.now

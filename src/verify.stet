@@ -20,10 +20,6 @@ pub fn reproduces(book: Book, innings: Innings) -> Bool {
   }
 
   claim if result { everyone_comes_in_order(book, innings) }
-  claim if result {
-    scores_of(:byes, innings.deliveries) == book.byes
-      and scores_of(:leg_byes, innings.deliveries) == book.leg_byes
-  }
 
   deliveries = innings.deliveries
   for index, batter in book.batters {
@@ -49,10 +45,16 @@ pub spec fn adds_up(book: Book, deliveries: [Delivery]) -> Bool {
   (every each in deliveries { names_players_in(book, each) and is_lawful(book, each.play) })
     and deliveries.sum(each => each.play.team_runs()) == book.total.runs
     and deliveries.count(each => each.play.takes_wicket()) == book.total.wickets
+    and are_scores_of(:byes, deliveries, book.byes)
+    and are_scores_of(:leg_byes, deliveries, book.leg_byes)
     and (every index, batter in book.batters { runs_off_bat(index, deliveries) == batter.runs })
     and (every index, bowler in book.bowlers {
       come_to(deliveries.filter(each => each.play.bowler == index), bowler.figures)
     })
+}
+
+pub spec fn are_scores_of(credit: Credit, deliveries: [Delivery], listed: [Runs]) -> Bool {
+  deliveries.map(each => each.play.runs_for(credit)).filter(runs => runs > 0) == listed
 }
 
 pub spec fn runs_off_bat(batter: Int, deliveries: [Delivery]) -> Int {

@@ -31,6 +31,18 @@ proof fn total_carries_over(book: Book, records: [Record], deliveries: [Delivery
   claim records.count(promises.is_wicket) == deliveries.count(each => each.play.takes_wicket())
 }
 
+proof fn extras_carry_over(book: Book, records: [Record], deliveries: [Delivery]) {
+  require all_show(book, records, deliveries)
+  require verify.are_scores_of(:byes, deliveries, book.byes)
+  require verify.are_scores_of(:leg_byes, deliveries, book.leg_byes)
+  claim promises.give_extras(records, book)
+
+  prove records.map(each => each.extras.byes)
+    == deliveries.map(each => Int(each.play.runs_for(:byes)))
+  prove records.map(each => each.extras.leg_byes)
+    == deliveries.map(each => Int(each.play.runs_for(:leg_byes)))
+}
+
 proof fn runs_carry_over(book: Book, records: [Record], deliveries: [Delivery], index: Size) {
   require book.has_distinct_names(), all_show(book, records, deliveries)
   require index < book.batters.size
@@ -92,4 +104,14 @@ proof fn maidens_carry_over(book: Book, records: [Record], bowled: [Delivery]) {
     prove promises.is_maiden(records[..end]) == verify.concedes_nothing(bowled[..end])
     maidens_carry_over(book, records[end..], bowled[end..])
   }
+}
+
+proof fn counts_carry_over(book: Book, records: [Record], innings: Innings, at: Size) {
+  require all_show(book, records, innings.deliveries)
+  require every each in innings.deliveries { verify.is_lawful(book, each.play) }
+  require at < records.size, records[at].number == at + 1
+  claim promises.carries_on_from(records[..at], records[at])
+
+  total_carries_over(book, records[..at], innings.deliveries[..at])
+  sums_carry_over(book, records[..at], innings.deliveries[..at])
 }
