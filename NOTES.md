@@ -20,9 +20,10 @@
 5. A guess is never passed off as a fact: whatever differs between two fitting sequences is marked
    as inferred, and nothing else is.
 6. A book is refused only if it can't be read or no sequence fits it.
+7. One bowler bowls the whole of an over, and another bowls the next.
 
 ## Other rules
-- Nobody bowls two overs in a row, and only the last over of the innings may be unfinished.
+- Only the last over of the innings may be unfinished.
 - A maiden is a complete over with nothing charged to the bowler, so byes don't spoil one.
 - Only a stumping or a hit wicket can be the bowler's wicket from a wide.
 - After a run out or an obstruction, the new batter may be at either end.

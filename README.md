@@ -89,19 +89,39 @@ So did five of another 24, and two of those were stopped unfinished at 30 second
 bare innings of 200 overs can take minutes, or run out of memory.
 
 ## What's proved, checked and tested
-**Proved**, of the sequence that the records are written from:
-- A dismissed batter is never at the crease again.
+The proofs start from the book once it's been read, and stop at the records before they're turned
+into JSON. [src/promises.stet](src/promises.stet) states the rules from the records' own fields.
+
+**Proved** of the records:
+- A batter who's out is never at the crease again, and one who isn't is still in for the next ball.
 - A wide or a no-ball never counts toward the six, and an over ends on its sixth valid ball.
-- Unless a batter leaves, the strike changes after odd runs or at the end of the over, and
-  stays if both or neither happen.
-- Two deliveries whose records would differ also differ in a field that can be marked, and comparing
-  the chosen delivery with a rival marks exactly those fields. Finding the rivals is only tested.
+- The batters change ends after odd runs or at the end of the over, and stay if both or neither
+  happen. The next batter in the order takes the place of one who leaves, and goes to the other end
+  just if the two had crossed. Whether they had is the search's choice.
+- Each record's score is that of the records before it.
+- Comparing the chosen delivery with a rival marks exactly the fields in which their records would
+  differ, and a record can't differ in any other way. Finding the rivals is only tested.
 
-**Checked on every run**, by scoring the sequence afresh before anything is printed: every batter's
-runs, scores and dismissal, every bowler's figures, and the total. It's proved that no innings is
-accepted without passing that check.
+**Checked on every run.** The search's sequence is played afresh before anything is printed, and the
+command panics if any of these is false. It's proved that no records are printed without that check.
+- Every batter's runs, every bowler's figures, the byes, the leg byes and the total are the book's.
+  It's proved that the records then add up to them too, by the players' names.
+- One bowler bowls a whole over, and another bowls the next. It's proved that the records then do.
+- The deliveries on which the inferred fields were worked out are the ones that were played. It's
+  proved that each record then shows its own delivery, with that delivery's inferred fields.
+- The deliveries follow each batter's scores and dismissal, each bowler's marks, the over numbers
+  and the order of the bowlers. Every listed batter comes in, and each run and dismissal is possible
+  from its kind of ball. That this part of the check is itself right is only tested.
 
-**Only tested:** reading the book, writing the records, which end a new batter takes, that a book is
-refused only if nothing fits, and that the search finds every fitting sequence. The search is
-compared with a model that plays out every possible match for small books, and with made-up matches
-whose true deliveries are known. No real scorebook has been tried.
+Only the chosen sequence is checked, and not its rivals.
+
+**Only tested:**
+- That every guess is marked and nothing else is, and that a book is refused only if nothing fits.
+  The search is compared with a model that lists every possible match, on 600 books of up to 32
+  deliveries. A second model, which has to agree with the first, covers 212 innings of up to about
+  20 overs with a side of eleven, eight of 50 overs and four of 100. Books that may not fit are only
+  tried up to about 20 overs. The models and the search share our reading of the Laws.
+- Reading the book, apart from a proof that no two batters or two bowlers share a name.
+- The JSON text, the stretches, the messages and the exit codes.
+
+All the books are made up. No real scorebook has been tried.
