@@ -23,11 +23,19 @@ pub fn reproduces(book: Book, innings: Innings) -> Bool {
 
   deliveries = innings.deliveries
   for index, batter in book.batters {
+    // The invariants here and below spare the prover a long search.
+    invariant every done in 0..index { runs_off_bat(done, deliveries) == book.batters[done].runs }
+
     if runs_scored(index, deliveries) != batter.runs { return false }
     if not follows_line(index, batter, deliveries) { return false }
   }
 
   for index, bowler in book.bowlers {
+    // Each bowler so far has the book's figures.
+    invariant every done in 0..index {
+      come_to(deliveries.filter(each => each.play.bowler == done), book.bowlers[done].figures)
+    }
+
     if figures(index, deliveries) != bowler.figures { return false }
     if not follows_analysis(index, bowler, deliveries) { return false }
   }
