@@ -1,5 +1,5 @@
 #!/bin/sh
-# Runs the built program, $PROGRAM, on a hard book and on a very long one.
+# Runs the built program, $PROGRAM, on hard books and on a very long one.
 set -eu
 
 count_records() { grep -c '"number":' out; }
@@ -9,6 +9,11 @@ book=$(dirname "$0")/bare-innings.txt
 [ "$(count_records)" = 637 ]
 grep -qF "$(sed -n 's|^total \(.*\)/\(.*\)|"total": {"runs":\1,"wickets":\2}|p' "$book")" out
 [ "$(grep -c 'still searching' err)" = 1 ]
+
+# Unmarked byes mustn't multiply the work. The time limit only stops a search that has run away.
+timeout 30 "$PROGRAM" "$(dirname "$0")/two-day-innings.txt" > out 2> err
+[ "$(count_records)" = 1047 ]
+[ ! -s err ]
 
 # An innings far longer than any that's been played mustn't run out of stack. Every ball is a
 # single, so nothing is in doubt.
