@@ -36,15 +36,35 @@ test "a real innings is accepted, and whatever isn't marked is what really happe
   var played = scorer.play(edit rng, conditions)
   played.page.forget(edit rng, each(0.0, 0.5, 1.0))
 
-  found = convert(played.page)
-  expect found.size == played.rows.size
+  expect_true_unless_marked(convert(played.page), played.rows)
+}
+
+fn expect_true_unless_marked(found: [Record], rows: [List<Text>]) {
+  expect found.size == rows.size
   for at, each in found {
     for field in Field.all {
-      if not each.inferred.has(field) {
-        expect each.row()[Int(field)] == played.rows[at][Int(field)]
-      }
+      if not each.inferred.has(field) { expect each.row()[Int(field)] == rows[at][Int(field)] }
     }
   }
+}
+
+test "a two-day innings with dozens of unmarked byes and no over numbers isn't a long search" {
+  set_time_limit(120s)
+  var rng = random.new(each(0..6))
+  conditions = Conditions {
+    deliveries: 1000,
+    side: 11,
+    bowlers: 5,
+    dots: 0.7,
+    wicket: 110,
+    extra: 18,
+  }
+
+  var played = scorer.play(edit rng, conditions)
+  played.page.forget(edit rng, 1.0)
+  book = parse.book(played.page.text())
+  found = reconstruct.from_book(book, () => panic("the search is long"))
+  expect_true_unless_marked(report(book, found).deliveries, played.rows)
 }
 
 // Makes a slip that leaves the sums right, so that only the search can tell whether the page fits.
