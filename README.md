@@ -72,21 +72,20 @@ the `deliveries`, and the `inferred_stretches`. This is one delivery:
   run of records with something inferred.
 
 ## Time and memory
-**Number some of the overs of any long innings.** The search has no limit, and without over numbers
-or falls of wickets its cost varies a thousandfold between books that look alike. These are made-up
-innings with six bowlers, three dots in four, and a dozen or so byes and leg byes, mostly unmarked.
+The search has no limit, and its cost varies widely between books that look alike. Numbering some of
+the overs helps most. These are made-up innings with six bowlers, three dots in four, and an unmarked
+bye or leg bye every seven or eight overs. Each row has 48 books.
 
-| Overs, at most | Over numbers and falls | Books | Median | Slowest |
-|-|-|-|-|-|
-| 50 | none | 48 | under 0.1 s | 1.8 s, 300 MB |
-| 110 | none | 48 | 0.5 s | 20 s, 2.7 GB |
-| 110 | a fifth | 48 | under 0.1 s | 0.9 s, 190 MB |
-| 200 | a fifth | 36 | 0.2 s | 5.5 s, 700 MB |
-| 200 | all | 48 | under 0.1 s | under 0.1 s |
+| Overs, at most | Over numbers and falls | Median | Slowest |
+|-|-|-|-|
+| 50 | none | under 0.1 s | 0.1 s, 20 MB |
+| 110 | none | under 0.1 s | 1 s, 60 MB |
+| 200 | none | 1 s | 24 s, 660 MB |
+| 200 | a fifth | under 0.1 s | 0.3 s, 20 MB |
+| 200 | all | under 0.1 s | under 0.1 s, 20 MB |
 
-The slowest isn't a limit. Five of those 48 bare innings of 110 overs took over 10 seconds and 1.2 GB.
-So did five of another 24, and two of those were stopped unfinished at 30 seconds and about 3 GB. A
-bare innings of 200 overs can take minutes, or run out of memory.
+The slowest isn't a limit. Overs that fit in many orders, as maidens do, can still make a book
+without over numbers take minutes, or run out of memory.
 
 ## What's proved, checked and tested
 The proofs start from the book once it's been read, and stop at the records before they're turned

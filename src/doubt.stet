@@ -46,3 +46,21 @@ pub fn Choice.add_rival(edit self, rival: Delivery) {
 
   @inferred = Field.all.filter(field => @inferred.has(field) or differs(field, @delivery, rival))
 }
+
+// Puts `delivery` in the place of the one that the rivals were compared with. Whatever those agreed
+// on with the old one, they agree on with the new, unless it's now marked.
+pub fn Choice.prefer(edit self, delivery: Delivery) {
+  claim @delivery == delivery
+  claim every field: Field {
+    @inferred.has(field) == ((old @inferred).has(field) or differs(field, old @delivery, delivery))
+  }
+
+  @add_rival(delivery)
+  @delivery = delivery
+}
+
+// So it doesn't matter which of the deliveries the others are compared with.
+pub proof fn agreement_is_shared(field: Field, first: Delivery, a: Delivery, b: Delivery) {
+  require not differs(field, first, a), not differs(field, first, b)
+  claim not differs(field, a, b)
+}

@@ -10,10 +10,19 @@ fn book_with(mark: Str, striker: Str, partner: Str, more: Str) -> Book {
   )
 }
 
+// The likelier come first.
 fn first_plays(book: Book) -> List<Play> {
+  (start, ledger) = (Progress.new(book), Ledger.new(book))
   var plays = List<Play>()
-  Progress.new(book).each_reading(book, 0, book.marks()[0], play => plays.push(play))
-  plays
+  start.each_reading(book, ledger, Tallies.of([0]), 0, book.marks()[0], (play, able) => {
+    if able.has(0) { plays.push(play) }
+  })
+
+  plays.sorted_by(play => start.rank(ledger, 0, play))
+}
+
+fn is_complete_after(book: Book, play: Play) -> Bool {
+  Progress.new(book).after(book.marks()[0], play).is_complete(book, Ledger.new(book), 0)
 }
 
 // What the mark can mean as the first ball of the innings.
@@ -86,10 +95,10 @@ test "an innings is complete only when nothing in the book is left over" {
     ("run out | | 0", "", false),
   )
   book = book_with(".", striker, waiting, more)
-  expect Progress.new(book).after(Mark {}, Play { bowler: 0 }).is_complete(book) == expected
+  expect is_complete_after(book, Play { bowler: 0 }) == expected
 }
 
 test "the last ball may take the last wicket" {
   book = book_with("W", "bowled | X | 0", waiting, "")
-  expect Progress.new(book).after(book.marks()[0], first_plays(book)[0]).is_complete(book)
+  expect is_complete_after(book, first_plays(book)[0])
 }

@@ -28,6 +28,8 @@ pub fn from_book(book: Book, on_long_search: fn()) -> Reconstruction {
 
 // None if the laws or the book disagree with anything that the search proposed.
 fn replay(book: Book, take choices: List<Choice>) -> Reconstruction? {
+  claim if result is some(found) { reproduces(book, found.innings) }
+
   var innings = Innings.new()
   for choice in choices {
     Delivery { before, play } = choice.delivery

@@ -1,90 +1,191 @@
-// Interleaves the bowlers' overs with the batters' scores, a delivery at a time, and backtracks
-// from each dead end. Every sequence has the same length, which is the number of marks in the book.
+// Interleaves the bowlers' overs with the batters' scores. It goes forward an over at a time to
+// find every position that can be reached, and backtracks from the end to strike out those that
+// lead nowhere. Every sequence has the same length, which is the number of marks in the book.
+import ./byes { Ledger, Tallies, Tally }
 import ./cricket { Delivery, Play, Situation }
 import ./doubt { Choice, Field }
-import ./progress { Progress, Summary }
+import ./progress { Progress }
 import ./rota { Rota, StageId, Turn }
 import ./scorebook { Book }
 
-// This many positions take a few seconds, and a few hundred megabytes.
+// This many positions take a few seconds.
 const long_search = 5_000_000
 
 // The furthest that any attempt got.
 pub data NoFit { deliveries: Int, situation: Situation }
 
-// A point between two deliveries. `turn` is the latest delivery's over, and `bowled` counts the
-// marks of that over that have been used. What can follow doesn't depend on how it was reached.
-data Position {
-  progress: Progress,
-  turn: Turn? = none,
-  bowled: Size = 0,
-  other_end: Size? = none,  // who bowled the over before, which only affects what's tried first
+// Where the sequences that have used the same marks can be, each with the tallies that it can have.
+// What can follow doesn't depend on how they got there.
+type Positions = Map<Progress, Tallies>
+
+// The start of an over, after `behind` deliveries. Only the rota's first stage has no `turn`.
+data Opening { turn: Turn?, behind: Size, positions: Positions = Map() }
+
+// A play on one ball of an over, counting from 0, by which the innings can be completed.
+data Step { ball: Size, from: Progress, tallies: Tallies, play: Play }
+
+type Search {
+  book: read Book,
+  ledger: Ledger,
+  length: Size,
+  order: Rota,
+  openings: Map<StageId, Opening>,  // each comes after all those that lead to it
 }
 
-// A hard book has millions of positions, so they're remembered in this smaller form. It's only
-// unique among those with the same number of deliveries behind them.
-data Key { stage: u32, summary: Summary }
-
-fn Position.stage(self) -> StageId { @turn?.stage else rota.start }
-
-fn Position.key(self) -> Key {
-  // Positions that shared a key would share an answer, and a fitting sequence could be missed.
-  claim result.stage == @stage() and result.summary == @progress.summary()
-
-  Key { stage: u32(@stage()), summary: @progress.summary() }
-}
-
-data Step { play: Play, to: Position }
-
-// A position on the current attempt. The last of `untried` is the step that's being followed, and
-// `fits` says that some way on from here has been found to complete the innings.
-data Frame { position: Position, untried: List<Step>, fits: Bool }
-
-// Returns the first sequence that fits. The search goes on through all the others to see where they
-// differ from it, but explores each position only once. The book has to have passed the audit.
-// `on_long_search` is called once, if that turns out to be a lot of work.
+// Returns the likeliest sequence that fits, marked wherever another differs from it. The book has
+// to have passed the audit. `on_long_search` is called once, if that turns out to be a lot of work.
 pub fn find(book: Book, on_long_search: fn()) -> List<Choice> {
-  length = book.marks().size
-  start = Position { progress: Progress.new(book) }
-  var order = Rota.new(book), positions = 0
-  var explored = List.filled(length + 1, Map<Key, Bool>())  // at each depth, whether it fits
-  var choices = List<Choice?>.filled(length, none)
-  var furthest = NoFit { deliveries: 0, situation: Situation {} }
-
-  // This is a loop and not a recursion, so that the stack doesn't limit the length of an innings.
-  var path: List<Frame> = [new_frame(book, edit order, start, is_end: length == 0)]
-  while edit path.last() is some(frame) {
-    depth = path.size - 1
-    situation = frame.position.progress.situation
-    if depth > furthest.deliveries { furthest = NoFit { deliveries: depth, situation } }
-
-    step = frame.untried.last() else {
-      explored[depth][frame.position.key()] = frame.fits
-      _ = path.pop()
-      positions += 1
-      if positions == long_search { on_long_search() }
-      continue
-    }
-
-    fits = explored[depth + 1].get(step.to.key()) else {
-      path.push(new_frame(book, edit order, step.to, is_end: depth + 1 == length))
-      continue
-    }
-
-    if fits {
-      frame.fits = true
-      note(edit choices[depth], Delivery { before: situation, play: step.play })
-    }
-
-    _ = frame.untried.pop()
+  first = Opening { turn: none, behind: 0, positions: just(Progress.new(book), 0) }
+  var search = Search {
+    book,
+    ledger: Ledger.new(book),
+    length: book.marks().size,
+    order: Rota.new(book),
+    openings: Map.of_pairs([(rota.start, first)]),
   }
 
-  if not explored[0][start.key()] { fail furthest }
-  choices.map(choice => choice else panic("a fitting sequence has every delivery"))
+  furthest = search.go_forward(on_long_search)
+  noted = search.backtrack()
+  if search.openings[rota.start].positions.is_empty() { fail furthest }
+
+  var choices = noted.map(choice => choice else panic("a fitting sequence has every delivery"))
+  for at, delivery in search.likeliest() { choices[at].prefer(delivery) }
+  choices
 }
 
-// The search backs out of the first fitting sequence before it tries anything else at the same
-// depth, so the deliveries that are noted first all belong to that one sequence.
+fn just(progress: Progress, tally: Tally) -> Positions {
+  Map.of_pairs([(progress, Tallies.of([tally]))])
+}
+
+fn add(edit positions: Positions, progress: Progress, tallies: Tallies) {
+  if not tallies.is_empty() {
+    positions.get_or_insert(progress, Tallies.new()).add_all(tallies)
+  }
+}
+
+fn has(positions: Positions, progress: Progress, tally: Tally) -> Bool {
+  positions.get(progress) is some(tallies) and tallies.has(tally)
+}
+
+// Gives each opening the positions that can be reached there.
+fn Search.go_forward(edit self, on_long_search: fn()) -> NoFit {
+  var furthest = NoFit { deliveries: 0, situation: Situation {} }, work = 0, at = 0
+  while at < @openings.size {
+    stage = @openings.key_at(at)
+    behind = @openings.value_at(at).behind
+    reached = @play_over(@openings.value_at(at))
+    for bowled, positions in reached {
+      if work < long_search <= work + positions.size { on_long_search() }
+      work += positions.size
+      if behind + bowled > furthest.deliveries and not positions.is_empty() {
+        tally = positions.value_at(0).first_from(0) else panic("a position has a tally")
+        situation = positions.key_at(0).situation_at(@ledger, tally)
+        furthest = NoFit { deliveries: behind + bowled, situation }
+      }
+    }
+
+    closing = reached[reached.size - 1]
+    if closing.is_empty() {
+      @openings.value_at(at).positions = Map()  // Most overs lead nowhere, so this saves memory.
+    } else {
+      for turn in @order.turns_after(@book, stage) {
+        edit next =
+          @openings.get_or_insert(turn.stage, Opening { turn, behind: behind + reached.size - 1 })
+        for progress, tallies in closing { add(edit next.positions, progress, tallies) }
+      }
+    }
+
+    at += 1
+  }
+
+  furthest
+}
+
+// The positions that can be reached before each of the over's deliveries, and after the last.
+fn Search.play_over(self, opening: Opening) -> List<Positions> {
+  var reached: List<Positions> = [opening.positions]
+  turn = opening.turn else return reached
+  for ball, mark in turn.marks(@book) {
+    var next = Positions()
+    for progress, tallies in reached[ball] {
+      progress.each_reading(@book, @ledger, tallies, turn.bowler, mark, (play, able) => {
+        add(edit next, progress.after(mark, play), byes.raised(able, @ledger.rise(mark, play)))
+      })
+    }
+
+    reached.push(next)
+  }
+
+  reached
+}
+
+// Leaves each opening just the positions from which the innings can be completed, and compares all
+// the deliveries that lead on from them.
+fn Search.backtrack(edit self) -> List<Choice?> {
+  var noted = List<Choice?>.filled(@length, none)
+  for at in reverse 0..@openings.size {
+    if @openings.value_at(at).positions.is_empty() { continue }
+    turns = @order.turns_after(@book, @openings.key_at(at))
+    opening = @openings.value_at(at)
+    fitting = @strike_out(opening, turns, step => {
+      edit choice = noted[opening.behind + step.ball]
+      for tally in step.tallies.iter() {
+        before = step.from.situation_at(@ledger, tally)
+        note(edit choice, Delivery { before, play: step.play })
+
+        // The other tallies can only differ in the score.
+        if choice is some(kept) and kept.inferred.has(:score) { break }
+      }
+    })
+
+    @openings.value_at(at).positions = fitting
+  }
+
+  noted
+}
+
+// Returns those of the opening's positions from which the innings can be completed. The openings of
+// `turns`, which can follow it, have to have been through this already. `visit` is passed each step
+// that's on the way.
+fn Search.strike_out(self, opening: Opening, turns: [Turn], visit: fn(Step)) -> Positions {
+  is_last = opening.behind + (opening.turn?.marks(@book).size else 0) == @length
+  var fitting = Positions()
+  for turn in turns {
+    for progress, tallies in @openings[turn.stage].positions {
+      add(edit fitting, progress, tallies)
+    }
+  }
+
+  if fitting.is_empty() and not is_last { return fitting }
+
+  reached = @play_over(opening)
+  if is_last {
+    for progress, tallies in reached[reached.size - 1] {
+      complete = byes.only(tallies, tally => progress.is_complete(@book, @ledger, tally))
+      add(edit fitting, progress, complete)
+    }
+  }
+
+  turn = opening.turn else return fitting
+  for ball, mark in reverse turn.marks(@book) {
+    var earlier = Positions()
+    for progress, tallies in reached[ball] {
+      progress.each_reading(@book, @ledger, tallies, turn.bowler, mark, (play, able) => {
+        goal = fitting.get(progress.after(mark, play)) else return
+        rise = @ledger.rise(mark, play)
+        leading = byes.only(able, tally => goal.has(tally + rise))
+        if leading.is_empty() { return }
+        add(edit earlier, progress, leading)
+        visit(Step { ball, from: progress, tallies: leading, play })
+      })
+    }
+
+    fitting = earlier
+  }
+
+  fitting
+}
+
 fn note(edit choice: Choice?, delivery: Delivery) {
   // The first delivery to be noted is kept, and each later one marks just where it differs.
   claim choice?.delivery == ((old choice)?.delivery else delivery)
@@ -99,37 +200,34 @@ fn note(edit choice: Choice?, delivery: Delivery) {
   if edit choice is some(first) { first.add_rival(delivery) } else { choice = Choice.new(delivery) }
 }
 
-fn new_frame(book: Book, edit order: Rota, position: Position, is_end: Bool) -> Frame {
-  Frame {
-    position,
-    untried: steps_from(book, edit order, position),
-    fits: is_end and position.progress.is_complete(book),
-  }
-}
-
-// The first to be tried comes last.
-fn steps_from(book: Book, edit order: Rota, from: Position) -> List<Step> {
-  var steps = List<Step>()
-  if from.turn is some(turn) and from.bowled < turn.marks(book).size {
-    add_steps(edit steps, book, from, turn)
-  } else {
+// Follows the likeliest of the turns and plays that are left after backtracking.
+fn Search.likeliest(edit self) -> List<Delivery> {
+  var deliveries = List<Delivery>(), progress = Progress.new(@book), tally: Tally = 0
+  var latest: Turn? = none, other_end: Size? = none
+  while deliveries.size < @length {
     // Bowlers work in spells, so the likeliest is whoever bowled last from this end.
-    var turns = order.turns_after(book, from.stage())
-    turns.sort_by(turn => from.other_end != turn.bowler)
-    for turn in turns {
-      opening = Position { progress: from.progress, turn, other_end: from.turn?.bowler }
-      add_steps(edit steps, book, opening, turn)
+    turn = @order.turns_after(@book, latest?.stage else rota.start)
+        .filter(each => has(@openings[each.stage].positions, progress, tally))
+        .min_by(each => other_end != each.bowler)
+      else panic("a fitting position has a way on")
+    (latest, other_end) = (turn, latest?.bowler)
+
+    var steps = List<Step>()
+    opening = Opening { turn, behind: deliveries.size, positions: just(progress, tally) }
+    turns = @order.turns_after(@book, turn.stage)
+    _ = @strike_out(opening, turns, step => steps.push(step))
+
+    for ball, mark in turn.marks(@book) {
+      play = steps
+          .filter(step => step.ball == ball and step.from == progress and step.tallies.has(tally))
+          .map(step => step.play)
+          .min_by(each => progress.rank(@ledger, tally, each))
+        else panic("a fitting position has a way on")
+      deliveries.push(Delivery { before: progress.situation_at(@ledger, tally), play })
+      progress = progress.after(mark, play)
+      tally += @ledger.rise(mark, play)
     }
   }
 
-  steps.reverse()
-  steps
-}
-
-fn add_steps(edit steps: List<Step>, book: Book, from: Position, turn: Turn) {
-  mark = turn.marks(book)[from.bowled]
-  from.progress.each_reading(book, turn.bowler, mark, play => {
-    to = Position { ..from, progress: from.progress.after(mark, play), bowled: from.bowled + 1 }
-    steps.push(Step { play, to })
-  })
+  deliveries
 }

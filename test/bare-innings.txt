@@ -1,5 +1,5 @@
-# A made-up first-class innings that's hard to search: no over is numbered, no fall of wicket is
-# given, and most of the byes are unmarked.
+# A made-up first-class innings: no over is numbered, no fall of wicket is given, and most of the
+# byes are unmarked.
 batter Batter 0 | stumped | Bowler 1 | 0
 batter Batter 1 | run out |  | 39
   1 1 1 1 1 1 4 2 3 1 1 1 1 1 1 4 1 6 1 4 2

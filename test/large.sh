@@ -8,12 +8,25 @@ book=$(dirname "$0")/bare-innings.txt
 "$PROGRAM" "$book" > out 2> err
 [ "$(count_records)" = 637 ]
 grep -qF "$(sed -n 's|^total \(.*\)/\(.*\)|"total": {"runs":\1,"wickets":\2}|p' "$book")" out
-[ "$(grep -c 'still searching' err)" = 1 ]
+[ ! -s err ]
 
 # Unmarked byes mustn't multiply the work. The time limit only stops a search that has run away.
 timeout 30 "$PROGRAM" "$(dirname "$0")/two-day-innings.txt" > out 2> err
 [ "$(count_records)" = 1047 ]
 [ ! -s err ]
+
+# Thirty maidens and four run outs fit together in so many ways that the search says it's long, once.
+awk 'BEGIN {
+  for (n = 1; n <= 6; n++) print "batter " n " | " (n <= 4 ? "run out" : "not out") " | | 0"
+  for (n = 1; n <= 5; n++) {
+    print "bowler " n " | 6-6-0-0"
+    for (i = 0; i < 6; i++) print "  . . . . . ."
+  }
+  print "total 0/4"
+}' > maidens
+"$PROGRAM" maidens > out 2> err
+[ "$(count_records)" = 180 ]
+[ "$(grep -c 'still searching' err)" = 1 ]
 
 # An innings far longer than any that's been played mustn't run out of stack. Every ball is a
 # single, so nothing is in doubt.

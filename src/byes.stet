@@ -1,0 +1,151 @@
+// The byes and leg byes that no mark shows. Nearly any dot could hide one, so sequences that agree
+// in all else differ in how many they've placed, in hundreds of ways in a long innings. The search
+// follows all those ways at once, as a set of tallies.
+import bitset { BitSet }
+import ./cricket { Credit, Play, Runs }
+import ./scorebook { Book, Mark }
+
+// How many hidden byes and how many hidden leg byes have been placed, as one number.
+pub type Tally = Size
+pub type Tallies = BitSet
+
+// How many marked ones have been bowled.
+pub data Marked { byes: Size = 0, leg_byes: Size = 0 }
+
+pub fn Marked.after(self, mark: Mark) -> Marked {
+  Marked {
+    byes: @byes + Int(mark.credit == :byes),
+    leg_byes: @leg_byes + Int(mark.credit == :leg_byes),
+  }
+}
+
+// The book's two lists, arranged for looking up by tally.
+pub type Ledger { byes: Column, leg_byes: Column, valid_balls: Int }
+
+data Column {
+  credit: Credit,
+  listed: List<Runs>,
+  hidden: Size,       // how many of those no mark shows
+  stride: Size,       // what placing one adds to a tally
+  totals: List<Int>,  // the runs from the first so many
+  // After so many marked ones, the tallies that could hide each score next.
+  can_hide: List<Map<Runs, Tallies>> = [],
+}
+
+// The book has to list every bye that it marks, as the audit checks.
+pub fn Ledger.new(book: Book) -> Ledger {
+  marks = book.marks()
+  var leg_byes = Column.new(marks, :leg_byes, book.leg_byes, stride: 1)
+  var byes = Column.new(marks, :byes, book.byes, stride: leg_byes.hidden + 1)
+  tally_count = (byes.hidden + 1) * (leg_byes.hidden + 1)
+  byes.index(tally_count)
+  leg_byes.index(tally_count)
+  Ledger { byes, leg_byes, valid_balls: marks.count(mark => mark.call == :fair) }
+}
+
+fn Column.new(marks: [Mark], credit: Credit, listed: [Runs], stride: Size) -> Column {
+  var totals: List<Int> = [0]
+  for at, runs in listed { totals.push(totals[at] + runs) }
+  hidden = listed.size - marks.count(mark => mark.credit == credit)
+  Column { credit, listed, hidden, stride, totals }
+}
+
+fn Column.index(edit self, tally_count: Int) {
+  for marked in 0..=@listed.size - @hidden {
+    var by_runs = Map<Runs, Tallies>()
+    for tally in 0..tally_count {
+      if @placed(tally) == @hidden { continue }
+      by_runs.get_or_insert(@listed[marked + @placed(tally)], Tallies.new()).add(tally)
+    }
+
+    @can_hide.push(by_runs)
+  }
+}
+
+fn Column.placed(self, tally: Tally) -> Size { tally / @stride % (@hidden + 1) }
+
+fn Ledger.column(self, credit: Credit) -> read Column {
+  match credit {
+    :byes => @byes
+    :leg_byes => @leg_byes
+    :bat | :call => panic("only byes and leg byes have a list")
+  }
+}
+
+fn Marked.count(self, credit: Credit) -> Size {
+  match credit {
+    :byes => @byes
+    :leg_byes => @leg_byes
+    :bat | :call => panic("only byes and leg byes have a list")
+  }
+}
+
+// How far a sequence has got down one list.
+fn Column.used(self, marked: Marked, tally: Tally) -> Size {
+  marked.count(@credit) + @placed(tally)
+}
+
+// The tally of a sequence that has placed them all.
+pub fn Ledger.final_tally(self) -> Tally { @byes.hidden * @byes.stride + @leg_byes.hidden }
+
+// The runs that have come from byes and leg byes.
+pub fn Ledger.runs(self, marked: Marked, tally: Tally) -> Int {
+  @byes.totals[@byes.used(marked, tally)] + @leg_byes.totals[@leg_byes.used(marked, tally)]
+}
+
+// The score that comes next in one list.
+pub fn Ledger.next(self, credit: Credit, marked: Marked, tally: Tally) -> Runs? {
+  column = @column(credit)
+  column.listed.get(column.used(marked, tally))
+}
+
+// Passes `visit` each score that a dot could hide, with those of `tallies` that have it next.
+pub fn Ledger.each_hidden(
+  self,
+  marked: Marked,
+  tallies: Tallies,
+  visit: fn(Runs, Credit, Tallies),
+) {
+  for credit in [Credit.byes, Credit.leg_byes] {
+    for runs, able in @column(credit).can_hide[marked.count(credit)] {
+      if not tallies.has_any(able) { continue }
+      var both = copy tallies
+      both.retain_all(able)
+      visit(runs, credit, both)
+    }
+  }
+}
+
+// What `play` adds to a tally.
+pub fn Ledger.rise(self, mark: Mark, play: Play) -> Size {
+  is_hidden = mark.credit is none and play.credit is :byes | :leg_byes
+  if is_hidden { @column(play.credit).stride } else { 0 }
+}
+
+// Whether the next of these would have come by now, if they were spread evenly.
+pub fn Ledger.is_due(self, credit: Credit, marked: Marked, tally: Tally, valid_balls: Int) -> Bool {
+  column = @column(credit)
+  valid_balls >= (column.used(marked, tally) + 1) * (@valid_balls / (column.listed.size + 1))
+}
+
+pub fn only(tallies: Tallies, keep: fn(Tally) -> Bool) -> Tallies {
+  var kept = copy tallies
+  for tally in tallies.iter() {
+    if not keep(tally) { kept.remove(tally) }
+  }
+
+  kept
+}
+
+// Adds `rise` to every tally, 64 at a time.
+pub fn raised(tallies: Tallies, rise: Size) -> Tallies {
+  words = tallies.key()
+  (whole, part) = (rise / 64, rise % 64)
+  var moved = List.filled(words.size + whole + 1, u64(0))
+  for at, word in words {
+    moved[at + whole] |= word <<% part
+    if part > 0 { moved[at + whole + 1] = word >> (64 - part) }
+  }
+
+  Tallies.of_words(moved)
+}

@@ -1,0 +1,30 @@
+import ./parse
+
+test "raising a set of tallies raises each of them" (tallies: List<u8>, rise: u8) {
+  expect raised(Tallies.of(tallies.map(tally => Size(tally))), rise).list()
+    == Tallies.of(tallies.map(tally => Size(Int(tally) + rise))).list()
+}
+
+// Each score that could be hidden next, with the tally that hiding it leads to.
+fn hidden_next(ledger: Ledger, marked: Marked, tally: Tally) -> List<(Text, Tally)> {
+  var found = List<(Text, Tally)>()
+  ledger.each_hidden(marked, Tallies.of([tally]), (runs, credit, _) => {
+    rise = ledger.rise(Mark {}, Play { bowler: 0, runs, credit })
+    found.push(("{runs} {credit.name}", tally + rise))
+  })
+
+  found
+}
+
+test "hidden byes come in the book's order, after any marked ones, and leave room for the rest" {
+  book = parse.book(
+    "batter A | not out | | 0\nbatter B | not out | | 0\nbowler X | 0.1-0-0-0\n  b2\n"
+      + "byes 4 2 3\nleg-byes 1\ntotal 10/0"
+  )
+  ledger = Ledger.new(book)
+  expect hidden_next(ledger, Marked {}, 0) == [("4 byes", 2), ("1 leg_byes", 1)]
+  expect hidden_next(ledger, Marked {}, 4) == [("1 leg_byes", 5)]
+  expect hidden_next(ledger, Marked { byes: 1 }, 3) == [("3 byes", 5)]
+  expect hidden_next(ledger, Marked { byes: 1 }, ledger.final_tally()).is_empty()
+  expect ledger.runs(Marked { byes: 1 }, 3) == 7
+}
