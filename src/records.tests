@@ -1,4 +1,5 @@
 import random { Rng }
+import ./byes
 import ./model
 import ./parse
 import ./scorer { Conditions, Page }
@@ -179,6 +180,35 @@ test "an innings of 50 overs is marked just as the model has it" {
   }
 
   expect_as_modeled(made_up_page(edit rng, conditions, each(0.5, 1.0)))
+}
+
+test "a miscopied innings of 50 overs is marked, or refused, just as the model has it" {
+  set_time_limit(120s)
+  var rng = random.new(each(0..8))
+  conditions = Conditions {
+    deliveries: 310,
+    side: 11,
+    bowlers: 6,
+    dots: 0.55,
+    wicket: 30,
+    extra: 35,
+  }
+
+  var page = made_up_page(edit rng, conditions, 0.7)
+  miscopy(edit page, edit rng)
+  expect_as_modeled(page)
+}
+
+test "an innings that's full of unmarked byes is marked, or refused, just as the model has it" {
+  set_time_limit(120s)
+  var rng = random.new(each(0..6))
+  conditions = Conditions { deliveries: 110, side: 11, bowlers: 3, dots: 0.1, wicket: 30, extra: 2 }
+  var page = made_up_page(edit rng, conditions, 0.7)
+  if each(false, true) { miscopy(edit page, edit rng) }
+
+  // The tallies go past a bit set's first word.
+  expect byes.Ledger.new(parse.book(page.text())).final_tally() >= 64
+  expect_as_modeled(page)
 }
 
 test "an innings of 100 overs is marked just as the model has it" {
