@@ -60,7 +60,11 @@ fn main() -> u8 {
   claim never uses Stdout except [print_report, cli.read, cli.report]
   claim print_report.calls.size <= 1
   claim before print_report(report) {
-    any read_book(_) returned book { records.report(book, _) returned report }
+    any read_book(_) returned book {
+      any reconstruct.from_book(checked, _) returned found {
+        checked == book and records.report(book, found) returned report
+      }
+    }
   }
 
   options = cli.read<Options>("scorebook") catch e { return cli.report(e) }
