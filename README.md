@@ -55,6 +55,10 @@ error says which line doesn't add up, or how far the best attempt got.
 
 A run out or a retirement has no mark, and may come on any ball that isn't a `W`.
 
+**Some rare events can't be written down,** and a book that had one may be accepted with wrong
+records that aren't marked as inferred. They are two batters leaving between the same two balls,
+penalty runs, a short run, and an over of five balls.
+
 ## The records
 [examples/village.json](examples/village.json) is the whole output for that book. It has the `total`,
 the `deliveries`, and the `inferred_stretches`. This is one delivery:
@@ -98,8 +102,8 @@ into JSON. [src/promises.stet](src/promises.stet) states the rules from the reco
   happen. The next batter in the order takes the place of one who leaves, and goes to the other end
   just if the two had crossed. Whether they had is the search's choice.
 - Each record's score is that of the records before it.
-- Comparing the chosen delivery with a rival marks exactly the fields in which their records would
-  differ, and a record can't differ in any other way. Finding the rivals is only tested.
+- Comparing two rival deliveries marks exactly the fields in which their records would differ, and a
+  record can't differ in any other way. Finding the rivals is only tested.
 
 **Checked on every run.** The search's sequence is played afresh before anything is printed, and the
 command panics if any of these is false. It's proved that no records are printed without that check.
@@ -117,9 +121,9 @@ Only the chosen sequence is checked, and not its rivals.
 **Only tested:**
 - That every guess is marked and nothing else is, and that a book is refused only if nothing fits.
   The search is compared with a model that lists every possible match, on 600 books of up to 32
-  deliveries. A second model, which has to agree with the first, covers 212 innings of up to about
-  20 overs with a side of eleven, eight of 50 overs and four of 100. Books that may not fit are only
-  tried up to about 20 overs. The models and the search share our reading of the Laws.
+  deliveries. A second model, which has to agree with the first, covers 224 innings of up to about
+  20 overs with a side of eleven, sixteen of 50 overs and four of 100. Books that may not fit are
+  only tried up to 50 overs. The models and the search share our reading of the Laws.
 - Reading the book, apart from a proof that no two batters or two bowlers share a name.
 - The JSON text, the stretches, the messages and the exit codes.
 
