@@ -55,9 +55,21 @@ error says which line doesn't add up, or how far the best attempt got.
 
 A run out or a retirement has no mark, and may come on any ball that isn't a `W`.
 
-**Some rare events can't be written down,** and a book that had one may be accepted with wrong
-records that aren't marked as inferred. They are two batters leaving between the same two balls,
-penalty runs, a short run, and an over of five balls.
+## Limits
+- **The formats** of the book and the records are this command's own, and it reads and writes no others.
+- **Wides and no-balls follow today's Laws.** Each costs one run on top of any that are taken, and is
+  charged to the bowler. A book from before 2000 may not add up until it's adjusted.
+- **The listed order is trusted,** of both batters and bowlers, and is never marked as inferred. A book
+  with the openers the wrong way round is usually refused, but may be accepted with wrong records.
+- **The search has no limit** on time or memory. See "Time and memory" below.
+- **Some rare events can't be written down.** A book with an over of seven balls, an over that two
+  bowlers shared, "hit the ball twice", "handled the ball" or "timed out" is refused. A book with one
+  of these may be refused, or **accepted with wrong records that aren't marked as inferred:**
+  - a short run
+  - an over of five balls, which is put last if it fits there
+  - a batter who leaves without being at the crease for a ball
+  - two batters leaving between the same two balls
+  - penalty runs
 
 ## The records
 [examples/village.json](examples/village.json) is the whole output for that book. It has the `total`,
