@@ -3,6 +3,7 @@ import server/scenarios { CommandResult, run_command, start_command }
 
 const village: Str = embed "../examples/village.txt"
 const village_json: Str = embed "../examples/village.json"
+const cases = embed "../test/cases/"
 
 fn with_tool(scene: fn()) {
   scenarios.run(main, autostart: false, files: [("village.txt", village)], scene)
@@ -17,6 +18,35 @@ test "a book is read from a file or from standard input" with scenarios {
     expect run_command("village.txt") == CommandResult { stdout: village_json }
     expect run_command("", input: village) == CommandResult { stdout: village_json }
     expect run_command("-", input: village) == CommandResult { stdout: village_json }
+  })
+}
+
+test "each book in test/cases gives the JSON that's beside it" with scenarios {
+  (name, book) = cases[each(0..cases.size)]
+  stem = name.strip_suffix(".txt") else return
+  (_, printed) = cases.first_where(((other, _)) => other == "{stem}.json") else panic("no JSON")
+  with_tool(() => {
+    expect run_command("", input: book.utf8_lossy())
+      == CommandResult { stdout: printed.utf8_lossy() }
+  })
+}
+
+test "two dismissals on one ball don't fit" with scenarios {
+  book = """
+    batter Ames | bowled | Khan | 0 | fell at 0
+    batter Birch | run out |  | 0 | fell at 0
+    batter Cole | not out |  | 4
+      4
+    batter Dunn | not out |  | 0
+    bowler Khan | 0.2-0-4-1
+      W 4
+    total 4/2
+    """
+  with_tool(() => {
+    expect run_command("", input: book) == refusal(1, [
+      "no sequence of deliveries fits the book: the best attempt bowls every ball, "
+        + "but leaves a batter, a score, a dismissal or a bye unused",
+    ])
   })
 }
 

@@ -58,6 +58,20 @@ test "who faces after a catch is in doubt if the batters may have crossed" {
   expect inferred(text + "\ncatches never-cross") == ["", ""]
 }
 
+test "a batter may have retired just as the other was bowled, or after any later ball" {
+  text = """
+    batter Ames  | bowled      | Khan | 0
+    batter Birch | retired out |      | 0
+    batter Cole  | not out     |      | 4
+      4
+    batter Dunn  | not out     |      | 0
+    bowler Khan  | 0.3-0-4-1
+      W . 4
+    total 4/2
+    """
+  expect inferred(text) == ["out", "score non_striker out", "score non_striker out"]
+}
+
 test "two maidens that could change places put only the bowler in doubt" {
   maiden = "  . . . . . .\n"
   text = "batter A | not out | | 0\nbatter B | not out | | 0\ntotal 0/0\n"

@@ -1,0 +1,9 @@
+{
+  "total": {"runs":9,"wickets":1},
+  "deliveries": [
+    {"number":1,"over":1,"ball":1,"score":{"runs":0,"wickets":0},"bowler":"Khan","striker":"Ames","non_striker":"Birch","call":"fair","bat_runs":2,"extras":{"wides":0,"no_balls":0,"byes":0,"leg_byes":0},"out":{"batter":"Birch","how":"run_out"},"also_out":{"batter":"Ames","how":"retired"},"inferred":[]},
+    {"number":2,"over":1,"ball":2,"score":{"runs":2,"wickets":1},"bowler":"Khan","striker":"Cole","non_striker":"Dunn","call":"fair","bat_runs":1,"extras":{"wides":0,"no_balls":0,"byes":0,"leg_byes":0},"out":null,"inferred":[]},
+    {"number":3,"over":1,"ball":3,"score":{"runs":3,"wickets":1},"bowler":"Khan","striker":"Dunn","non_striker":"Cole","call":"fair","bat_runs":6,"extras":{"wides":0,"no_balls":0,"byes":0,"leg_byes":0},"out":null,"inferred":[]}
+  ],
+  "inferred_stretches": []
+}
