@@ -37,7 +37,10 @@ fn next_balls(given: Page, by_mark: Map<Text, List<Ball>>, game: Match) -> List<
     mark = next_mark(given, game, bowler) else continue
     for kind in by_mark[mark] {
       if kind.how == "" or kind.how == given.batters[game.batter(kind.is_striker_out)].how {
-        balls.push(Ball { ..kind, bowler })
+        partner = given.batters[game.batter(not kind.is_striker_out)]
+        if kind.partner_how == "" or kind.partner_how == partner.how {
+          balls.push(Ball { ..kind, bowler })
+        }
       }
     }
   }
@@ -113,7 +116,8 @@ fn omit_as_in(given: Page, edit written: Page) {
 // Every ball that could be in the match, by how it's marked.
 fn balls_by_mark(given: Page) -> Map<Text, List<Ball>> {
   var exits: List<Ball> = [Ball {}]
-  for how in Set.of(given.batters.map(line => line.how)) {
+  hows = Set.of(given.batters.map(line => line.how))
+  for how in hows {
     if how == "not out" { continue }
     for (is_striker_out, has_crossed) in [
       (true, true),
@@ -122,6 +126,9 @@ fn balls_by_mark(given: Page) -> Map<Text, List<Ball>> {
       (false, false),
     ] {
       exits.push(Ball { how, is_striker_out, has_crossed })
+      for partner_how in hows.filter(scorer.is_retirement) {
+        exits.push(Ball { how, is_striker_out, has_crossed, partner_how })
+      }
     }
   }
 

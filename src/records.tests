@@ -91,7 +91,11 @@ test "the records are a fitting sequence, marked just where the model's sequence
   var page = scorer.play(edit rng, conditions).page
   page.forget(edit rng, 0.8)
   if each(false, true) { miscopy(edit page, edit rng) }
+  expect_as_listed(page)
+}
 
+// Compares the records with the model that lists every sequence.
+fn expect_as_listed(page: Page) {
   fits = model.all_fits(page)
   expect_links_of(fits, model.fitting_links(page))
   if fits.is_empty() {
@@ -150,6 +154,47 @@ test "a whole side's short innings is marked, or refused, just as the model has 
   var page = made_up_page(edit rng, conditions, each(0.5, 1.0))
   if each(false, true) { miscopy(edit page, edit rng) }
   expect_as_modeled(page)
+}
+
+// Plays an innings. Its book has to be accepted, with nothing false left unmarked, and both the
+// book and a miscopied one have to come out as `compare` expects.
+fn try_innings<E>(seed: Int, conditions: Conditions, forgotten: F64, compare: fn(Page) fails E) {
+  var rng = random.new(seed)
+  var played = scorer.play(edit rng, conditions)
+  played.page.forget(edit rng, forgotten)
+  expect_true_unless_marked(convert(played.page), played.rows)
+  compare(played.page)
+  miscopy(edit played.page, edit rng)
+  compare(played.page)
+}
+
+test "a few balls in which batters leave together are marked just where the sequences differ" {
+  conditions = Conditions {
+    deliveries: 8,
+    side: each(2, 3, 4, 6),
+    bowlers: 2,
+    dots: 0.5,
+    wicket: 3,
+    extra: 5,
+    together: 2,
+  }
+
+  try_innings(each(0..40), conditions, 0.7, expect_as_listed)
+}
+
+test "a whole side whose batters often leave together is marked just as the model has it" {
+  set_time_limit(120s)
+  conditions = Conditions {
+    deliveries: 100,
+    side: 11,
+    bowlers: 5,
+    dots: 0.45,
+    wicket: 10,
+    extra: 15,
+    together: 2,
+  }
+
+  try_innings(each(0..15), conditions, each(0.3, 1.0), expect_as_modeled)
 }
 
 test "a quiet innings, whose overs fit in many orders, is marked just as the model has it" {

@@ -4,7 +4,8 @@
 import random { Rng }
 
 // One ball as it really happened. `call` is "", "wd" or "nb", and `kind` is "bat", "extra", "b" or
-// "lb". `is_shown` says that the scorer marks its byes in the bowler's analysis.
+// "lb". `is_shown` says that the scorer marks its byes in the bowler's analysis. `partner_how` is
+// how the other batter retired, if both left.
 pub data Ball {
   bowler: Int = 0,
   call: Text = "",
@@ -14,6 +15,7 @@ pub data Ball {
   how: Text = "",
   is_striker_out: Bool = true,
   has_crossed: Bool = false,
+  partner_how: Text = "",
 }
 
 pub data Line {
@@ -57,13 +59,18 @@ fn is_bowlers(how: Str) -> Bool {
   how is "bowled" | "caught" | "lbw" | "stumped" | "hit wicket"
 }
 
+pub fn is_retirement(how: Str) -> Bool { how is "retired" | "retired out" }
+
 pub fn Ball.is_possible(self, may_cross: Bool) -> Bool {
   is_byes = @kind is "b" | "lb"
   if @runs == 0 and @kind != "bat" { return false }
   if @runs > 0 and @call == "wd" and @kind != "extra" { return false }
   if @call == "" and @kind == "extra" { return false }
   if @is_shown and not is_byes { return false }
-  if @has_crossed and @how is not "run out" | "obstructing the field" {
+  if @partner_how != "" {
+    // Two new batters may take either end.
+    if @how == "" or not is_retirement(@partner_how) { return false }
+  } else if @has_crossed and @how is not "run out" | "obstructing the field" {
     if @how != "caught" or not may_cross { return false }
   }
 
@@ -91,6 +98,14 @@ pub fn Match.batter(self, is_striker: Bool) -> Int {
   @ends[if is_striker { @facing } else { 1 - @facing }]
 }
 
+// Each batter who leaves after the ball, and how.
+fn Match.leavers(self, ball: Ball) -> List<(Int, Text)> {
+  [
+    (@batter(ball.is_striker_out), ball.how),
+    (@batter(not ball.is_striker_out), ball.partner_how),
+  ].filter(((_, how)) => how != "")
+}
+
 // The values of the ball's record, in the order of its fields.
 pub fn Match.row(self, ball: Ball) -> List<Text> {
   taken = if ball.kind == "extra" { ball.runs } else { 0 }
@@ -114,7 +129,10 @@ pub fn Match.row(self, ball: Ball) -> List<Text> {
     },
     "{if ball.kind == "bat" { ball.runs } else { 0 }}",
     "{extras}",
-    if ball.how == "" { "" } else { "Batter {@batter(ball.is_striker_out)} {ball.how}" },
+    @leavers(ball)
+      .sorted_by(((batter, how)) => (is_retirement(how), batter))
+      .map(((batter, how)) => "Batter {batter} {how}")
+      .join(" and "),
   ]
 }
 
@@ -134,9 +152,9 @@ pub fn Match.bowl(edit self, ball: Ball) {
   box.runs += penalty + if ball.kind is "b" | "lb" { 0 } else { ball.runs }
   box.wickets += Int(is_bowlers(ball.how))
 
-  victim = @batter(ball.is_striker_out)
+  leavers = @leavers(ball)
   for _ in 0..ball.runs + Int(ball.has_crossed) { @ends.swap(0, 1) }
-  if ball.how != "" { @dismiss(victim, ball) }
+  for (victim, how) in leavers { @dismiss(victim, how, ball.bowler) }
 
   @last_bowler = ball.bowler
   @balls += 1 - penalty
@@ -144,12 +162,12 @@ pub fn Match.bowl(edit self, ball: Ball) {
   if @balls == 6 { (@over, @balls, @facing) = (@over + 1, 0, 1 - @facing) }
 }
 
-fn Match.dismiss(edit self, victim: Int, ball: Ball) {
-  if ball.how != "retired" { @page.wickets += 1 }
+fn Match.dismiss(edit self, victim: Int, how: Str, bowler: Int) {
+  if how != "retired" { @page.wickets += 1 }
   edit line = @page.batters[victim]
-  line.how = ball.how
+  line.how = how
   line.fell_at = @page.runs
-  if is_bowlers(ball.how) { line.bowler = ball.bowler }
+  if is_bowlers(how) { line.bowler = bowler }
 
   @is_all_out = @page.batters.size == @side
   if @is_all_out { return }
@@ -185,8 +203,17 @@ pub fn Page.text(self) -> Text {
 
 fn spaced(numbers: [Int]) -> Text { numbers.map(number => "{number}").join(" ") }
 
-// The odds are one in so many balls.
-pub data Conditions { deliveries: Int, side: Int, bowlers: Int, dots: F64, wicket: Int, extra: Int }
+// The odds are one in so many balls. `together` is the odds that the other batter retires as one
+// leaves, if that ever happens.
+pub data Conditions {
+  deliveries: Int,
+  side: Int,
+  bowlers: Int,
+  dots: F64,
+  wicket: Int,
+  extra: Int,
+  together: Int? = none,
+}
 
 // A finished innings, and the true record of each ball.
 pub data Played { page: Page, rows: List<List<Text>> }
@@ -227,6 +254,9 @@ fn random_ball(edit rng: Rng, conditions: Conditions) -> Ball {
     ball.how = hows[rng.below(hows.size)]
     ball.is_striker_out = rng.chance(0.8)
     ball.has_crossed = rng.chance(0.3)
+    if conditions.together is some(odds) and rng.below(odds) == 0 {
+      ball.partner_how = if rng.chance(0.5) { "retired" } else { "retired out" }
+    }
   }
 
   ball
