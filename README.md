@@ -53,7 +53,9 @@ error says which line doesn't add up, or how far the best attempt got.
 | `wd`, `wd+2` | A wide, and any runs on top of its penalty. |
 | `nb`, `nb+4`, `nb+b1` | A no-ball. `nb` may hide byes, and the 4 may be off the bat or extras. |
 
-A run out or a retirement has no mark, and may come on any ball that isn't a `W`.
+A run out or a retirement has no mark, and may come on any ball that isn't a `W`. Both batters may
+leave after one ball, even a `W`, if at least one of them is `retired` or `retired out`. Both then fell
+at the score after that ball, and the next two may take either end, even with `catches never-cross`.
 
 ## Limits
 - **The formats** of the book and the records are this command's own, and it reads and writes no others.
@@ -68,7 +70,6 @@ A run out or a retirement has no mark, and may come on any ball that isn't a `W`
   - a short run
   - an over of five balls, which is put last if it fits there
   - a batter who leaves without being at the crease for a ball
-  - two batters leaving between the same two balls
   - penalty runs
 
 ## The records
@@ -82,6 +83,9 @@ the `deliveries`, and the `inferred_stretches`. This is one delivery:
 
 - `score` is the score before the ball, so a replay can start from any record.
 - `over` and `ball` count from 1. If `call` is `wide` or `no_ball`, the next record repeats them.
+- If both batters left, `also_out` comes straight after `out`, in the same shape. No other record has
+  that key. `out` names the one who didn't retire or, if both did, the earlier in the batting order. A
+  doubt about either is marked as `out`.
 - `inferred` names the fields that some other fitting sequence has differently. Here, Birch could
   have been run out a ball earlier. A field that isn't named is the same in every fitting sequence.
 - A stretch, such as `{"first":18,"last":19,"inferred":["score","striker","out"]}`, is an unbroken

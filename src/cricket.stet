@@ -28,12 +28,19 @@ pub table How | words: Str              | is_wicket: Bool | is_bowlers: Bool {
   retired     | "retired"               | false           | false
 }
 
+pub fn How.is_retirement(self) -> Bool { self is :retired | :retired_out }
+
 // The batters' roles as the ball is bowled.
 pub type Role = striker | non_striker
 
-// `has_crossed` says that the batters had passed each other on a run that didn't count, so the
-// new batter goes to the other end.
-pub data Exit { who: Role, how: How, has_crossed: Bool = false }
+pub fn Role.other(self) -> Role {
+  if self == :striker { :non_striker } else { :striker }
+}
+
+// `has_crossed` says that the new batter goes to the other end, as when the batters had passed each
+// other on a run that didn't count. `partner` is how the other batter retired, if both leave. The
+// second new batter then takes the end that's left.
+pub data Exit { who: Role, how: How, has_crossed: Bool = false, partner: How? = none }
 
 // What happens on one delivery. `runs` leaves out the penalty for a wide or a no-ball.
 pub data Play {
@@ -65,7 +72,10 @@ pub fn Play.extras(self) -> Extras {
   }
 }
 
-pub fn Play.takes_wicket(self) -> Bool { @exit is some(exit) and exit.how.is_wicket }
+pub fn Play.wickets(self) -> Int {
+  exit = @exit else return 0
+  Int(exit.how.is_wicket) + Int(exit.partner is some(how) and how.is_wicket)
+}
 
 // The state of the innings between two deliveries.
 pub data Situation {
@@ -96,9 +106,10 @@ pub fn Situation.after(self, play: Play) -> Situation {
 
   var striker = @striker, non_striker = @non_striker
   if play.exit is some(exit) {
+    partner = if exit.partner is none { @batter(exit.who.other()) } else { @next_batter() + 1 }
     match exit.who {
-      :striker => striker = @next_batter()
-      :non_striker => non_striker = @next_batter()
+      :striker => (striker, non_striker) = (@next_batter(), partner)
+      :non_striker => (striker, non_striker) = (partner, @next_batter())
     }
 
     if exit.has_crossed { swap(edit striker, edit non_striker) }
@@ -112,7 +123,7 @@ pub fn Situation.after(self, play: Play) -> Situation {
   Situation {
     valid_balls: @valid_balls + Int(is_valid),
     runs: @runs + play.team_runs(),
-    wickets: @wickets + Int(play.takes_wicket()),
+    wickets: @wickets + play.wickets(),
     striker,
     non_striker,
   }
@@ -120,11 +131,12 @@ pub fn Situation.after(self, play: Play) -> Situation {
 
 // Who is at which end after a ball. Odd runs pass the strike to the other batter, and so do the
 // sixth valid ball and a crossing. Any two of those cancel out. The next batter in the order takes
-// the place of one who leaves, and the other stays in.
+// the place of one who leaves. The other stays in, or else gives way to the batter after that.
 pub spec fn takes_the_right_ends(before: Situation, play: Play, next: Situation) -> Bool {
   newcomer = max(before.striker, before.non_striker) + 1
-  facing = if play.exit?.who == :striker { newcomer } else { before.striker }
-  partner = if play.exit?.who == :non_striker { newcomer } else { before.non_striker }
+  second: Int? = if play.exit?.partner is none { none } else { newcomer + 1 }
+  facing = if play.exit?.who == :striker { newcomer } else { second else before.striker }
+  partner = if play.exit?.who == :non_striker { newcomer } else { second else before.non_striker }
   ends_over = play.call == :fair and before.valid_balls % 6 == 5
   has_crossed = play.exit is some(exit) and exit.has_crossed
   if (play.runs + Int(ends_over) + Int(has_crossed)) % 2 == 1 {
@@ -139,25 +151,33 @@ pub data Delivery { before: Situation, play: Play }
 // The batter whose innings ended on this delivery.
 pub fn Delivery.departed(self) -> Size? { @before.batter((try @play.exit).who) }
 
+// The other batter, if both innings ended.
+pub fn Delivery.also_departed(self) -> Size? {
+  exit = try @play.exit
+  if exit.partner is none { none } else { @before.batter(exit.who.other()) }
+}
+
+pub fn Delivery.sees_off(self, batter: Int) -> Bool {
+  @departed() == batter or @also_departed() == batter
+}
+
 // A sequence of deliveries. It can only grow by `bowl`, so any Innings obeys these claims.
 pub type Innings {
   pub readonly deliveries: List<Delivery> = [],
   pub readonly now: Situation = Situation {},
 }
-  // A dismissed batter is never at the crease again, at either end.
+  // A batter who has left is never at the crease again, at either end.
   claim every later in 0..@deliveries.size {
     every earlier in 0..later {
-      if @deliveries[earlier].departed() is some(gone) { has_left(gone, @deliveries[later].before) }
+      leavers_are_gone(@deliveries[earlier], @deliveries[later].before)
     }
   }
-  claim every delivery in @deliveries {
-    if delivery.departed() is some(gone) { has_left(gone, @now) }
-  }
+  claim every delivery in @deliveries { leavers_are_gone(delivery, @now) }
 
   // Nobody else is lost: a batter who has come in is at the crease, or left on some delivery.
   claim every batter in 0..max(@now.striker, @now.non_striker) {
     if has_left(batter, @now) {
-      any delivery in @deliveries { delivery.departed() == batter }
+      any delivery in @deliveries { delivery.sees_off(batter) }
     }
   }
 
@@ -185,7 +205,7 @@ pub type Innings {
 
 pub spec fn is_score_of(situation: Situation, deliveries: [Delivery]) -> Bool {
   situation.runs == deliveries.sum(each => each.play.team_runs())
-    and situation.wickets == deliveries.count(each => each.play.takes_wicket())
+    and situation.wickets == deliveries.sum(each => each.play.wickets())
 }
 
 pub spec fn bowlers_take_turns(earlier: Delivery, later: Delivery) -> Bool {
@@ -194,6 +214,11 @@ pub spec fn bowlers_take_turns(earlier: Delivery, later: Delivery) -> Bool {
     1 => later.play.bowler != earlier.play.bowler
     else => later.before.over() > earlier.before.over()
   }
+}
+
+spec fn leavers_are_gone(delivery: Delivery, later: Situation) -> Bool {
+  (if delivery.departed() is some(gone) { has_left(gone, later) })
+    and (if delivery.also_departed() is some(gone) { has_left(gone, later) })
 }
 
 spec fn has_left(batter: Int, situation: Situation) -> Bool {

@@ -49,6 +49,16 @@ test "a retirement isn't a wicket" {
   expect Situation {}.after(play) == Situation { valid_balls: 1, striker: 2 }
 }
 
+test "when both batters leave, the next two come in, and each wicket counts" {
+  exit = Exit { who: :non_striker, how: :run_out, partner: :retired_out }
+  expect Situation {}.after(Play { ..dot, exit })
+    == Situation { valid_balls: 1, wickets: 2, striker: 3, non_striker: 2 }
+  expect Situation {}.after(Play {
+    ..dot,
+    exit: Exit { ..exit, has_crossed: true, partner: :retired },
+  }) == Situation { valid_balls: 1, wickets: 1, striker: 2, non_striker: 3 }
+}
+
 test "who is at which end after a batter leaves" {
   (who, runs, has_crossed, ends) = each(
     (Role.striker, 0, false, (2, 1)),

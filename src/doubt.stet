@@ -1,7 +1,8 @@
 // What the fitting sequences disagree about.
 import ./cricket { Delivery }
 
-// The fields of a delivery's record that can be inferred. The names appear in the output.
+// The fields of a delivery's record that can be inferred. The names appear in the output. `out`
+// covers `also_out` too.
 pub type Field =
   | over
   | ball
@@ -25,7 +26,8 @@ pub fn differs(field: Field, a: Delivery, b: Delivery) -> Bool {
     :call => a.play.call != b.play.call
     :bat_runs => a.play.runs_for(:bat) != b.play.runs_for(:bat)
     :extras => a.play.extras() != b.play.extras()
-    :out => a.departed() != b.departed() or a.play.exit?.how != b.play.exit?.how
+    :out => (a.departed(), a.play.exit?.how) != (b.departed(), b.play.exit?.how)
+      or (a.also_departed(), a.play.exit?.partner) != (b.also_departed(), b.play.exit?.partner)
   }
 }
 

@@ -50,7 +50,7 @@ pub fn Progress.after(self, mark: Mark, play: Play) -> Progress {
 }
 
 // Whether the innings can end after its last mark with nothing in the book left over. If that ball
-// took a wicket, one of the batters at the crease may be a newcomer who isn't in the book.
+// ended an innings or two, the batters at the crease may be newcomers who aren't in the book.
 pub fn Progress.is_complete(self, book: Book, ledger: Ledger, tally: Tally) -> Bool {
   tally == ledger.final_tally()
     and @situation.next_batter() >= book.batters.size
@@ -85,16 +85,44 @@ pub fn Progress.each_reading(
     for who in Role.all {
       out = @due_dismissal(book, play, who) else continue
       if not allows(mark, bowler, who, out) { continue }
-      on_score = byes.only(able, tally => {
-        out.fell_at is none or out.fell_at == @score(ledger, tally) + play.team_runs()
-      })
-
-      visit(Play { ..play, exit: Exit { who, how: out.how } }, on_score)
+      exit = Exit { who, how: out.how }
+      on_score = @on_score(ledger, able, play, out)
+      visit(Play { ..play, exit }, on_score)
       if may_cross(book, out.how) {
-        visit(Play { ..play, exit: Exit { who, how: out.how, has_crossed: true } }, on_score)
+        visit(Play { ..play, exit: Exit { ..exit, has_crossed: true } }, on_score)
+      }
+
+      partner = @due_dismissal(book, play, who.other()) else continue
+      if not @may_take_along(exit, partner.how) { continue }
+      both_on_score = @on_score(ledger, on_score, play, partner)
+      for has_crossed in [false, true] {
+        visit(
+          Play { ..play, exit: Exit { ..exit, has_crossed, partner: partner.how } },
+          both_on_score,
+        )
       }
     }
   })
+}
+
+// Those of `tallies` with which `play` brings the score to the one that the batter left on.
+fn Progress.on_score(
+  self,
+  ledger: Ledger,
+  tallies: Tallies,
+  play: Play,
+  out: Dismissal,
+) -> Tallies {
+  byes.only(tallies, tally => {
+    out.fell_at is none or out.fell_at == @score(ledger, tally) + play.team_runs()
+  })
+}
+
+// The other batter can leave too, but only by retiring. If both retire, the exit is that of the
+// earlier in the batting order, so that there's just one way to say so.
+fn Progress.may_take_along(self, exit: Exit, partner: How) -> Bool {
+  is_earlier = @situation.batter(exit.who) < @situation.batter(exit.who.other())
+  partner.is_retirement() and (is_earlier or not exit.how.is_retirement())
 }
 
 fn Progress.each_score(

@@ -30,7 +30,8 @@ fn readings(mark: Str, striker: Str = waiting, partner: Str = waiting, more: Str
   described = first_plays(book_with(mark, striker, partner, more)).map(play => {
     score = "{play.runs} {play.credit.name}"
     exit = play.exit else return score
-    "{score} {exit.who.name} out{if exit.has_crossed { " crossed" } else { "" }}"
+    leavers = if exit.partner is none { exit.who.name } else { "{exit.who.name} and partner" }
+    "{score} {leavers} out{if exit.has_crossed { " crossed" } else { "" }}"
   })
 
   described.join(", ")
@@ -82,7 +83,22 @@ test "the batters may have crossed on a catch, unless the book rules it out" {
 
 test "any ball may hide a run out or a retirement, at either end" {
   expect readings("1", "retired | | 1\n  1", "run out | | 0")
-    == "1 bat, 1 bat striker out, 1 bat non_striker out, 1 bat non_striker out crossed"
+    == "1 bat, 1 bat striker out, 1 bat non_striker out, 1 bat non_striker out crossed, "
+      + "1 bat non_striker and partner out, 1 bat non_striker and partner out crossed"
+}
+
+test "the other batter may retire after a W, and the next two take either end" {
+  expect readings(
+    "W",
+    "caught | X | 0",
+    each("retired | | 0", "retired out | | 0 | fell at 0"),
+    "catches never-cross",
+  ) == "0 bat striker out, 0 bat striker and partner out, 0 bat striker and partner out crossed"
+}
+
+test "the other batter can't leave on a W by being out, too soon, or on another score" {
+  partner = each("run out | | 0", "retired | | 1\n  1", "retired | | 0 | fell at 1")
+  expect readings("W", "bowled | X | 0", partner) == "0 bat striker out"
 }
 
 test "an innings is complete only when nothing in the book is left over" {

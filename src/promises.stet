@@ -1,6 +1,6 @@
 // What the game can rely on, worded from the records alone. records.report is proved to keep each
 // of these. They share no arithmetic with the code that writes or checks the deliveries.
-import ./records { Record }
+import ./records { Out, Record }
 import ./scorebook { Batter, Book, Bowler, Total }
 
 pub spec fn charged(record: Record) -> Int {
@@ -11,14 +11,19 @@ pub spec fn scored(record: Record) -> Int {
   charged(record) + record.extras.byes + record.extras.leg_byes
 }
 
-pub spec fn is_wicket(record: Record) -> Bool { record.out is some(out) and out.how != :retired }
+pub spec fn also_out(record: Record) -> Out? { record.also_out else none }
+
+pub spec fn wickets(record: Record) -> Int {
+  Int(record.out is some(out) and out.how != :retired)
+    + Int(also_out(record) is some(also) and also.how != :retired)
+}
 
 pub spec fn is_bowlers_wicket(record: Record) -> Bool {
   record.out is some(out) and out.how is :bowled | :caught | :lbw | :stumped | :hit_wicket
 }
 
 pub spec fn give_total(records: [Record], total: Total) -> Bool {
-  records.sum(scored) == total.runs and records.count(is_wicket) == total.wickets
+  records.sum(scored) == total.runs and records.sum(wickets) == total.wickets
 }
 
 pub spec fn give_runs(records: [Record], batter: Batter) -> Bool {
@@ -60,7 +65,7 @@ pub spec fn carries_on_from(earlier: [Record], record: Record) -> Bool {
     and record.over == valid_balls / 6 + 1
     and record.ball == valid_balls % 6 + 1
     and record.score.runs == earlier.sum(scored)
-    and record.score.wickets == earlier.count(is_wicket)
+    and record.score.wickets == earlier.sum(wickets)
 }
 
 pub spec fn is_at_crease(name: Str, record: Record) -> Bool {
@@ -70,9 +75,29 @@ pub spec fn is_at_crease(name: Str, record: Record) -> Bool {
 pub spec fn dismissed_stay_out(records: [Record]) -> Bool {
   every later in 0..records.size {
     every earlier in 0..later {
-      if records[earlier].out is some(out) { not is_at_crease(out.batter, records[later]) }
+      (if records[earlier].out is some(out) { not is_at_crease(out.batter, records[later]) })
+        and (if also_out(records[earlier]) is some(also) {
+          not is_at_crease(also.batter, records[later])
+        })
     }
   }
+}
+
+// `also_out` is never null. It names the other batter at the crease, who retired. If both did, it
+// names the later in the batting order.
+pub spec fn names_leavers(record: Record, book: Book) -> Bool {
+  second = record.also_out else return true
+  also = second else return false
+  out = record.out else return false
+  also.how is :retired | :retired_out
+    and is_at_crease(out.batter, record)
+    and is_at_crease(also.batter, record)
+    and out.batter != also.batter
+    and (out.how is not :retired | :retired_out or every later in 0..book.batters.size {
+      every earlier in 0..later {
+        book.batters[earlier].name != also.batter or book.batters[later].name != out.batter
+      }
+    })
 }
 
 pub spec fn bowlers_take_turns(records: [Record]) -> Bool {
@@ -91,7 +116,7 @@ pub spec fn ends_follow(record: Record, next: Record) -> Bool {
   swaps = (runs_taken % 2 == 1) != (next.over != record.over)
   may_have_crossed = record.out is some(out) and out.how is :caught | :run_out | :obstructing
   every name in [record.striker, record.non_striker] {
-    if record.out?.batter != name {
+    if record.out?.batter != name and also_out(record)?.batter != name {
       is_at_crease(name, next)
         and (may_have_crossed or (next.striker == name) == ((record.striker == name) != swaps))
     }

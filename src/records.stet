@@ -25,6 +25,7 @@ pub data Record {
   bat_runs: Int,
   extras: Extras,
   out: Out?,
+  also_out: Out??,  // With a plain `Out?`, none would be written as null, and not left out.
   inferred: List<Field>,
 }
 
@@ -45,6 +46,7 @@ pub fn report(book: Book, found: Reconstruction) -> Report {
   claim promises.give_extras(result.deliveries, book)
   claim result.total.runs == book.total.runs and result.total.wickets == book.total.wickets
   claim promises.dismissed_stay_out(result.deliveries)
+  claim every each in result.deliveries { promises.names_leavers(each, book) }
   claim promises.bowlers_take_turns(result.deliveries)
   claim every at, each in result.deliveries {
     promises.carries_on_from(result.deliveries[..at], each)
@@ -108,6 +110,11 @@ fn record(book: Book, number: Int, delivery: Delivery, inferred: [Field]) -> Rec
       batter: book.batters[before.batter(exit.who)].name,
       how: exit.how,
     }),
+    also_out: if play.exit is some(exit) and exit.partner is some(how) {
+      Out { batter: book.batters[before.batter(exit.who.other())].name, how }
+    } else {
+      none
+    },
     inferred,
   }
 }
@@ -138,7 +145,7 @@ spec fn shows_difference(field: Field, a: Record, b: Record) -> Bool {
     :call => a.call != b.call
     :bat_runs => a.bat_runs != b.bat_runs
     :extras => a.extras != b.extras
-    :out => a.out != b.out
+    :out => a.out != b.out or a.also_out != b.also_out
   }
 }
 

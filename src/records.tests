@@ -24,7 +24,9 @@ fn Record.row(self) -> List<Text> {
     @call.name,
     "{@bat_runs}",
     "{[@extras.wides, @extras.no_balls, @extras.byes, @extras.leg_byes]}",
-    if @out is some(out) { "{out.batter} {out.how.words}" } else { "" },
+    [@out, @also_out else none]
+      .filter_map(out => out.map(it => "{it.batter} {it.how.words}"))
+      .join(" and "),
   ]
 }
 
@@ -293,7 +295,16 @@ test "with a fifth of the over numbers and falls, 110 slow overs aren't a long s
 fn made_up_report(seed: Int, name: Str = "Batter") -> Report {
   var rng = random.new(seed)
   deliveries = if seed == 0 { 0 } else { rng.below(90) }
-  conditions = Conditions { deliveries, side: 11, bowlers: 4, dots: 0.4, wicket: 8, extra: 10 }
+  conditions = Conditions {
+    deliveries,
+    side: 11,
+    bowlers: 4,
+    dots: 0.4,
+    wicket: 8,
+    extra: 10,
+    together: 4,
+  }
+
   var page = scorer.play(edit rng, conditions).page
   page.forget(edit rng, 0.5)
   report_for(page.text().replace("Batter", name))

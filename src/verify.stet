@@ -41,18 +41,20 @@ pub fn reproduces(book: Book, innings: Innings) -> Bool {
   }
 
   deliveries.all(each => names_players_in(book, each) and is_lawful(book, each.play))
+    and deliveries.all(names_leavers_in_order)
     and everyone_comes_in_order(book, innings)
     and scores_of(:byes, deliveries) == book.byes
     and scores_of(:leg_byes, deliveries) == book.leg_byes
     and deliveries.sum(each => each.play.team_runs()) == book.total.runs
-    and deliveries.count(each => each.play.takes_wicket()) == book.total.wickets
+    and deliveries.sum(each => each.play.wickets()) == book.total.wickets
 }
 
 // The part of the check that the records' own sums are proved from.
 pub spec fn adds_up(book: Book, deliveries: [Delivery]) -> Bool {
   (every each in deliveries { names_players_in(book, each) and is_lawful(book, each.play) })
+    and (every each in deliveries { names_leavers_in_order(each) })
     and deliveries.sum(each => each.play.team_runs()) == book.total.runs
-    and deliveries.count(each => each.play.takes_wicket()) == book.total.wickets
+    and deliveries.sum(each => each.play.wickets()) == book.total.wickets
     and are_scores_of(:byes, deliveries, book.byes)
     and are_scores_of(:leg_byes, deliveries, book.leg_byes)
     and (every index, batter in book.batters { runs_off_bat(index, deliveries) == batter.runs })
@@ -89,6 +91,13 @@ pub fn names_players_in(book: Book, delivery: Delivery) -> Bool {
     and max(delivery.before.striker, delivery.before.non_striker) < book.batters.size
 }
 
+// Of two batters who retire together, the earlier in the batting order is named first.
+pub fn names_leavers_in_order(delivery: Delivery) -> Bool {
+  exit = delivery.play.exit else return true
+  second = delivery.also_departed() else return true
+  not exit.how.is_retirement() or delivery.before.batter(exit.who) < second
+}
+
 // Every batter who's listed comes in, and the bowlers come on as they're listed.
 fn everyone_comes_in_order(book: Book, innings: Innings) -> Bool {
   innings.now.next_batter() >= book.batters.size
@@ -105,12 +114,16 @@ pub fn is_lawful(book: Book, play: Play) -> Bool {
   if play.runs > 0 and not can_score { return false }
   exit = play.exit else return true
   if exit.how.is_bowlers and (exit.who != :striker or play.runs > 0) { return false }
+  if exit.partner is some(how) and not how.is_retirement() { return false }
+
+  // Two new batters may take either end, however the last two left.
+  needs_crossing = exit.has_crossed and exit.partner is none
   match exit.how {
-    :bowled | :lbw => play.call == :fair and not exit.has_crossed
-    :caught => play.call == :fair and (book.may_cross_on_catch or not exit.has_crossed)
-    :stumped | :hit_wicket => play.call != :no_ball and not exit.has_crossed
+    :bowled | :lbw => play.call == :fair and not needs_crossing
+    :caught => play.call == :fair and (book.may_cross_on_catch or not needs_crossing)
+    :stumped | :hit_wicket => play.call != :no_ball and not needs_crossing
     :run_out | :obstructing => true
-    :retired | :retired_out => not exit.has_crossed
+    :retired | :retired_out => not needs_crossing
   }
 }
 
@@ -134,9 +147,10 @@ fn follows_line(index: Int, batter: Batter, deliveries: [Delivery]) -> Bool {
   faced = deliveries.filter(each => each.before.striker == index)
   if scores_of(:bat, faced) != batter.strokes { return false }
 
-  last = deliveries.first_where(each => each.departed() == index) else return batter.out is none
+  last = deliveries.first_where(each => each.sees_off(index)) else return batter.out is none
   out = batter.out else return false
-  last.play.exit?.how == out.how
+  how = if last.departed() == index { last.play.exit?.how } else { last.play.exit?.partner }
+  how == out.how
     and (out.bowler is none or out.bowler == last.play.bowler)
     and (out.fell_at is none or out.fell_at == last.before.runs + last.play.team_runs())
 }

@@ -87,6 +87,28 @@ test "the final check refuses a crossing that the book rules out" {
   expect not passes_after_change(text, "total", "catches never-cross\ntotal")
 }
 
+const both_retired: Str = embed "../test/cases/both-retired.txt"
+
+test "the final check follows the second batter to leave" {
+  (right, wrong) = each(
+    ("2 | fell at 3", "2 | fell at 2"),
+    ("retired out", "run out"),
+    ("retired out |  | 2 | fell at 3", "not out | | 2"),
+    ("7/1", "7/0"),
+  )
+  expect not passes_after_change(both_retired, right, wrong)
+}
+
+test "the final check has two batters who retire together named in batting order" {
+  book = parse.book(
+    "batter A | retired | | 0\nbatter B | retired | | 0\nbowler X | 0.1-0-0-0\n  .\ntotal 0/0"
+  )
+  who = each(Role.all)
+  var innings = Innings.new()
+  innings.bowl(Play { bowler: 0, exit: Exit { who, how: :retired, partner: :retired } })
+  expect reproduces(book, innings) == (who == :striker)
+}
+
 test "a play is lawful just if the made-up scorer thinks it possible" {
   book = Book { ..parse.book(village), may_cross_on_catch: each(false, true) }
   (call, call_mark) = each((Call.fair, ""), (Call.wide, "wd"), (Call.no_ball, "nb"))
@@ -104,9 +126,13 @@ test "a play is lawful just if the made-up scorer thinks it possible" {
   for how in How.all {
     for who in Role.all {
       for has_crossed in [false, true] {
+        exit = Exit { who, how, has_crossed }
         out = Ball { ..ball, how: how.words, is_striker_out: who == :striker, has_crossed }
-        expect is_lawful(book, Play { ..play, exit: Exit { who, how, has_crossed } })
-          == out.is_possible(book.may_cross_on_catch)
+        expect is_lawful(book, Play { ..play, exit }) == out.is_possible(book.may_cross_on_catch)
+        for partner in How.all {
+          expect is_lawful(book, Play { ..play, exit: Exit { ..exit, partner } })
+            == Ball { ..out, partner_how: partner.words }.is_possible(book.may_cross_on_catch)
+        }
       }
     }
   }

@@ -17,6 +17,10 @@ spec fn shows(book: Book, record: Record, delivery: Delivery) -> Bool {
     and record.out?.how == play.exit?.how
     and (play.exit is not some(exit)
       or record.out?.batter == book.batters[before.batter(exit.who)].name)
+    and (record.also_out is none) == (play.exit?.partner is none)
+    and promises.also_out(record)?.how == play.exit?.partner
+    and (delivery.also_departed() is not some(second)
+      or promises.also_out(record)?.batter == book.batters[second].name)
 }
 
 spec fn all_show(book: Book, records: [Record], deliveries: [Delivery]) -> Bool {
@@ -28,7 +32,7 @@ proof fn total_carries_over(book: Book, records: [Record], deliveries: [Delivery
   require all_show(book, records, deliveries)
   require every each in deliveries { verify.is_lawful(book, each.play) }
   claim records.sum(promises.scored) == deliveries.sum(each => each.play.team_runs())
-  claim records.count(promises.is_wicket) == deliveries.count(each => each.play.takes_wicket())
+  claim records.sum(promises.wickets) == deliveries.sum(each => each.play.wickets())
 }
 
 proof fn extras_carry_over(book: Book, records: [Record], deliveries: [Delivery]) {
