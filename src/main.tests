@@ -50,6 +50,22 @@ test "two dismissals on one ball don't fit" with scenarios {
   })
 }
 
+test "a marked award that the book doesn't list exits with 1" with scenarios {
+  book = """
+    batter Ames | not out |  | 2
+      2
+    batter Birch | not out |  | 0
+    bowler Khan | 0.2-0-2-0
+      .+p5 2
+    byes 5
+    total 7/0
+    """
+  with_tool(() => {
+    expect run_command("", input: book)
+      == refusal(1, ["the bowlers have a +p5 that 'penalties' doesn't list"])
+  })
+}
+
 test "a book that can't be read exits with 2" with scenarios {
   with_tool(() => {
     expect run_command("x") == refusal(2, [`"x": no such file or folder`])

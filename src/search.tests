@@ -45,6 +45,22 @@ test "a bye that could be on either of two balls leaves both in doubt, and the s
   expect inferred(text) == ["extras", "score", "score extras", ""]
 }
 
+test "penalty runs leave the striker on strike, and are in doubt unless they're marked" {
+  text = """
+    batter A | not out | | 2
+      2
+    batter B | not out | | 0
+    bowler X | 0.3-0-2-0
+      2 .+p5 .
+    penalties 5
+    total 7/0
+    """
+  expect strikers(text) == "AAA"
+  expect inferred(text) == ["", "", ""]
+  expect strikers(text.replace("+p5", "")) == "AAA"
+  expect inferred(text.replace("+p5", "")) == ["extras", "score extras", "score extras"]
+}
+
 test "who faces after a catch is in doubt if the batters may have crossed" {
   text = """
     batter A | caught | X | 0
