@@ -133,13 +133,19 @@ fn balls_by_mark(given: Page) -> Map<Text, List<Ball>> {
   }
 
   kinds = [("bat", false), ("extra", false), ("b", false), ("b", true), ("lb", false), ("lb", true)]
+  var awards: List<(Int, Bool)> = [(0, false)]
+  for award in Set.of(given.penalties) { awards.extend([(award, false), (award, true)]) }
+
   var by_mark = Map<Text, List<Ball>>()
   for call in ["", "wd", "nb"] {
     for runs in 0..=6 {
       for (kind, is_shown) in kinds {
         for exit in exits {
-          ball = Ball { ..exit, call, runs, kind, is_shown }
-          if ball.is_possible(given.may_cross) { by_mark.get_or_insert(ball.mark(), []).push(ball) }
+          for (award, is_award_shown) in awards {
+            ball = Ball { ..exit, call, runs, kind, is_shown, award, is_award_shown }
+            if not ball.is_possible(given.may_cross) { continue }
+            by_mark.get_or_insert(ball.mark(), []).push(ball)
+          }
         }
       }
     }
@@ -173,7 +179,7 @@ fn is_start_of(given: Page, written: Page) -> Bool {
     }
   }
 
-  begins_with(given.byes, written.byes) and begins_with(given.leg_byes, written.leg_byes)
+  begins_with(given.byes, written.byes) and begins_with(given.leg_byes, written.leg_byes) and begins_with(given.penalties, written.penalties)
 }
 
 fn is_all_of(given: Page, written: Page) -> Bool {
@@ -183,4 +189,5 @@ fn is_all_of(given: Page, written: Page) -> Bool {
     and given.bowlers.map(boxes => boxes.map(box => box.marks))
       == written.bowlers.map(boxes => boxes.map(box => box.marks))
     and (given.byes, given.leg_byes) == (written.byes, written.leg_byes)
+    and given.penalties == written.penalties
 }

@@ -23,7 +23,7 @@ fn Record.row(self) -> List<Text> {
     @non_striker,
     @call.name,
     "{@bat_runs}",
-    "{[@extras.wides, @extras.no_balls, @extras.byes, @extras.leg_byes]}",
+    "{[@extras.wides, @extras.no_balls, @extras.byes, @extras.leg_byes, 0]}",
     [@out, @also_out else none]
       .filter_map(out => out.map(it => "{it.batter} {it.how.words}"))
       .join(" and "),
@@ -81,6 +81,8 @@ fn miscopy(edit page: Page, edit rng: Rng) {
     4 => rng.shuffle(edit page.bowlers[rng.below(page.bowlers.size)])
     else => page.may_cross = not page.may_cross
   }
+
+  if page.penalties.size > 1 and rng.chance(0.5) { rng.shuffle(edit page.penalties) }
 }
 
 test "the records are a fitting sequence, marked just where the model's sequences differ" {
@@ -197,6 +199,61 @@ test "a whole side whose batters often leave together is marked just as the mode
   }
 
   try_innings(each(0..15), conditions, each(0.3, 1.0), expect_as_modeled)
+}
+
+test "a few balls with penalty runs are marked just where the sequences differ" {
+  conditions = Conditions {
+    deliveries: 7,
+    side: 4,
+    bowlers: 2,
+    dots: 0.5,
+    wicket: 4,
+    extra: 4,
+    together: 3,
+    award: each(2, 5),
+  }
+
+  try_innings(each(0..50), conditions, 0.5, expect_as_listed)
+}
+
+test "a whole side's innings with penalty runs is marked just as the model has it" {
+  set_time_limit(120s)
+  conditions = Conditions {
+    deliveries: 80,
+    side: 11,
+    bowlers: 4,
+    dots: 0.45,
+    wicket: 10,
+    extra: 10,
+    together: 4,
+    award: 15,
+  }
+
+  try_innings(each(0..10), conditions, each(0.3, 1.0), expect_as_modeled)
+}
+
+test "penalty runs that are marked change the score, and nothing else about any record" {
+  var rng = random.new(each(0..30))
+  conditions = Conditions { deliveries: 60, side: 11, bowlers: 4, dots: 0.6, wicket: 10, extra: 10 }
+  var page = made_up_page(edit rng, conditions, 1.0)
+  plain = convert(page)
+
+  for edit boxes in page.bowlers {
+    for edit box in boxes {
+      box.marks[rng.below(box.marks.size)].add("+p5")
+      page.penalties.push(5)
+      page.runs += 5
+    }
+  }
+
+  awarded = convert(page)
+  expect awarded.size == plain.size
+  for at, each in awarded {
+    for field in Field.all.filter(field => field is not :score | :extras) {
+      expect each.row()[Int(field)] == plain[at].row()[Int(field)]
+      expect each.inferred.has(field) == plain[at].inferred.has(field)
+    }
+  }
 }
 
 test "a quiet innings, whose overs fit in many orders, is marked just as the model has it" {

@@ -5,7 +5,7 @@ import random { Rng }
 
 // One ball as it really happened. `call` is "", "wd" or "nb", and `kind` is "bat", "extra", "b" or
 // "lb". `is_shown` says that the scorer marks its byes in the bowler's analysis. `partner_how` is
-// how the other batter retired, if both left.
+// how the other batter retired, if both left. `award` is any penalty runs.
 pub data Ball {
   bowler: Int = 0,
   call: Text = "",
@@ -16,6 +16,8 @@ pub data Ball {
   is_striker_out: Bool = true,
   has_crossed: Bool = false,
   partner_how: Text = "",
+  award: Int = 0,
+  is_award_shown: Bool = false,
 }
 
 pub data Line {
@@ -38,6 +40,7 @@ pub data Page {
   bowlers: List<List<Box>> = [],
   byes: List<Int> = [],
   leg_byes: List<Int> = [],
+  penalties: List<Int> = [],
   runs: Int = 0,
   wickets: Int = 0,
   may_cross: Bool = true,
@@ -67,6 +70,7 @@ pub fn Ball.is_possible(self, may_cross: Bool) -> Bool {
   if @runs > 0 and @call == "wd" and @kind != "extra" { return false }
   if @call == "" and @kind == "extra" { return false }
   if @is_shown and not is_byes { return false }
+  if @is_award_shown and @award == 0 { return false }
   if @partner_how != "" {
     // Two new batters may take either end.
     if @how == "" or not is_retirement(@partner_how) { return false }
@@ -81,6 +85,10 @@ pub fn Ball.is_possible(self, may_cross: Bool) -> Bool {
 }
 
 pub fn Ball.mark(self) -> Text {
+  if @is_award_shown { "{@plain_mark()}+p{@award}" } else { @plain_mark() }
+}
+
+fn Ball.plain_mark(self) -> Text {
   outcome = if is_bowlers(@how) {
     "W"
   } else if @is_shown {
@@ -114,6 +122,7 @@ pub fn Match.row(self, ball: Ball) -> List<Text> {
     if ball.call == "nb" { 1 + taken } else { 0 },
     if ball.kind == "b" { ball.runs } else { 0 },
     if ball.kind == "lb" { ball.runs } else { 0 },
+    ball.award,
   ]
   [
     "{@over}",
@@ -138,7 +147,8 @@ pub fn Match.row(self, ball: Ball) -> List<Text> {
 
 pub fn Match.bowl(edit self, ball: Ball) {
   penalty = Int(ball.call != "")
-  @page.runs += penalty + ball.runs
+  @page.runs += penalty + ball.runs + ball.award
+  if ball.award > 0 { @page.penalties.push(ball.award) }
   if ball.kind == "b" { @page.byes.push(ball.runs) }
   if ball.kind == "lb" { @page.leg_byes.push(ball.runs) }
   if ball.kind == "bat" and ball.runs > 0 { @page.batters[@batter(true)].scores.push(ball.runs) }
@@ -197,6 +207,7 @@ pub fn Page.text(self) -> Text {
   }
 
   text.add("byes {spaced(@byes)}\nleg-byes {spaced(@leg_byes)}\ntotal {@runs}/{@wickets}\n")
+  if not @penalties.is_empty() { text.add("penalties {spaced(@penalties)}\n") }
   if not @may_cross { text.add("catches never-cross\n") }
   text
 }
@@ -204,7 +215,7 @@ pub fn Page.text(self) -> Text {
 fn spaced(numbers: [Int]) -> Text { numbers.map(number => "{number}").join(" ") }
 
 // The odds are one in so many balls. `together` is the odds that the other batter retires as one
-// leaves, if that ever happens.
+// leaves, and `award` the odds of penalty runs, if those ever happen.
 pub data Conditions {
   deliveries: Int,
   side: Int,
@@ -213,6 +224,7 @@ pub data Conditions {
   wicket: Int,
   extra: Int,
   together: Int? = none,
+  award: Int? = none,
 }
 
 // A finished innings, and the true record of each ball.
@@ -257,6 +269,12 @@ fn random_ball(edit rng: Rng, conditions: Conditions) -> Ball {
     if conditions.together is some(odds) and rng.below(odds) == 0 {
       ball.partner_how = if rng.chance(0.5) { "retired" } else { "retired out" }
     }
+  }
+
+  // An award is nearly always five, but a book may list any number, and then their order matters.
+  if conditions.award is some(odds) and rng.below(odds) == 0 {
+    ball.award = [5, 5, 5, 10, 1][rng.below(5)]
+    ball.is_award_shown = rng.chance(0.5)
   }
 
   ball
