@@ -13,6 +13,7 @@ None.
    as inferred, and nothing else is.
 6. A book is refused only if it can't be read or no sequence fits it.
 7. One bowler bowls the whole of an over, and another bowls the next.
+8. Penalty runs count in the team's total and nowhere else, and never swap the batters.
 
 ## Other rules
 - Only the last over of the innings may be unfinished.
@@ -26,8 +27,9 @@ None.
   `retired out` is a retirement.
 - Two batters can't share a name, and nor can two bowlers.
 - Among fitting sequences, the search first tries to keep bowlers in their spells, to spread unmarked
-  byes through the innings, and to leave batters uncrossed. The same book always gives the same
-  records.
+  byes and penalty runs through the innings, and to leave batters uncrossed. The same book always
+  gives the same records.
+- An award may be of any number of runs from 1, and not only five.
 - After five million positions the search says once, on standard error, that numbering some overs
   would help.
 - A number in a book can be at most 4,294,967,295. Nothing is printed for a book that's refused.

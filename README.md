@@ -40,6 +40,10 @@ error says which line doesn't add up, or how far the best attempt got.
   bowlers as they came on. If you know an over's place in the innings, begin its line with it, as in
   `7: . . 4 . 1 .`
 - **`byes`** and **`leg-byes`** list all of each, in the order that they were scored.
+- **`penalties`** lists all the awards of penalty runs to the batting side in the same way, as in
+  `penalties 5 5`. Each comes with one delivery, of any kind, and a delivery has one at most. It joins
+  the team's score on that ball, so it counts toward a `fell at` there. It goes to no batter or bowler,
+  doesn't spoil a maiden, and changes neither the ends nor whether the ball counts.
 - **`total RUNS/WICKETS`** is required.
 - **`catches never-cross`** says that a new batter always takes the caught batter's end, as they
   have since October 2022. The default is `catches may-cross`.
@@ -52,6 +56,7 @@ error says which line doesn't add up, or how far the best attempt got.
 | `b2`, `lb1` | Byes or leg byes that the scorer did mark. |
 | `wd`, `wd+2` | A wide, and any runs on top of its penalty. |
 | `nb`, `nb+4`, `nb+b1` | A no-ball. `nb` may hide byes, and the 4 may be off the bat or extras. |
+| `.+p5`, `W+p5`, `nb+1+p5` | Any mark above, with penalty runs. A mark without `+p` may hide an award. |
 
 A run out or a retirement has no mark, and may come on any ball that isn't a `W`. Both batters may
 leave after one ball, even a `W`, if at least one of them is `retired` or `retired out`. Both then fell
@@ -70,7 +75,6 @@ at the score after that ball, and the next two may take either end, even with `c
   - a short run
   - an over of five balls, which is put last if it fits there
   - a batter who leaves without being at the crease for a ball
-  - penalty runs
 
 ## The records
 [examples/village.json](examples/village.json) is the whole output for that book. It has the `total`,
@@ -83,6 +87,8 @@ the `deliveries`, and the `inferred_stretches`. This is one delivery:
 
 - `score` is the score before the ball, so a replay can start from any record.
 - `over` and `ball` count from 1. If `call` is `wide` or `no_ball`, the next record repeats them.
+- On a ball with penalty runs, `extras` ends with them, as in `"penalties":5`. No other record has
+  that key.
 - If both batters left, `also_out` comes straight after `out`, in the same shape. No other record has
   that key. `out` names the one who didn't retire or, if both did, the earlier in the batting order. A
   doubt about either is marked as `out`.

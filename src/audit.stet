@@ -16,6 +16,7 @@ pub fn mismatches(book: Book) -> List<Mismatch> {
     + in_wickets(book)
     + in_byes(book, :byes, book.byes)
     + in_byes(book, :leg_byes, book.leg_byes)
+    + in_penalties(book)
     + in_total(book)
 }
 
@@ -129,9 +130,18 @@ fn in_wickets(book: Book) -> List<Mismatch> {
 
 fn in_byes(book: Book, credit: Credit, listed: [Runs]) -> List<Mismatch> {
   marked = book.marks().filter(mark => mark.credit == credit).map(mark => mark.runs)
+  (mark, keyword) = if credit == :byes { ("b", "byes") } else { ("lb", "leg-byes") }
+  unlisted(marked, listed, mark, keyword)
+}
+
+fn in_penalties(book: Book) -> List<Mismatch> {
+  marked = book.marks().map(mark => mark.award).filter(runs => runs > 0)
+  unlisted(marked, book.penalties, "+p", "penalties")
+}
+
+fn unlisted(marked: [Runs], listed: [Runs], mark: Str, keyword: Str) -> List<Mismatch> {
   Set.of(marked).keys().filter_map(runs => {
     if marked.count(each => each == runs) <= listed.count(each => each == runs) { return none }
-    (mark, keyword) = if credit == :byes { ("b", "byes") } else { ("lb", "leg-byes") }
     Mismatch {
       line: none,
       message: "the bowlers have a {mark}{runs} that '{keyword}' doesn't list",
@@ -143,9 +153,15 @@ fn in_total(book: Book) -> List<Mismatch> {
   var found = List<Mismatch>()
   total = book.total
   runs = book.bowlers.sum(bowler => bowler.figures.runs)
-    + (book.byes + book.leg_byes).sum(each => Int(each))
+    + (book.byes + book.leg_byes + book.penalties).sum(each => Int(each))
   if runs != total.runs {
-    message = "the bowlers' runs, byes and leg byes come to {runs}, not {total.runs}"
+    extras = if book.penalties.is_empty() {
+      "byes and leg byes"
+    } else {
+      "byes, leg byes and penalties"
+    }
+
+    message = "the bowlers' runs, {extras} come to {runs}, not {total.runs}"
     found.push(Mismatch { line: total.line, message })
   }
 

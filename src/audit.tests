@@ -22,6 +22,12 @@ test "each sum is checked" {
     ("run out", "bowled", "0: the batters give the bowlers 2 wickets, and the deliveries have 1"),
     (". 1 .", "b1 1 .", "0: the bowlers have a b1 that 'byes' doesn't list"),
     (". 1 .", "lb1 1 lb1", "0: the bowlers have a lb1 that 'leg-byes' doesn't list"),
+    (". 1 .", ". 1+p5 .", "0: the bowlers have a +p5 that 'penalties' doesn't list"),
+    (
+      "28/2",
+      "28/2\npenalties 5",
+      "18: the bowlers' runs, byes, leg byes and penalties come to 33, not 28",
+    ),
     ("wd . . nb+6 . 4 .", ". . nb+6 . 4 . wd", "15: this over goes on after its sixth valid ball"),
     ("W 1", "2: W 1", "11: Khan's overs can't be bowled in this order without two in a row"),
     ("W 1", "4: W 1", "13: the overs are numbered from 1 to 3"),

@@ -8,10 +8,17 @@ test "raising a set of tallies raises each of them" (tallies: List<u8>, rise: u8
 // Each score that could be hidden next, with the tally that hiding it leads to.
 fn hidden_next(ledger: Ledger, marked: Marked, tally: Tally) -> List<(Text, Tally)> {
   var found = List<(Text, Tally)>()
-  ledger.each_hidden(marked, Tallies.of([tally]), (runs, credit, _) => {
-    rise = ledger.rise(Mark {}, Play { bowler: 0, runs, credit })
-    found.push(("{runs} {credit.name}", tally + rise))
-  })
+  for kind in Kind.all {
+    ledger.each_hidden(kind, marked, Tallies.of([tally]), (runs, _) => {
+      play = match kind {
+        :byes => Play { bowler: 0, runs, credit: :byes }
+        :leg_byes => Play { bowler: 0, runs, credit: :leg_byes }
+        :penalties => Play { bowler: 0, award: runs }
+      }
+
+      found.push(("{runs} {kind.name}", tally + ledger.rise(Mark {}, play)))
+    })
+  }
 
   found
 }

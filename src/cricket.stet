@@ -1,5 +1,6 @@
 // How a delivery moves an innings on. Nothing here knows about scorebooks. A batter is a place in
 // the batting order, and a bowler is a place in the list of bowlers. Both count from 0.
+import json { Json }
 
 pub const balls_per_over = 6
 
@@ -42,12 +43,14 @@ pub fn Role.other(self) -> Role {
 // second new batter then takes the end that's left.
 pub data Exit { who: Role, how: How, has_crossed: Bool = false, partner: How? = none }
 
-// What happens on one delivery. `runs` leaves out the penalty for a wide or a no-ball.
+// What happens on one delivery. `runs` leaves out the penalty for a wide or a no-ball. `award` is
+// any penalty runs, which nobody runs, and which go to the team alone.
 pub data Play {
   bowler: Size,
   call: Call = :fair,
   runs: Runs = 0,
   credit: Credit = :bat,
+  award: Runs = 0,
   exit: Exit? = none,
 }
 
@@ -55,12 +58,14 @@ pub fn Play.runs_for(self, credit: Credit) -> Runs {
   if @credit == credit { @runs } else { 0 }
 }
 
-pub fn Play.team_runs(self) -> Int { @call.penalty + @runs }
+pub fn Play.team_runs(self) -> Int { @call.penalty + @runs + @award }
 
-// Byes and leg byes aren't charged to the bowler.
+// Byes, leg byes and penalty runs aren't charged to the bowler.
 pub fn Play.runs_conceded(self) -> Int { @call.penalty + @runs_for(:bat) + @runs_for(:call) }
 
-pub data Extras { wides: Int, no_balls: Int, byes: Int, leg_byes: Int }
+pub data Extras { wides: Int, no_balls: Int, byes: Int, leg_byes: Int, penalties: Int = 0 }
+
+Extras is Json { omits_defaults = true }  // Only a delivery with an award has `penalties`.
 
 pub fn Play.extras(self) -> Extras {
   from_call = @call.penalty + @runs_for(:call)
@@ -69,6 +74,7 @@ pub fn Play.extras(self) -> Extras {
     no_balls: if @call == :no_ball { from_call } else { 0 },
     byes: @runs_for(:byes),
     leg_byes: @runs_for(:leg_byes),
+    penalties: @award,
   }
 }
 
@@ -242,6 +248,14 @@ pub fn Innings.bowl(edit self, play: Play) {
   next = @now.after(play)
   @deliveries.push(Delivery { before: @now, play })
   @now = next
+}
+
+// An award adds to the team's runs, and leaves the ends, the over and the wickets as they would be.
+pub proof fn an_award_only_adds_to_the_score(before: Situation, play: Play) {
+  spec awarded = before.after(play)
+  spec plain = before.after(Play { ..play, award: 0 })
+  claim awarded.runs == plain.runs + play.award
+  claim Situation { ..awarded, runs: plain.runs } == plain
 }
 
 // A wide or a no-ball is bowled again as the same ball of the same over, whatever else happens on

@@ -40,7 +40,8 @@ fn explain(book: Book, furthest: search.NoFit) -> Text {
   at = furthest.situation
   attempt = "no sequence of deliveries fits the book: the best attempt"
   if furthest.deliveries == book.marks().size {
-    return "{attempt} bowls every ball, but leaves a batter, a score, a dismissal or a bye unused"
+    rest = if book.penalties.is_empty() { " or a bye" } else { ", a bye or a penalty" }
+    return "{attempt} bowls every ball, but leaves a batter, a score, a dismissal{rest} unused"
   }
 
   striker = book.batters.get(at.striker)?.name else "nobody"

@@ -66,6 +66,17 @@ test "a marked award that the book doesn't list exits with 1" with scenarios {
   })
 }
 
+test "a delivery has one award at most" with scenarios {
+  book = "batter A | not out | | 0\nbatter B | not out | | 0\n"
+    + "bowler X | 0.1-0-0-0\n  {each(".", ".+p5")}\npenalties 5 5\ntotal 10/0"
+  with_tool(() => {
+    expect run_command("", input: book) == refusal(1, [
+      "no sequence of deliveries fits the book: the best attempt bowls every ball, "
+        + "but leaves a batter, a score, a dismissal, a bye or a penalty unused",
+    ])
+  })
+}
+
 test "a book that can't be read exits with 2" with scenarios {
   with_tool(() => {
     expect run_command("x") == refusal(2, [`"x": no such file or folder`])

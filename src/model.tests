@@ -179,7 +179,9 @@ fn is_start_of(given: Page, written: Page) -> Bool {
     }
   }
 
-  begins_with(given.byes, written.byes) and begins_with(given.leg_byes, written.leg_byes) and begins_with(given.penalties, written.penalties)
+  begins_with(given.byes, written.byes)
+    and begins_with(given.leg_byes, written.leg_byes)
+    and begins_with(given.penalties, written.penalties)
 }
 
 fn is_all_of(given: Page, written: Page) -> Bool {

@@ -13,13 +13,14 @@ fn Line.error(self, message: Str) -> Unreadable { Unreadable { line: @number, me
 // A line that begins with a keyword, and the indented lines below it.
 data Entry { keyword: Keyword, heading: Line, rows: List<Line> = [] }
 
-table Keyword | word: Str  | has_rows: Bool | may_repeat: Bool {
-  batter      | "batter"   | true           | true
-  bowler      | "bowler"   | true           | true
-  byes        | "byes"     | false          | false
-  leg_byes    | "leg-byes" | false          | false
-  total       | "total"    | false          | false
-  catches     | "catches"  | false          | false
+table Keyword | word: Str   | has_rows: Bool | may_repeat: Bool {
+  batter      | "batter"    | true           | true
+  bowler      | "bowler"    | true           | true
+  byes        | "byes"      | false          | false
+  leg_byes    | "leg-byes"  | false          | false
+  penalties   | "penalties" | false          | false
+  total       | "total"     | false          | false
+  catches     | "catches"   | false          | false
 }
 
 pub fn book(text: Str) -> Book {
@@ -41,8 +42,9 @@ pub fn book(text: Str) -> Book {
   Book {
     batters,
     bowlers,
-    byes: if heading_of(entries, :byes) is some(line) { read_scores(line) } else { [] },
-    leg_byes: if heading_of(entries, :leg_byes) is some(line) { read_scores(line) } else { [] },
+    byes: read_list(entries, :byes),
+    leg_byes: read_list(entries, :leg_byes),
+    penalties: read_list(entries, :penalties),
     total: read_total(total),
     may_cross_on_catch: if heading_of(entries, :catches) is some(line) {
       read_crossing(line)
@@ -111,6 +113,10 @@ fn read_scores(line: Line) -> List<Runs> {
   scores = line.text.words().map(word => line.number_in(word))
   if scores.has(0) { fail line.error("list only the balls that were scored from") }
   scores
+}
+
+fn read_list(entries: [Entry], keyword: Keyword) -> List<Runs> {
+  if heading_of(entries, keyword) is some(line) { read_scores(line) } else { [] }
 }
 
 fn read_total(line: Line) -> Total {
@@ -201,7 +207,21 @@ fn read_over(line: Line) -> Over {
 }
 
 fn read_mark(line: Line, word: Str) -> Mark {
-  mark = match word.cut('+') {
+  mark = match word.cut_text("+p") {
+    (ball, some(digits)) => with_award(ball, digits)
+    (ball, none) => plain_mark(ball)
+  }
+
+  mark else fail line.error("'{word}' isn't a delivery such as ., 4, W, b1, lb2, wd, wd+1 or nb+4")
+}
+
+fn with_award(ball: Str, digits: Str) -> Mark? {
+  award = try Runs.of(try digits.parse_digits(10))
+  if award == 0 { none } else { Mark { ..(try plain_mark(ball)), award } }
+}
+
+fn plain_mark(word: Str) -> Mark? {
+  match word.cut('+') {
     (".", none) => Mark {}
     ("wd", none) => Mark { call: :wide }
     ("nb", none) => Mark { call: :no_ball }
@@ -209,8 +229,6 @@ fn read_mark(line: Line, word: Str) -> Mark {
     ("nb", some(outcome)) => mark_for(:no_ball, outcome)
     else => mark_for(:fair, word)
   }
-
-  mark else fail line.error("'{word}' isn't a delivery such as ., 4, W, b1, lb2, wd, wd+1 or nb+4")
 }
 
 // No bowler takes a wicket with a no-ball, and the byes from a wide are scored as wides.

@@ -19,6 +19,7 @@ test "a book has its batters, bowlers, extras and total" {
       3: 4 1
       W
     leg-byes 1 1
+    penalties 5 10
     catches never-cross
     total 7/1
     """
@@ -41,7 +42,8 @@ test "a book has its batters, bowlers, extras and total" {
     ],
     byes: [],
     leg_byes: [1, 1],
-    total: Total { line: 12, runs: 7, wickets: 1 },
+    penalties: [5, 10],
+    total: Total { line: 13, runs: 7, wickets: 1 },
     may_cross_on_catch: false,
   }
 
@@ -57,6 +59,16 @@ expect mark("wd+W") == Mark { call: :wide, is_wicket: true }
 expect mark("nb+1") == Mark { call: :no_ball, runs: 1 }
 expect mark("nb+b4") == Mark { call: :no_ball, runs: 4, credit: :byes }
 
+test "any mark may end in an award, and means what it did" {
+  word = each(".", "4", "W", "b2", "lb1", "wd", "wd+2", "wd+W", "nb", "nb+1", "nb+b4")
+  expect mark("{word}+p5") == Mark { ..mark(word), award: 5 }
+}
+
+test "an award needs a delivery and its runs, and comes once, at the end" {
+  word = each("p5", "+p5", ".+p", ".+p0", ".+p-5", ".+p5+p5", "nb+p5+1", "x+p5", ".+p99999999999")
+  expect mark(word) fails Unreadable { line: some(1), .. }
+}
+
 test "a mark that can't happen is refused" {
   word = each("x", "0", "-1", "+1", "b", "b0", "w", "wd+", "wd+b1", "nb+W", "1+W", "99999999999")
   expect mark(word) fails Unreadable { line: some(1), .. }
@@ -70,6 +82,9 @@ test "a refusal says where the mistake is" {
     ("total 0/0\ntotal 0/0", "4: 'total' is given twice"),
     ("wides 3", "3: expected one of batter, bowler"),
     ("byes 1\n  2", "4: an indented line belongs"),
+    ("penalties 5\n  5", "4: an indented line belongs"),
+    ("penalties 5\npenalties 5", "4: 'penalties' is given twice"),
+    ("penalties 5 0\ntotal 5/0", "3: list only the balls that were scored from"),
     ("catches sometimes\ntotal 0/0", "3: expected 'catches may-cross'"),
     ("  1 0", "3: list only the balls that were scored from"),
     ("  1 . 2", "3: expected a number, but found '.'"),

@@ -1,11 +1,11 @@
-// How far a sequence has got through the batters' scores and the marked byes, and so what the next
-// mark in a bowler's analysis can mean. The hidden byes are counted apart, in a Tally.
-import ./byes { Ledger, Marked, Tallies, Tally }
+// How far a sequence has got through the batters' scores and the marked extras, and so what the
+// next mark in a bowler's analysis can mean. The hidden extras are counted apart, in a Tally.
+import ./byes { Kind, Ledger, Marked, Tallies, Tally }
 import ./cricket { Credit, Exit, How, Play, Role, Runs, Situation }
 import ./scorebook { Book, Dismissal, Mark }
 
 pub type Progress {
-  situation: Situation = Situation {},  // its runs leave out all byes and leg byes
+  situation: Situation = Situation {},  // its runs leave out all byes, leg byes and penalty runs
   striker_strokes: Size = 0,            // how many of their scores each batter has made
   non_striker_strokes: Size = 0,
   marked: Marked = Marked {},
@@ -79,30 +79,45 @@ pub fn Progress.each_reading(
     @score(ledger, tally) <= fall
   }))
 
-  @each_score(book, ledger, in_time, mark, (runs, credit, able) => {
-    play = Play { bowler, call: mark.call, runs, credit }
-    if not mark.is_wicket { visit(play, able) }
-    for who in Role.all {
-      out = @due_dismissal(book, play, who) else continue
-      if not allows(mark, bowler, who, out) { continue }
-      exit = Exit { who, how: out.how }
-      on_score = @on_score(ledger, able, play, out)
-      visit(Play { ..play, exit }, on_score)
-      if may_cross(book, out.how) {
-        visit(Play { ..play, exit: Exit { ..exit, has_crossed: true } }, on_score)
-      }
-
-      partner = @due_dismissal(book, play, who.other()) else continue
-      if not @may_take_along(exit, partner.how) { continue }
-      both_on_score = @on_score(ledger, on_score, play, partner)
-      for has_crossed in [false, true] {
-        visit(
-          Play { ..play, exit: Exit { ..exit, has_crossed, partner: partner.how } },
-          both_on_score,
-        )
-      }
-    }
+  @each_score(book, ledger, in_time, mark, (runs, credit, scoring) => {
+    @each_award(ledger, scoring, mark, (award, able) => {
+      play = Play { bowler, call: mark.call, runs, credit, award }
+      @each_exit(book, ledger, able, mark, play, visit)
+    })
   })
+}
+
+// Passes `visit` each way for `play` to end, with nobody, one batter or both leaving.
+fn Progress.each_exit(
+  self,
+  book: Book,
+  ledger: Ledger,
+  able: Tallies,
+  mark: Mark,
+  play: Play,
+  visit: fn(Play, Tallies),
+) {
+  if not mark.is_wicket { visit(play, able) }
+  for who in Role.all {
+    out = @due_dismissal(book, play, who) else continue
+    if not allows(mark, play.bowler, who, out) { continue }
+    exit = Exit { who, how: out.how }
+    on_score = @on_score(ledger, able, play, out)
+    visit(Play { ..play, exit }, on_score)
+    if may_cross(book, out.how) {
+      visit(Play { ..play, exit: Exit { ..exit, has_crossed: true } }, on_score)
+    }
+
+    partner = @due_dismissal(book, play, who.other()) else continue
+    if not @may_take_along(exit, partner.how) { continue }
+    both_on_score = @on_score(ledger, on_score, play, partner)
+    for has_crossed in [false, true] {
+      visit(
+        Play { ..play, exit: Exit { ..exit, has_crossed, partner: partner.how } },
+        both_on_score,
+      )
+    }
+  }
 }
 
 // Those of `tallies` with which `play` brings the score to the one that the batter left on.
@@ -134,7 +149,8 @@ fn Progress.each_score(
   visit: fn(Runs, Credit, Tallies),
 ) {
   if mark.credit is some(credit) {
-    able = byes.only(tallies, tally => ledger.next(credit, @marked, tally) == mark.runs)
+    kind = Kind.from_credit(credit)
+    able = byes.only(tallies, tally => ledger.next(kind, @marked, tally) == mark.runs)
     visit(mark.runs, credit, able)
   } else if mark.runs > 0 {
     stroke = book.batters[@situation.striker].strokes.get(@striker_strokes)
@@ -144,15 +160,42 @@ fn Progress.each_score(
     }
   } else {
     visit(0, :bat, tallies)
-    if mark.call != :wide and not mark.is_wicket { ledger.each_hidden(@marked, tallies, visit) }
+    if mark.call == :wide or mark.is_wicket { return }
+    ledger.each_hidden(:byes, @marked, tallies, (runs, able) => visit(runs, :byes, able))
+    ledger.each_hidden(:leg_byes, @marked, tallies, (runs, able) => visit(runs, :leg_byes, able))
   }
 }
 
-// Lower is likelier. If the plain dot always came first, a sequence would save its byes for the
-// end.
+fn Progress.each_award(
+  self,
+  ledger: Ledger,
+  tallies: Tallies,
+  mark: Mark,
+  visit: fn(Runs, Tallies),
+) {
+  if mark.award > 0 {
+    able = byes.only(tallies, tally => ledger.next(:penalties, @marked, tally) == mark.award)
+    visit(mark.award, able)
+  } else {
+    visit(0, tallies)
+    ledger.each_hidden(:penalties, @marked, tallies, visit)
+  }
+}
+
+// Lower is likelier. If the plain dot always came first, a sequence would save its byes and
+// penalty runs for the end.
 pub fn Progress.rank(self, ledger: Ledger, tally: Tally, play: Play) -> Int {
-  if play.credit is :bat | :call { return 1 }
-  if ledger.is_due(play.credit, @marked, tally, @situation.valid_balls) { 0 } else { 2 }
+  var rank = 0
+  if play.credit is :byes | :leg_byes {
+    rank += @timing(ledger, tally, Kind.from_credit(play.credit))
+  }
+
+  if play.award > 0 { rank += @timing(ledger, tally, :penalties) }
+  rank
+}
+
+fn Progress.timing(self, ledger: Ledger, tally: Tally, kind: Kind) -> Int {
+  if ledger.is_due(kind, @marked, tally, @situation.valid_balls) { -1 } else { 1 }
 }
 
 // A batter's dismissal, if after `play` they've made all their scores.

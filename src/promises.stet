@@ -8,7 +8,7 @@ pub spec fn charged(record: Record) -> Int {
 }
 
 pub spec fn scored(record: Record) -> Int {
-  charged(record) + record.extras.byes + record.extras.leg_byes
+  charged(record) + record.extras.byes + record.extras.leg_byes + record.extras.penalties
 }
 
 pub spec fn also_out(record: Record) -> Out? { record.also_out else none }
@@ -30,11 +30,14 @@ pub spec fn give_runs(records: [Record], batter: Batter) -> Bool {
   records.sum(each => if each.striker == batter.name { each.bat_runs } else { 0 }) == batter.runs
 }
 
-// Each extra is in its own column, and the byes and leg byes come as the book lists them.
+// Each extra is in its own column, and the byes, leg byes and penalty runs come as the book lists
+// them.
 pub spec fn give_extras(records: [Record], book: Book) -> Bool {
   records.map(each => each.extras.byes).filter(runs => runs > 0) == book.byes.map(runs => Int(runs))
     and records.map(each => each.extras.leg_byes).filter(runs => runs > 0)
       == book.leg_byes.map(runs => Int(runs))
+    and records.map(each => each.extras.penalties).filter(runs => runs > 0)
+      == book.penalties.map(runs => Int(runs))
     and every each in records {
       (each.extras.wides > 0) == (each.call == :wide)
         and (each.extras.no_balls > 0) == (each.call == :no_ball)
@@ -111,8 +114,9 @@ pub spec fn bowlers_take_turns(records: [Record]) -> Bool {
 
 // A batter who isn't out is still in for the next ball. Their end is settled by the runs and the
 // over, unless the two may have crossed as the other was caught, run out or obstructing.
+// Penalty runs aren't run, so they have no say in it.
 pub spec fn ends_follow(record: Record, next: Record) -> Bool {
-  runs_taken = scored(record) - Int(record.call != :fair)
+  runs_taken = scored(record) - record.extras.penalties - Int(record.call != :fair)
   swaps = (runs_taken % 2 == 1) != (next.over != record.over)
   may_have_crossed = record.out is some(out) and out.how is :caught | :run_out | :obstructing
   every name in [record.striker, record.non_striker] {

@@ -23,7 +23,7 @@ fn Record.row(self) -> List<Text> {
     @non_striker,
     @call.name,
     "{@bat_runs}",
-    "{[@extras.wides, @extras.no_balls, @extras.byes, @extras.leg_byes, 0]}",
+    "{[@extras.wides, @extras.no_balls, @extras.byes, @extras.leg_byes, @extras.penalties]}",
     [@out, @also_out else none]
       .filter_map(out => out.map(it => "{it.batter} {it.how.words}"))
       .join(" and "),
@@ -360,6 +360,7 @@ fn made_up_report(seed: Int, name: Str = "Batter") -> Report {
     wicket: 8,
     extra: 10,
     together: 4,
+    award: 30,
   }
 
   var page = scorer.play(edit rng, conditions).page

@@ -6,6 +6,7 @@ pub data Book {
   bowlers: List<Bowler>,  // in the order that they came on
   byes: List<Runs>,       // in the order that they were scored
   leg_byes: List<Runs>,
+  penalties: List<Runs>,
   total: Total,
   may_cross_on_catch: Bool = true,
 }
@@ -34,12 +35,14 @@ Figures is Shown {
 pub data Over { line: Int, number: Runs?, marks: List<Mark> }
 
 // One delivery in a bowler's analysis. `credit` is none where the mark doesn't say whose the runs
-// are. A mark with no runs may hide byes, and any mark may hide a run out.
+// are. A mark with no runs may hide byes, and any mark may hide a run out. `award` is 0 where no
+// penalty runs are marked, and such a mark may hide some.
 pub data Mark {
   call: Call = :fair,
   runs: Runs = 0,
   credit: Credit? = none,
   is_wicket: Bool = false,
+  award: Runs = 0,
 }
 
 // The runs from a fair ball are always a batter's, and those from a no-ball may be.

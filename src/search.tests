@@ -137,6 +137,12 @@ test "given a choice, byes are spread through the innings" {
   expect with_byes.map(each => Int(each.delivery.before.valid_balls)) == [6, 12]
 }
 
+test "given a choice, so are penalty runs" {
+  book = Book { ..maidens([2, 1]), penalties: [5, 5] }
+  awarded = choices(book).filter(each => each.delivery.play.award > 0)
+  expect awarded.map(each => Int(each.delivery.before.valid_balls)) == [6, 12]
+}
+
 test "an innings may have no deliveries" {
   expect strikers("batter A | not out | | 0\nbatter B | not out | | 0\ntotal 0/0") == ""
 }

@@ -45,6 +45,7 @@ pub fn reproduces(book: Book, innings: Innings) -> Bool {
     and everyone_comes_in_order(book, innings)
     and scores_of(:byes, deliveries) == book.byes
     and scores_of(:leg_byes, deliveries) == book.leg_byes
+    and deliveries.map(each => each.play.award).filter(runs => runs > 0) == book.penalties
     and deliveries.sum(each => each.play.team_runs()) == book.total.runs
     and deliveries.sum(each => each.play.wickets()) == book.total.wickets
 }
@@ -57,6 +58,7 @@ pub spec fn adds_up(book: Book, deliveries: [Delivery]) -> Bool {
     and deliveries.sum(each => each.play.wickets()) == book.total.wickets
     and are_scores_of(:byes, deliveries, book.byes)
     and are_scores_of(:leg_byes, deliveries, book.leg_byes)
+    and are_awards_of(deliveries, book.penalties)
     and (every index, batter in book.batters { runs_off_bat(index, deliveries) == batter.runs })
     and (every index, bowler in book.bowlers {
       come_to(deliveries.filter(each => each.play.bowler == index), bowler.figures)
@@ -65,6 +67,10 @@ pub spec fn adds_up(book: Book, deliveries: [Delivery]) -> Bool {
 
 pub spec fn are_scores_of(credit: Credit, deliveries: [Delivery], listed: [Runs]) -> Bool {
   deliveries.map(each => each.play.runs_for(credit)).filter(runs => runs > 0) == listed
+}
+
+pub spec fn are_awards_of(deliveries: [Delivery], listed: [Runs]) -> Bool {
+  deliveries.map(each => each.play.award).filter(runs => runs > 0) == listed
 }
 
 pub spec fn runs_off_bat(batter: Int, deliveries: [Delivery]) -> Int {
@@ -197,9 +203,11 @@ fn follows_over(over: Over, deliveries: [Delivery]) -> Bool {
   true
 }
 
-// A scorer always marks the runs that are charged to the bowler, and may leave byes out.
+// A scorer always marks the runs that are charged to the bowler, and may leave out byes and
+// penalty runs.
 fn may_be_marked(play: Play, mark: Mark) -> Bool {
   if mark.call != play.call or mark.is_wicket != is_bowlers_wicket(play) { return false }
+  if mark.award > 0 and mark.award != play.award { return false }
   if mark.credit is some(credit) { return play.credit == credit and play.runs == mark.runs }
   play.runs_for(:bat) + play.runs_for(:call) == mark.runs
 }

@@ -69,6 +69,17 @@ test "the final check follows marked byes, and the order of each list" {
   expect not passes_after_change(text, right, wrong)
 }
 
+test "the final check follows marked awards, and the order of their list" {
+  text = "{idle_batters}bowler X | 0.3-0-0-0\n  .+p5 . .+p10\npenalties 5 10\ntotal 15/0"
+  (right, wrong) = each(
+    (".+p5 .", ". .+p5"),
+    ("+p10", "+p5"),
+    ("penalties 5 10", "penalties 10 5"),
+    ("penalties", "byes"),
+  )
+  expect not passes_after_change(text, right, wrong)
+}
+
 test "the final check has the bowlers come on in order, and knows no others" {
   maiden = " | 1-1-0-0\n  . . . . . .\n"
   book = parse.book("{idle_batters}bowler X{maiden}bowler Y{maiden}total 0/0")

@@ -39,12 +39,14 @@ proof fn extras_carry_over(book: Book, records: [Record], deliveries: [Delivery]
   require all_show(book, records, deliveries)
   require verify.are_scores_of(:byes, deliveries, book.byes)
   require verify.are_scores_of(:leg_byes, deliveries, book.leg_byes)
+  require verify.are_awards_of(deliveries, book.penalties)
   claim promises.give_extras(records, book)
 
   prove records.map(each => each.extras.byes)
     == deliveries.map(each => Int(each.play.runs_for(:byes)))
   prove records.map(each => each.extras.leg_byes)
     == deliveries.map(each => Int(each.play.runs_for(:leg_byes)))
+  prove records.map(each => each.extras.penalties) == deliveries.map(each => Int(each.play.award))
 }
 
 proof fn runs_carry_over(book: Book, records: [Record], deliveries: [Delivery], index: Size) {
