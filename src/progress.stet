@@ -74,10 +74,11 @@ pub fn Progress.each_reading(
   if @situation.next_batter() > book.batters.size { return }
 
   // Play can't go on with a batter who should have been out by now.
-  in_time = byes.only(tallies, tally => Role.all.all(who => {
-    fall = book.batters[@situation.batter(who)].out?.fell_at else return true
-    @score(ledger, tally) <= fall
-  }))
+  in_time = if @next_fall(book) is some(fall) {
+    byes.only(tallies, tally => @score(ledger, tally) <= fall)
+  } else {
+    tallies
+  }
 
   @each_score(book, ledger, in_time, mark, (runs, credit, scoring) => {
     @each_award(ledger, scoring, mark, (award, able) => {
@@ -85,6 +86,13 @@ pub fn Progress.each_reading(
       @each_exit(book, ledger, able, mark, play, visit)
     })
   })
+}
+
+// The lower of the scores on which the two batters leave, of those that the book gives.
+fn Progress.next_fall(self, book: Book) -> Runs? {
+  striker = book.batters[@situation.striker].out?.fell_at
+  partner = book.batters[@situation.non_striker].out?.fell_at
+  if striker is some(a) and partner is some(b) { min(a, b) } else { striker else partner }
 }
 
 // Passes `visit` each way for `play` to end, with nobody, one batter or both leaving.
@@ -128,9 +136,8 @@ fn Progress.on_score(
   play: Play,
   out: Dismissal,
 ) -> Tallies {
-  byes.only(tallies, tally => {
-    out.fell_at is none or out.fell_at == @score(ledger, tally) + play.team_runs()
-  })
+  fall = out.fell_at else return tallies
+  byes.only(tallies, tally => @score(ledger, tally) + play.team_runs() == fall)
 }
 
 // The other batter can leave too, but only by retiring. If both retire, the exit is that of the
