@@ -251,9 +251,13 @@ pub fn Innings.bowl(edit self, play: Play) {
 }
 
 // An award adds to the team's runs, and leaves the ends, the over and the wickets as they would be.
-pub proof fn an_award_only_adds_to_the_score(before: Situation, play: Play) {
-  spec awarded = before.after(play)
-  spec plain = before.after(Play { ..play, award: 0 })
+pub proof fn an_award_only_adds_to_the_score(
+  before: Situation,
+  play: Play,
+  awarded: Situation,
+  plain: Situation,
+) {
+  require awarded == before.after(play), plain == before.after(Play { ..play, award: 0 })
   claim awarded.runs == plain.runs + play.award
   claim Situation { ..awarded, runs: plain.runs } == plain
 }

@@ -2,7 +2,7 @@
 part proofs/records
 
 import json { Json }
-import ./cricket { Call, Delivery, Extras, How, Innings }
+import ./cricket { Call, Delivery, Extras, How, Innings, Runs }
 import ./doubt { Field }
 import ./promises
 import ./reconstruct { Reconstruction }

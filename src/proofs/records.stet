@@ -42,11 +42,27 @@ proof fn extras_carry_over(book: Book, records: [Record], deliveries: [Delivery]
   require verify.are_awards_of(deliveries, book.penalties)
   claim promises.give_extras(records, book)
 
-  prove records.map(each => each.extras.byes)
-    == deliveries.map(each => Int(each.play.runs_for(:byes)))
-  prove records.map(each => each.extras.leg_byes)
-    == deliveries.map(each => Int(each.play.runs_for(:leg_byes)))
-  prove records.map(each => each.extras.penalties) == deliveries.map(each => Int(each.play.award))
+  column_carries_over(
+    records.map(each => each.extras.byes),
+    deliveries.map(each => each.play.runs_for(:byes)),
+  )
+  column_carries_over(
+    records.map(each => each.extras.leg_byes),
+    deliveries.map(each => each.play.runs_for(:leg_byes)),
+  )
+  column_carries_over(
+    records.map(each => each.extras.penalties),
+    deliveries.map(each => each.play.award),
+  )
+}
+
+proof fn column_carries_over(shown: [Int], played: [Runs]) {
+  require shown.size == played.size, every at in 0..shown.size { shown[at] == played[at] }
+  claim shown.filter(runs => runs > 0) == played.filter(runs => runs > 0).map(runs => Int(runs))
+
+  if shown.size > 0 {
+    column_carries_over(shown[..shown.size - 1], played[..shown.size - 1])
+  }
 }
 
 proof fn runs_carry_over(book: Book, records: [Record], deliveries: [Delivery], index: Size) {
