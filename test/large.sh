@@ -15,6 +15,17 @@ timeout 30 "$PROGRAM" "$(dirname "$0")/two-day-innings.txt" > out 2> err
 [ "$(count_records)" = 1047 ]
 [ ! -s err ]
 
+# It has no retirement and no penalty runs, so the rules for those mustn't change a byte of it.
+[ "$(cksum < out)" = "1482642789 293049" ]
+
+# Unmarked penalty runs mustn't make a long search either, though any ball could have them.
+sed 's|^total 579/10|penalties 5 5 5\
+total 594/10|' "$(dirname "$0")/two-day-innings.txt" > awarded
+timeout 30 "$PROGRAM" awarded > out 2> err
+[ "$(count_records)" = 1047 ]
+[ "$(grep -c '"penalties":5' out)" = 3 ]
+[ ! -s err ]
+
 # Thirty maidens and four run outs fit together in so many ways that the search says it's long, once.
 awk 'BEGIN {
   for (n = 1; n <= 6; n++) print "batter " n " | " (n <= 4 ? "run out" : "not out") " | | 0"
