@@ -111,26 +111,33 @@ bye or leg bye every seven or eight overs. Each row has 48 books.
 | 200 | all | under 0.1 s | under 0.1 s, 20 MB |
 
 The slowest isn't a limit. Overs that fit in many orders, as maidens do, can still make a book
-without over numbers take minutes, or run out of memory.
+without over numbers take minutes, or run out of memory. Unmarked penalty runs add to the cost: three
+awards take one innings of 173 overs from 0.7 s to 1.6 s, and thirty take it to 5 s.
 
 ## What's proved, checked and tested
 The proofs start from the book once it's been read, and stop at the records before they're turned
 into JSON. [src/promises.stet](src/promises.stet) states the rules from the records' own fields.
 
 **Proved** of the records:
-- A batter who's out is never at the crease again, and one who isn't is still in for the next ball.
+- A batter who has left, as `out` or as `also_out`, is never at the crease again, and one who hasn't
+  is still in for the next ball.
 - A wide or a no-ball never counts toward the six, and an over ends on its sixth valid ball.
 - The batters change ends after odd runs or at the end of the over, and stay if both or neither
   happen. The next batter in the order takes the place of one who leaves, and goes to the other end
-  just if the two had crossed. Whether they had is the search's choice.
+  just if the two had crossed. If both leave, the next two come in. Whether they had crossed, and which
+  end each of two new batters takes, is the search's choice.
+- Penalty runs add to the team's runs, and change neither the ends, the over nor the wickets.
 - Each record's score is that of the records before it.
 - Comparing two rival deliveries marks exactly the fields in which their records would differ, and a
   record can't differ in any other way. Finding the rivals is only tested.
 
 **Checked on every run.** The search's sequence is played afresh before anything is printed, and the
 command panics if any of these is false. It's proved that no records are printed without that check.
-- Every batter's runs, every bowler's figures, the byes, the leg byes and the total are the book's.
-  It's proved that the records then add up to them too, by the players' names.
+- Every batter's runs, every bowler's figures, the byes, the leg byes, the penalties and the total
+  are the book's. It's proved that the records then add up to them too, by the players' names, with
+  penalty runs counted in the total and for no batter or bowler.
+- Of two batters who leave together, `also_out` is one who retired, and the later in the order if both
+  did. It's proved that the records then name them so.
 - One bowler bowls a whole over, and another bowls the next. It's proved that the records then do.
 - The deliveries on which the inferred fields were worked out are the ones that were played. It's
   proved that each record then shows its own delivery, with that delivery's inferred fields.
@@ -142,10 +149,11 @@ Only the chosen sequence is checked, and not its rivals.
 
 **Only tested:**
 - That every guess is marked and nothing else is, and that a book is refused only if nothing fits.
-  The search is compared with a model that lists every possible match, on 600 books of up to 32
-  deliveries. A second model, which has to agree with the first, covers 224 innings of up to about
+  The search is compared with a model that lists every possible match, on 1,120 books of up to 32
+  deliveries. A second model, which has to agree with the first, covers 324 innings of up to about
   20 overs with a side of eleven, sixteen of 50 overs and four of 100. Books that may not fit are
-  only tried up to 50 overs. The models and the search share our reading of the Laws.
+  only compared up to 50 overs, and books with penalty runs up to 13. The models and the search
+  share our reading of the Laws.
 - Reading the book, apart from a proof that no two batters or two bowlers share a name.
 - The JSON text, the stretches, the messages and the exit codes.
 
