@@ -10,10 +10,15 @@ None.
 3. A delivery that must be bowled again never counts toward the six.
 4. The batters swap ends after odd runs, and the bowling changes ends after six valid balls.
 5. A guess is never passed off as a fact: whatever differs between two fitting sequences is marked
-   as inferred, and nothing else is.
+   as inferred, and nothing else is. Records are compared at the same number, and situations at the
+   same moment.
 6. A book is refused only if it can't be read or no sequence fits it.
 7. One bowler bowls the whole of an over, and another bowls the next.
 8. Penalty runs count in the team's total and nowhere else, and never swap the batters.
+9. Nothing is bowled once the score has reached the book's `target`, or after its `overs`.
+10. A situation is exactly what the printed records before it come to, so playing on from `next` ends
+    with the book's own figures.
+11. Asking for situations changes nothing else in the output.
 
 ## Other rules
 - Only the last over of the innings may be unfinished.
@@ -30,6 +35,12 @@ None.
   byes and penalty runs through the innings, and to leave batters uncrossed. The same book always
   gives the same records.
 - An award may be of any number of runs from 1, and not only five.
+- Byes, leg byes and penalty runs count toward the target. A batter may leave on the winning ball.
+- An over of nothing but wides and no-balls counts as an over begun, against `overs`.
+- A moment has one digit after its point, so `3.` and `3.05` are badly written. That's found before
+  the book is read. A book that doesn't fit exits with 1, however late the moment is.
+- An innings with no deliveries has no moments: `--at all` lists none, and `--at 0` exits with 2.
+- `needed` is inferred only if the runs are in doubt, and `at` and `balls_left` never are.
 - After five million positions the search says once, on standard error, that numbering some overs
   would help.
 - A number in a book can be at most 4,294,967,295. Nothing is printed for a book that's refused.
