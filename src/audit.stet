@@ -11,6 +11,7 @@ pub fn mismatches(book: Book) -> List<Mismatch> {
   // Spacing means little while the overs themselves are wrong.
   overs = in_overs(book)
   (if overs.is_empty() { in_spacing(book) } else { overs })
+    + in_allowance(book)
     + in_figures(book)
     + in_strokes(book)
     + in_wickets(book)
@@ -59,6 +60,14 @@ fn in_spacing(book: Book) -> List<Mismatch> {
 
     none
   })
+}
+
+fn in_allowance(book: Book) -> List<Mismatch> {
+  allowance = book.allowance else return []
+  if book.over_count() <= allowance.overs { return [] }
+  message =
+    "the bowlers have {book.over_count()} overs, and the innings could last only {allowance.overs}"
+  [Mismatch { line: allowance.line, message }]
 }
 
 // Byes and leg byes that are marked in the analysis aren't charged to the bowler.

@@ -45,6 +45,12 @@ test "the batters and the bowlers have to agree on each score, and not only on t
   ]
 }
 
+test "an over that's begun counts against the allowance, even with no valid ball" {
+  expect after_slip("28/2", "28/2\novers {each(3, 4)}").is_empty()
+  expect after_slip("28/2", "29/2\novers 3\nbowler Moss | 0-0-1-0\n  wd")
+    == ["19: the bowlers have 4 overs, and the innings could last only 3"]
+}
+
 test "only one over may be unfinished" {
   found = after_slip(". 4 . 1 . 2", ". 4 .\n  1 . 2")
   expect found == [12, 13].map(line => {

@@ -110,6 +110,28 @@ test "a book that no sequence fits exits with 1, and says where to look" with sc
   })
 }
 
+const short_chase = """
+  batter Ames | bowled | Lee | 4 | fell at 7
+    4
+  batter Birch | not out |  | 7
+    1 6
+  batter Cole | not out |  | 1
+    1
+  bowler Khan | 1-1-0-0
+    . . . . . .
+  bowler Lee | 0.4-0-15-1
+    wd nb+1 4 W wd 1 6
+  overs 2
+  total 15/1
+  """
+
+test "a delivery after the allowed overs exits with 1, and names that line" with scenarios {
+  with_tool(() => {
+    expect run_command("", input: short_chase.replace("overs 2", "overs 1"))
+      == refusal(1, ["line 11: the bowlers have 2 overs, and the innings could last only 1"])
+  })
+}
+
 test "a reader that goes away ends the tool with 141" with scenarios {
   with_tool(() => {
     process = start_command("village.txt")

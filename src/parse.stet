@@ -1,7 +1,7 @@
 // Reads a scorebook's text. README.md describes the format. Whether the book adds up is left to
 // the audit.
 import ./cricket { Call, How, Runs }
-import ./scorebook { Batter, Book, Bowler, Dismissal, Figures, Mark, Over, Total }
+import ./scorebook { Allowance, Batter, Book, Bowler, Dismissal, Figures, Mark, Over, Total }
 
 // `line` is none if the fault is something that's missing.
 pub data Unreadable { line: Int?, message: Text }
@@ -21,6 +21,7 @@ table Keyword | word: Str   | has_rows: Bool | may_repeat: Bool {
   penalties   | "penalties" | false          | false
   total       | "total"     | false          | false
   catches     | "catches"   | false          | false
+  overs       | "overs"     | false          | false
 }
 
 pub fn book(text: Str) -> Book {
@@ -51,6 +52,8 @@ pub fn book(text: Str) -> Book {
     } else {
       true
     },
+    allowance: heading_of(entries, :overs)
+      .map(line => Allowance { line: line.number, overs: read_limit(line) }),
   }
 }
 
@@ -123,6 +126,12 @@ fn read_total(line: Line) -> Total {
   (runs, some(wickets)) =
     line.text.cut('/') else fail line.error("expected runs and wickets, as in 'total 45/3'")
   Total { line: line.number, runs: line.number_in(runs), wickets: line.number_in(wickets) }
+}
+
+fn read_limit(line: Line) -> Runs {
+  limit = line.number_in(line.text)
+  if limit == 0 { fail line.error("expected a number from 1") }
+  limit
 }
 
 fn read_crossing(line: Line) -> Bool {

@@ -74,6 +74,14 @@ test "a mark that can't happen is refused" {
   expect mark(word) fails Unreadable { line: some(1), .. }
 }
 
+test "a limit on the chase is one whole number from 1, given once" {
+  keyword = "overs"
+  rest = each("", "0", "-1", "+1", "2.0", "2 3", "two", "5000000000", "2\n  3", "2\n{keyword} 2")
+  expect book("{openers}total 0/0\n{keyword} {rest}") fails Unreadable { line: some(4 | 5), .. }
+}
+
+expect book("{openers}total 0/0\novers 20").allowance == Allowance { line: 4, overs: 20 }
+
 test "a refusal says where the mistake is" {
   (text, expected) = each(
     ("", "0: the total is missing"),

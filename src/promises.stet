@@ -71,6 +71,11 @@ pub spec fn carries_on_from(earlier: [Record], record: Record) -> Bool {
     and record.score.wickets == earlier.sum(wickets)
 }
 
+// No ball is bowled after the last over that's allowed.
+pub spec fn is_within_chase(record: Record, book: Book) -> Bool {
+  if book.allowance is some(allowance) { record.over <= allowance.overs }
+}
+
 pub spec fn is_at_crease(name: Str, record: Record) -> Bool {
   record.striker == name or record.non_striker == name
 }

@@ -47,6 +47,7 @@ pub fn report(book: Book, found: Reconstruction) -> Report {
   claim result.total.runs == book.total.runs and result.total.wickets == book.total.wickets
   claim promises.dismissed_stay_out(result.deliveries)
   claim every each in result.deliveries { promises.names_leavers(each, book) }
+  claim every each in result.deliveries { promises.is_within_chase(each, book) }
   claim promises.bowlers_take_turns(result.deliveries)
   claim every at, each in result.deliveries {
     promises.carries_on_from(result.deliveries[..at], each)

@@ -9,7 +9,11 @@ pub data Book {
   penalties: List<Runs>,
   total: Total,
   may_cross_on_catch: Bool = true,
+  allowance: Allowance? = none,
 }
+
+// The most overs that the innings could last.
+pub data Allowance { line: Int, overs: Runs }
 
 pub data Total { line: Int, runs: Runs, wickets: Runs }
 

@@ -1,6 +1,6 @@
 // The final check, which keeps the score afresh from the deliveries. It shares no code with the
 // audit or the search.
-import ./cricket { Credit, Delivery, Innings, Play, Runs }
+import ./cricket { Credit, Delivery, Innings, Play, Runs, Situation }
 import ./scorebook { Batter, Book, Bowler, Figures, Mark, Over }
 
 pub fn reproduces(book: Book, innings: Innings) -> Bool {
@@ -42,6 +42,7 @@ pub fn reproduces(book: Book, innings: Innings) -> Bool {
 
   deliveries.all(each => names_players_in(book, each) and is_lawful(book, each.play))
     and deliveries.all(names_leavers_in_order)
+    and deliveries.all(each => is_in_play(book, each.before))
     and everyone_comes_in_order(book, innings)
     and scores_of(:byes, deliveries) == book.byes
     and scores_of(:leg_byes, deliveries) == book.leg_byes
@@ -54,6 +55,7 @@ pub fn reproduces(book: Book, innings: Innings) -> Bool {
 pub spec fn adds_up(book: Book, deliveries: [Delivery]) -> Bool {
   (every each in deliveries { names_players_in(book, each) and is_lawful(book, each.play) })
     and (every each in deliveries { names_leavers_in_order(each) })
+    and (every each in deliveries { is_in_play(book, each.before) })
     and deliveries.sum(each => each.play.team_runs()) == book.total.runs
     and deliveries.sum(each => each.play.wickets()) == book.total.wickets
     and are_scores_of(:byes, deliveries, book.byes)
@@ -102,6 +104,11 @@ pub fn names_leavers_in_order(delivery: Delivery) -> Bool {
   exit = delivery.play.exit else return true
   second = delivery.also_departed() else return true
   not exit.how.is_retirement() or delivery.before.batter(exit.who) < second
+}
+
+// Whether the chase is still on, so that another ball may be bowled.
+pub fn is_in_play(book: Book, situation: Situation) -> Bool {
+  book.allowance is not some(allowance) or situation.over() <= allowance.overs
 }
 
 // Every batter who's listed comes in, and the bowlers come on as they're listed.

@@ -56,6 +56,11 @@ test "the final check accepts more detail, if it's true" {
   expect passes_after_change(village, right, fuller)
 }
 
+test "the final check has play stop after the allowed overs" {
+  expect passes_after_change(village, "total", "overs 3\ntotal")
+  expect not passes_after_change(village, "total", "overs 2\ntotal")
+}
+
 const idle_batters = "batter A | not out | | 0\nbatter B | not out | | 0\n"
 
 test "the final check follows marked byes, and the order of each list" {
