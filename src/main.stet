@@ -44,10 +44,14 @@ fn explain(book: Book, furthest: search.NoFit) -> Text {
     return "{attempt} bowls every ball, but leaves a batter, a score, a dismissal{rest} unused"
   }
 
+  stop = "{attempt} stops at over {at.over()}, ball {at.ball()}, on {at.runs}/{at.wickets}"
+  if book.target is some(target) and at.runs >= target {
+    return "{stop}, having reached the target of {target}"
+  }
+
   striker = book.batters.get(at.striker)?.name else "nobody"
   partner = book.batters.get(at.non_striker)?.name else "nobody"
-  "{attempt} stops at over {at.over()}, ball {at.ball()}, on {at.runs}/{at.wickets}, "
-    + "with {striker} on strike and {partner} at the other end"
+  "{stop}, with {striker} on strike and {partner} at the other end"
 }
 
 fn print_report(report: records.Report) {

@@ -122,13 +122,23 @@ const short_chase = """
   bowler Lee | 0.4-0-15-1
     wd nb+1 4 W wd 1 6
   overs 2
+  target 13
   total 15/1
   """
 
 test "a delivery after the allowed overs exits with 1, and names that line" with scenarios {
   with_tool(() => {
-    expect run_command("", input: short_chase.replace("overs 2", "overs 1"))
+    expect run_command("", input: short_chase.replace("overs 2\ntarget 13", "overs 1"))
       == refusal(1, ["line 11: the bowlers have 2 overs, and the innings could last only 1"])
+  })
+}
+
+test "a book that plays on after its target exits with 1" with scenarios {
+  with_tool(() => {
+    expect run_command("", input: short_chase.replace("target 13", "target 9")) == refusal(1, [
+      "no sequence of deliveries fits the book: the best attempt stops at over 2, ball 4, "
+        + "on 9/1, having reached the target of 9",
+    ])
   })
 }
 

@@ -31,6 +31,8 @@ fn play_on(
 fn next_balls(given: Page, by_mark: Map<Text, List<Ball>>, game: Match) -> List<Ball> {
   var balls = List<Ball>()
   if game.is_all_out { return balls }
+  if given.target is some(target) and game.page.runs >= target { return balls }
+  if given.overs is some(overs) and game.over > overs { return balls }
 
   for bowler in 0..min(game.page.bowlers.size + 1, given.bowlers.size) {
     if (bowler == game.last_bowler) != game.is_over_begun { continue }

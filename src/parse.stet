@@ -22,6 +22,7 @@ table Keyword | word: Str   | has_rows: Bool | may_repeat: Bool {
   total       | "total"     | false          | false
   catches     | "catches"   | false          | false
   overs       | "overs"     | false          | false
+  target      | "target"    | false          | false
 }
 
 pub fn book(text: Str) -> Book {
@@ -54,6 +55,7 @@ pub fn book(text: Str) -> Book {
     },
     allowance: heading_of(entries, :overs)
       .map(line => Allowance { line: line.number, overs: read_limit(line) }),
+    target: heading_of(entries, :target).map(read_limit),
   }
 }
 

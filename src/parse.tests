@@ -75,12 +75,13 @@ test "a mark that can't happen is refused" {
 }
 
 test "a limit on the chase is one whole number from 1, given once" {
-  keyword = "overs"
+  keyword = each("overs", "target")
   rest = each("", "0", "-1", "+1", "2.0", "2 3", "two", "5000000000", "2\n  3", "2\n{keyword} 2")
   expect book("{openers}total 0/0\n{keyword} {rest}") fails Unreadable { line: some(4 | 5), .. }
 }
 
 expect book("{openers}total 0/0\novers 20").allowance == Allowance { line: 4, overs: 20 }
+expect book("{openers}total 0/0\ntarget 151").target == 151
 
 test "a refusal says where the mistake is" {
   (text, expected) = each(

@@ -73,9 +73,8 @@ pub fn Progress.each_reading(
 ) {
   if @situation.next_batter() > book.batters.size { return }
 
-  // Play can't go on with a batter who should have been out by now.
-  in_time = if @next_fall(book) is some(fall) {
-    byes.only(tallies, tally => @score(ledger, tally) <= fall)
+  in_time = if @highest_score(book, ledger) is some(highest) {
+    byes.only(tallies, tally => @score(ledger, tally) <= highest)
   } else {
     tallies
   }
@@ -86,6 +85,15 @@ pub fn Progress.each_reading(
       @each_exit(book, ledger, able, mark, play, visit)
     })
   })
+}
+
+// Play can't go on with a batter who should have been out by now, or once the target is reached.
+// To save trying each tally, the target is left out until the last of them would reach it.
+fn Progress.highest_score(self, book: Book, ledger: Ledger) -> Int? {
+  fall = @next_fall(book)
+  target = book.target else return fall
+  if @score(ledger, ledger.final_tally()) < target { return fall }
+  if fall is some(score) { min(score, target - 1) } else { target - 1 }
 }
 
 // The lower of the scores on which the two batters leave, of those that the book gives.

@@ -71,9 +71,10 @@ pub spec fn carries_on_from(earlier: [Record], record: Record) -> Bool {
     and record.score.wickets == earlier.sum(wickets)
 }
 
-// No ball is bowled after the last over that's allowed.
+// No ball is bowled after the last over that's allowed, or once the match is won.
 pub spec fn is_within_chase(record: Record, book: Book) -> Bool {
-  if book.allowance is some(allowance) { record.over <= allowance.overs }
+  (if book.allowance is some(allowance) { record.over <= allowance.overs })
+    and (if book.target is some(target) { record.score.runs < target })
 }
 
 pub spec fn is_at_crease(name: Str, record: Record) -> Bool {

@@ -232,6 +232,33 @@ test "a whole side's innings with penalty runs is marked just as the model has i
   try_innings(each(0..10), conditions, each(0.3, 1.0), expect_as_modeled)
 }
 
+test "a short chase is marked, or refused, just where the sequences that stop in time differ" {
+  var rng = random.new(each(0..100))
+  conditions = Conditions {
+    deliveries: 5,
+    side: 4,
+    bowlers: 2,
+    dots: 0.6,
+    wicket: 6,
+    extra: 3,
+    together: 3,
+    award: 12,
+  }
+
+  var page = made_up_page(edit rng, conditions, each(0.3, 1.0))
+  page.make_chase(edit rng)
+  expect_as_listed(page)
+}
+
+test "a whole side's chase is marked, or refused, just as the model has it" {
+  set_time_limit(120s)
+  var rng = random.new(each(0..20))
+  conditions = Conditions { deliveries: 90, side: 11, bowlers: 5, dots: 0.6, wicket: 15, extra: 8 }
+  var page = made_up_page(edit rng, conditions, each(0.5, 1.0))
+  page.make_chase(edit rng)
+  expect_as_modeled(page)
+}
+
 test "penalty runs that are marked change the score, and nothing else about any record" {
   var rng = random.new(each(0..30))
   conditions = Conditions { deliveries: 60, side: 11, bowlers: 4, dots: 0.6, wicket: 10, extra: 10 }

@@ -10,6 +10,7 @@ pub data Book {
   total: Total,
   may_cross_on_catch: Bool = true,
   allowance: Allowance? = none,
+  target: Runs? = none,  // the score that wins
 }
 
 // The most overs that the innings could last.

@@ -44,6 +44,8 @@ pub data Page {
   runs: Int = 0,
   wickets: Int = 0,
   may_cross: Bool = true,
+  overs: Int? = none,
+  target: Int? = none,
 }
 
 pub data Match {
@@ -209,6 +211,8 @@ pub fn Page.text(self) -> Text {
   text.add("byes {spaced(@byes)}\nleg-byes {spaced(@leg_byes)}\ntotal {@runs}/{@wickets}\n")
   if not @penalties.is_empty() { text.add("penalties {spaced(@penalties)}\n") }
   if not @may_cross { text.add("catches never-cross\n") }
+  if @overs is some(overs) { text.add("overs {overs}\n") }
+  if @target is some(target) { text.add("target {target}\n") }
   text
 }
 
@@ -310,4 +314,10 @@ pub fn Page.forget(edit self, edit rng: Rng, probability: F64) {
       if rng.chance(probability) { box.number = none }
     }
   }
+}
+
+// Gives the innings a target and a last over that are near its end. Some then play on too long.
+pub fn Page.make_chase(edit self, edit rng: Rng) {
+  @target = max(1, @runs + [1, 0, 0, 0, -1, -3][rng.below(6)])
+  @overs = max(1, @bowlers.sum(boxes => boxes.size) + [2, 0, 0, 0, 0, -1][rng.below(6)])
 }

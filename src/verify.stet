@@ -108,7 +108,8 @@ pub fn names_leavers_in_order(delivery: Delivery) -> Bool {
 
 // Whether the chase is still on, so that another ball may be bowled.
 pub fn is_in_play(book: Book, situation: Situation) -> Bool {
-  book.allowance is not some(allowance) or situation.over() <= allowance.overs
+  (book.allowance is not some(allowance) or situation.over() <= allowance.overs)
+    and (book.target is not some(target) or situation.runs < target)
 }
 
 // Every batter who's listed comes in, and the bowlers come on as they're listed.

@@ -61,6 +61,11 @@ test "the final check has play stop after the allowed overs" {
   expect not passes_after_change(village, "total", "overs 2\ntotal")
 }
 
+test "the final check has play stop at the target, which the last ball may pass or fall short of" {
+  expect passes_after_change(village, "total", "target {each(26, 28, 29)}\ntotal")
+  expect not passes_after_change(village, "total", "target 25\ntotal")
+}
+
 const idle_batters = "batter A | not out | | 0\nbatter B | not out | | 0\n"
 
 test "the final check follows marked byes, and the order of each list" {
