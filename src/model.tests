@@ -195,3 +195,116 @@ fn is_all_of(given: Page, written: Page) -> Bool {
     and (given.byes, given.leg_byes) == (written.byes, written.leg_byes)
     and given.penalties == written.penalties
 }
+
+// Each value that each figure has at one moment, by names such as "score" and "Batter 2 balls".
+pub type Sightings = Map<Text, Set<Text>>
+
+// What one player's column in the scorebook has come to.
+data Card {
+  how_out: Text = "",
+  runs: Int = 0,
+  balls: Int = 0,
+  maidens: Int = 0,
+  wickets: Int = 0,
+  runs_before_over: Int = 0,
+}
+
+// The cards that each player can have in one match, and whether its last ball was a valid one.
+data Cards { by_name: Map<Text, Set<Card>> = Map(), is_moment: Bool }
+
+// The figures at each moment of all the sequences that can be made from these links.
+pub fn sightings(given: Page, layers: [List<Link>]) -> List<Sightings> {
+  var start = Cards { is_moment: true }, seen = List<Sightings>()
+  for index in 0..given.batters.size { start.by_name["Batter {index}"] = Set.of([Card {}]) }
+  for index in 0..given.bowlers.size { start.by_name["Bowler {index}"] = Set.of([Card {}]) }
+
+  var games = Map<Int, Cards>.of_pairs([(0, start)])
+  for at, links in layers {
+    var reached = Map<Int, Cards>()
+    for link in links {
+      cards = games[link.from]
+      if cards.is_moment {
+        moment = (number(link.row[0]) - 1) * 6 + number(link.row[1]) - 1
+        seen.grow_to(moment + 1, Sightings())
+        for (figure, value) in figures(given, moment, at + 1, link.row, cards) {
+          seen[moment].get_or_insert(figure, Set()).add(value)
+        }
+      }
+
+      edit next = reached.get_or_insert(link.to, Cards { is_moment: link.row[6] == "fair" })
+      for name, possible in cards.by_name {
+        edit later = next.by_name.get_or_insert(name, Set())
+        for card in possible { later.add(card.after(name, link.row)) }
+      }
+    }
+
+    games = reached
+  }
+
+  seen
+}
+
+// The same for one sequence.
+pub fn sightings_in(given: Page, rows: [List<Text>]) -> List<Sightings> {
+  sightings(given, rows.map(row => List.filled(1, Link { from: 0, row, to: 0 })))
+}
+
+fn number(text: Str) -> Int { text.trim().to_int() else panic("not a number") }
+
+fn Card.after(self, name: Str, row: [Text]) -> Card {
+  var card = copy self
+  if row[4] == name {
+    card.runs += number(row[7])
+    card.balls += Int(row[6] != "wide")
+  }
+
+  for leaver in row[9].split_text(" and ") {
+    if leaver.strip_prefix("{name} ") is some(how) { card.how_out = how }
+  }
+
+  if row[3] == name {
+    extras = row[8].trim_prefix("[").split(',').list()
+    card.runs += number(row[7]) + number(extras[0]) + number(extras[1])
+    card.balls += Int(row[6] == "fair")
+    card.wickets += ["bowled", "caught", "lbw", "stumped", "hit wicket"].count(
+      how => row[9].contains(how)
+    )
+    if row[6] == "fair" and row[1] == "6" {
+      card.maidens += Int(card.runs == card.runs_before_over)
+      card.runs_before_over = card.runs
+    }
+  }
+
+  card
+}
+
+// `row` is the record of the delivery that comes next.
+fn figures(given: Page, moment: Int, next: Int, row: [Text], cards: Cards) -> List<(Text, Text)> {
+  runs = number(row[2].cut('/').0)
+  var found: List<(Text, Text)> = [
+    ("at", "{number(row[0]) - 1}.{number(row[1]) - 1}"),
+    ("next", "{next}"),
+    ("score", row[2]),
+    ("needed", if given.target is some(target) { "{target - runs}" } else { "null" }),
+    ("balls_left", if given.overs is some(overs) { "{overs * 6 - moment}" } else { "null" }),
+    ("bowler", row[3]),
+    ("striker", row[4]),
+    ("non_striker", row[5]),
+  ]
+  for name, possible in cards.by_name {
+    for card in possible {
+      found.push(("{name} runs", "{card.runs}"))
+      found.push(("{name} balls", "{card.balls}"))
+      if name.starts_with("Bowler") {
+        found.push(("{name} maidens", "{card.maidens}"))
+        found.push(("{name} wickets", "{card.wickets}"))
+      } else if card.how_out != "" {
+        found.push(("{name} status", card.how_out.replace(" the field", "").replace(" ", "_")))
+      } else {
+        found.push(("{name} status", if row[4..6].has(name) { "in" } else { "to_come" }))
+      }
+    }
+  }
+
+  found
+}

@@ -2,6 +2,7 @@ import random { Rng }
 import ./byes
 import ./model
 import ./parse
+import ./record_rows
 import ./scorer { Conditions, Page }
 import ./search
 
@@ -12,23 +13,7 @@ fn report_for(text: Str) -> Report {
 
 fn convert(page: Page) -> List<Record> { report_for(page.text()).deliveries }
 
-// The values of a record's fields, in the order of `Field` and as the scorer writes them.
-fn Record.row(self) -> List<Text> {
-  [
-    "{@over}",
-    "{@ball}",
-    "{@score.runs}/{@score.wickets}",
-    @bowler,
-    @striker,
-    @non_striker,
-    @call.name,
-    "{@bat_runs}",
-    "{[@extras.wides, @extras.no_balls, @extras.byes, @extras.leg_byes, @extras.penalties]}",
-    [@out, @also_out else none]
-      .filter_map(out => out.map(it => "{it.batter} {it.how.words}"))
-      .join(" and "),
-  ]
-}
+fn Record.row(self) -> List<Text> { record_rows.of(self) }
 
 test "a real innings is accepted, and whatever isn't marked is what really happened" {
   var rng = random.new(each(0..20))

@@ -1,7 +1,9 @@
 import random
+import ./model
 import ./parse
 import ./reconstruct
-import ./scorer { Conditions }
+import ./record_rows
+import ./scorer { Conditions, Page }
 
 fn convert(text: Str) -> (List<Record>, List<Playable>) {
   book = parse.book(text)
@@ -82,4 +84,64 @@ test "playing on from any situation ends with the book's own figures" {
       }
     }
   }
+}
+
+// Its figures, as the model names and writes them.
+fn Playable.figures(self) -> model.Sightings {
+  var found: List<(Text, Text)> = [
+    ("at", @at),
+    ("next", "{@next}"),
+    ("score", "{@score.runs}/{@score.wickets}"),
+    ("needed", json.encode(@needed)),
+    ("balls_left", json.encode(@balls_left)),
+    ("bowler", @bowler),
+    ("striker", @striker),
+    ("non_striker", @non_striker),
+  ]
+  for line in @batters {
+    found.push(("{line.name} status", line.status))
+    found.push(("{line.name} runs", "{line.runs}"))
+    found.push(("{line.name} balls", "{line.balls}"))
+  }
+
+  for line in @bowlers {
+    found.push(("{line.name} balls", "{line.balls}"))
+    found.push(("{line.name} maidens", "{line.maidens}"))
+    found.push(("{line.name} runs", "{line.runs}"))
+    found.push(("{line.name} wickets", "{line.wickets}"))
+  }
+
+  Map.of(found, ((figure, value)) => (figure, Set.of([value])))
+}
+
+// A made-up book that fits. Half of them are chases that end on the winning ball.
+fn made_up_page(seed: Int, conditions: Conditions, forgotten: F64) -> Page {
+  var rng = random.new(seed)
+  var played = scorer.play(edit rng, conditions)
+  played.page.forget(edit rng, forgotten)
+  if seed % 2 == 0 {
+    (runs, _) = played.rows[played.rows.size - 1][2].cut('/')
+    played.page.target = (runs.to_int() else panic("not a score")) + 1
+    played.page.overs = played.page.bowlers.sum(boxes => boxes.size) + rng.below(2)
+  }
+
+  played.page
+}
+
+test "each situation is what the model makes of the records before it" {
+  conditions = Conditions {
+    deliveries: 60,
+    side: 11,
+    bowlers: 4,
+    dots: each(0.4, 0.9),
+    wicket: 8,
+    extra: 12,
+    together: 3,
+    award: 30,
+  }
+
+  page = made_up_page(each(0..15), conditions, 0.5)
+  (deliveries, found) = convert(page.text())
+  expect found.map(each => each.figures())
+    == model.sightings_in(page, deliveries.map(record_rows.of))
 }
