@@ -75,7 +75,7 @@ fn runs_conceded(over: Over) -> Int {
   over.marks.sum(mark => mark.call.penalty + if mark.credit is none { mark.runs } else { 0 })
 }
 
-fn figures_from_marks(overs: [Over]) -> Figures {
+pub fn figures_from_marks(overs: [Over]) -> Figures {
   Figures {
     valid_balls: overs.sum(over => over.valid_balls()),
     maidens: overs.count(over => over.is_complete() and runs_conceded(over) == 0),

@@ -66,7 +66,7 @@ fn main() -> u8 {
   claim print_report.calls.size <= 1
   claim before print_report(report) {
     any read_book(_) returned book {
-      any reconstruct.from_book(checked, _) returned found {
+      any reconstruct.from_book(checked, _, _) returned found {
         checked == book and records.report(book, found) returned report
       }
     }

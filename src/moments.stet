@@ -6,3 +6,8 @@ pub type Index = Size
 
 // In overs and balls, as in "18.3".
 pub fn name(moment: Index) -> Text { "{moment / balls_per_over}.{moment % balls_per_over}" }
+
+// The moments whose situations are wanted.
+pub type Asked = all | only(Index)
+
+pub fn Asked.has(self, moment: Index) -> Bool { self == :all or self == :only(moment) }

@@ -27,7 +27,7 @@ pub fn Progress.situation_at(self, ledger: Ledger, tally: Tally) -> Situation {
   Situation { ..@situation, runs: @score(ledger, tally) }
 }
 
-fn Progress.strokes_made(self, batter: Size) -> Size {
+pub fn Progress.strokes_made(self, batter: Size) -> Size {
   if batter == @situation.striker { return @striker_strokes }
   if batter == @situation.non_striker { return @non_striker_strokes }
   0  // They're still to come in.

@@ -18,12 +18,12 @@ test "a book that doesn't add up isn't searched" {
 
 test "a proposal is refused if any delivery isn't the one that the replay gives" {
   book = parse.book(village)
-  var choices = search.find(book, () => {})
-  expect replay(book, choices) is not none
+  var proposal = search.find(book, () => {})
+  expect replay(book, proposal) is not none
 
-  at = each(0..choices.size)
-  Delivery { before, play } = choices[at].delivery
-  choices[at] = Choice.new(
+  at = each(0..proposal.choices.size)
+  Delivery { before, play } = proposal.choices[at].delivery
+  proposal.choices[at] = Choice.new(
     each(
       Delivery { before: Situation { ..before, runs: before.runs + 1 }, play },
       Delivery { before: Situation { ..before, wickets: before.wickets + 1 }, play },
@@ -32,12 +32,12 @@ test "a proposal is refused if any delivery isn't the one that the replay gives"
       Delivery { before, play: Play { ..play, bowler: 1 - play.bowler } },
     )
   )
-  expect replay(book, choices) is none
+  expect replay(book, proposal) is none
 }
 
 test "a proposal is refused if it stops short" {
   book = parse.book(village)
-  var choices = search.find(book, () => {})
-  choices.truncate(each(0..choices.size))
-  expect replay(book, choices) is none
+  var proposal = search.find(book, () => {})
+  proposal.choices.truncate(each(0..proposal.choices.size))
+  expect replay(book, proposal) is none
 }

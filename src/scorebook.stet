@@ -28,6 +28,15 @@ pub data Bowler { line: Int, name: Text, figures: Figures, overs: List<Over> }
 
 pub data Figures { valid_balls: Int, maidens: Int, runs: Int, wickets: Int }
 
+pub fn Figures.plus(self, more: Figures) -> Figures {
+  Figures {
+    valid_balls: @valid_balls + more.valid_balls,
+    maidens: @maidens + more.maidens,
+    runs: @runs + more.runs,
+    wickets: @wickets + more.wickets,
+  }
+}
+
 Figures is Shown {
   fn text(self) -> Text {
     overs = @valid_balls / cricket.balls_per_over

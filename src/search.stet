@@ -1,18 +1,27 @@
 // Interleaves the bowlers' overs with the batters' scores. It goes forward an over at a time to
 // find every position that can be reached, and backtracks from the end to strike out those that
 // lead nowhere. Every sequence has the same length, which is the number of marks in the book.
+part survey
+
+import ./audit
 import ./byes { Ledger, Tallies, Tally }
 import ./cricket { Delivery, Play, Situation }
 import ./doubt { Choice, Field }
+import ./moments { Asked }
 import ./progress { Progress }
 import ./rota { Rota, StageId, Turn }
-import ./scorebook { Book }
+import ./scorebook { Book, Figures, Mark, Over }
+import ./spread { Doubts, Seen, Spread }
 
 // This many positions take a few seconds.
 const long_search = 5_000_000
 
 // The furthest that any attempt got.
 pub data NoFit { deliveries: Int, situation: Situation }
+
+// The chosen sequence, and the doubts at each moment that was asked for and has a delivery after
+// it.
+pub data Found { choices: List<Choice>, doubts: Map<moments.Index, Doubts> }
 
 // Where the sequences that have used the same marks can be, each with the tallies that it can have.
 // What can follow doesn't depend on how they got there.
@@ -34,7 +43,7 @@ type Search {
 
 // Returns the likeliest sequence that fits, marked wherever another differs from it. The book has
 // to have passed the audit. `on_long_search` is called once, if that turns out to be a lot of work.
-pub fn find(book: Book, on_long_search: fn()) -> List<Choice> {
+pub fn find(book: Book, on_long_search: fn(), asked: Asked? = none) -> Found {
   first = Opening { turn: none, behind: 0, positions: just(Progress.new(book), 0) }
   var search = Search {
     book,
@@ -50,7 +59,10 @@ pub fn find(book: Book, on_long_search: fn()) -> List<Choice> {
 
   var choices = noted.map(choice => choice else panic("a fitting sequence has every delivery"))
   for at, delivery in search.likeliest() { choices[at].prefer(delivery) }
-  choices
+  Found {
+    choices,
+    doubts: if asked is some(which) { search.compare_moments(which) } else { Map() },
+  }
 }
 
 fn just(progress: Progress, tally: Tally) -> Positions {

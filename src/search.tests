@@ -2,7 +2,7 @@ import ./parse
 
 const village: Str = embed "../examples/village.txt"
 
-fn choices(book: Book) -> List<Choice> { find(book, () => panic("these books are small")) }
+fn choices(book: Book) -> List<Choice> { find(book, () => panic("these books are small")).choices }
 
 // The initial of whoever faced each ball.
 fn strikers(text: Str) -> Text {

@@ -4,9 +4,18 @@ import ./cricket { How, balls_per_over }
 import ./moments
 import ./records { Record, Score }
 import ./scorebook { Book }
+import ./spread { BatterField, BowlerField, Doubts, Key }
 
-pub data BatterLine { name: Text, status: Text, runs: Int, balls: Int }
-pub data BowlerLine { name: Text, balls: Int, maidens: Int, runs: Int, wickets: Int }
+pub data BatterLine { name: Text, status: Text, runs: Int, balls: Int, inferred: List<BatterField> }
+
+pub data BowlerLine {
+  name: Text,
+  balls: Int,
+  maidens: Int,
+  runs: Int,
+  wickets: Int,
+  inferred: List<BowlerField>,
+}
 
 // `next` is the number of the record that's bowled next.
 pub data Playable {
@@ -20,6 +29,7 @@ pub data Playable {
   non_striker: Text,
   batters: List<BatterLine>,
   bowlers: List<BowlerLine>,
+  inferred: List<Key>,
 }
 
 Playable is Json { writes_null = true }
@@ -37,10 +47,10 @@ fn Batting.add(edit self, record: Record) {
   if record.also_out is some(some(out)) and out.batter == @name { @left = out.how }
 }
 
-fn Batting.line(self, next: Record) -> BatterLine {
+fn Batting.line(self, next: Record, inferred: [BatterField]) -> BatterLine {
   is_in = next.striker == @name or next.non_striker == @name
   status = if @left is some(how) { how.name } else if is_in { "in" } else { "to_come" }
-  BatterLine { name: @name, status, runs: @runs, balls: @balls }
+  BatterLine { name: @name, status, runs: @runs, balls: @balls, inferred }
 }
 
 // What the records so far give one bowler.
@@ -71,18 +81,29 @@ fn Bowling.add(edit self, record: Record) {
   if @dots == balls_per_over { @maidens += 1 }
 }
 
-fn Bowling.line(self) -> BowlerLine {
-  BowlerLine { name: @name, balls: @balls, maidens: @maidens, runs: @runs, wickets: @wickets }
+fn Bowling.line(self, inferred: [BowlerField]) -> BowlerLine {
+  BowlerLine {
+    name: @name,
+    balls: @balls,
+    maidens: @maidens,
+    runs: @runs,
+    wickets: @wickets,
+    inferred,
+  }
 }
 
-// The situation at each moment that has a delivery after it, in order.
-pub fn from_records(book: Book, records: [Record]) -> List<Playable> {
+// The situation at each moment in `doubts`, in order.
+pub fn from_records(
+  book: Book,
+  records: [Record],
+  doubts: Map<moments.Index, Doubts>,
+) -> List<Playable> {
   var batters = book.batters.map(batter => Batting { name: batter.name })
   var bowlers = book.bowlers.map(bowler => Bowling { name: bowler.name })
   var found = List<Playable>(), moment: moments.Index = 0
   for at, record in records {
-    if at == 0 or records[at - 1].call == :fair {
-      found.push(playable(book, moment, record, batters, bowlers))
+    if (at == 0 or records[at - 1].call == :fair) and doubts.get(moment) is some(marks) {
+      found.push(playable(book, moment, record, batters, bowlers, marks))
     }
 
     for edit batter in batters { batter.add(record) }
@@ -99,6 +120,7 @@ fn playable(
   next: Record,
   batters: [Batting],
   bowlers: [Bowling],
+  doubts: Doubts,
 ) -> Playable {
   Playable {
     at: moments.name(moment),
@@ -109,7 +131,8 @@ fn playable(
     bowler: next.bowler,
     striker: next.striker,
     non_striker: next.non_striker,
-    batters: batters.map(batter => batter.line(next)),
-    bowlers: bowlers.map(bowler => bowler.line()),
+    batters: List.filled_by(batters.size, at => batters[at].line(next, doubts.batters[at])),
+    bowlers: List.filled_by(bowlers.size, at => bowlers[at].line(doubts.bowlers[at])),
+    inferred: doubts.keys,
   }
 }

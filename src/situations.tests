@@ -5,10 +5,11 @@ import ./reconstruct
 import ./record_rows
 import ./scorer { Conditions, Page }
 
-fn convert(text: Str) -> (List<Record>, List<Playable>) {
+fn convert(text: Str, asked: moments.Asked = :all) -> (List<Record>, List<Playable>) {
   book = parse.book(text)
-  deliveries = records.report(book, reconstruct.from_book(book, () => {})).deliveries
-  (deliveries, from_records(book, deliveries))
+  found = reconstruct.from_book(book, () => {}, asked)
+  deliveries = records.report(book, found).deliveries
+  (deliveries, from_records(book, deliveries, found.doubts))
 }
 
 const idle_batters = "batter A | not out | | 0\nbatter B | not out | | 0\n"
@@ -144,4 +145,127 @@ test "each situation is what the model makes of the records before it" {
   (deliveries, found) = convert(page.text())
   expect found.map(each => each.figures())
     == model.sightings_in(page, deliveries.map(record_rows.of))
+}
+
+fn expect_marked_as_seen(found: [Playable], seen: [model.Sightings]) {
+  expect found.size == seen.size
+  for moment, now in found {
+    for line in now.batters {
+      expect line.inferred.map(field => Text(field.name))
+        == varying(seen[moment], "{line.name} ", "status runs balls")
+    }
+
+    for line in now.bowlers {
+      expect line.inferred.map(field => Text(field.name))
+        == varying(seen[moment], "{line.name} ", "balls maidens runs wickets")
+    }
+
+    var keys =
+      varying(seen[moment], "", "at next score needed balls_left bowler striker non_striker")
+    if now.batters.any(line => not line.inferred.is_empty()) { keys.push("batters") }
+    if now.bowlers.any(line => not line.inferred.is_empty()) { keys.push("bowlers") }
+    expect now.inferred.map(key => Text(key.name)) == keys
+  }
+}
+
+fn varying(seen: model.Sightings, owner: Str, fields: Str) -> List<Text> {
+  fields.words().map(field => Text(field)).filter(field => seen[owner + field].size > 1)
+}
+
+test "a few balls' situations are marked just where the listed sequences differ" {
+  conditions = each(
+    Conditions { deliveries: 6, side: 5, bowlers: 2, dots: 0.6, wicket: 4, extra: 4, together: 3 },
+    Conditions { deliveries: 4, side: 4, bowlers: 2, dots: 0.6, wicket: 4, extra: 3, award: 5 },
+    Conditions { deliveries: 28, side: 4, bowlers: 4, dots: 0.4, wicket: 15, extra: 40 },
+  )
+  page = made_up_page(each(0..40), conditions, 0.8)
+  var seen = List<model.Sightings>()
+  for rows in model.all_fits(page) {
+    for moment, figures in model.sightings_in(page, rows) {
+      seen.grow_to(moment + 1, Map())
+      for figure, values in figures { seen[moment].get_or_insert(figure, Set()).add_all(values) }
+    }
+  }
+
+  expect_marked_as_seen(convert(page.text()).1, seen)
+
+  // The model for full innings has to agree with the one that lists every sequence.
+  expect modeled(page) == seen
+}
+
+fn modeled(page: Page) -> List<model.Sightings> {
+  model.sightings(page, model.fitting_links(page) else panic("a real innings fits"))
+}
+
+fn expect_as_modeled(page: Page) { expect_marked_as_seen(convert(page.text()).1, modeled(page)) }
+
+test "the situations of an eventful innings are marked just as the model has them" {
+  set_time_limit(120s)
+  conditions = each(
+    Conditions {
+      deliveries: 60,
+      side: 11,
+      bowlers: 4,
+      dots: 0.5,
+      wicket: 4,
+      extra: 6,
+      together: 3,
+    },
+    Conditions {
+      deliveries: 40,
+      side: 11,
+      bowlers: 4,
+      dots: 0.45,
+      wicket: 10,
+      extra: 10,
+      award: 20,
+    },
+    Conditions { deliveries: 125, side: 11, bowlers: 6, dots: 0.35, wicket: 12, extra: 15 },
+  )
+  expect_as_modeled(made_up_page(each(0..10), conditions, each(0.5, 1.0)))
+}
+
+test "so are those of a quiet innings, whose overs fit in many orders" {
+  set_time_limit(120s)
+  conditions = Conditions {
+    deliveries: 56,
+    side: 11,
+    bowlers: 5,
+    dots: 0.92,
+    wicket: 20,
+    extra: 15,
+  }
+
+  expect_as_modeled(made_up_page(each(0..20), conditions, 1.0))
+}
+
+test "so are those of an innings of 50 overs" {
+  set_time_limit(120s)
+  conditions = Conditions {
+    deliveries: 310,
+    side: 11,
+    bowlers: 6,
+    dots: 0.55,
+    wicket: 25,
+    extra: 35,
+  }
+
+  expect_as_modeled(made_up_page(each(0..4), conditions, 1.0))
+}
+
+test "one moment's situation is the same as when all are asked for" {
+  conditions = Conditions {
+    deliveries: 30,
+    side: 11,
+    bowlers: 4,
+    dots: 0.7,
+    wicket: 6,
+    extra: 8,
+    together: 3,
+  }
+
+  text = made_up_page(each(0..8), conditions, 1.0).text()
+  (deliveries, found) = convert(text)
+  for moment, now in found { expect convert(text, :only(moment)) == (deliveries, [now]) }
+  expect convert(text, :only(found.size)).1.is_empty()
 }

@@ -1,0 +1,170 @@
+// Compares the fitting sequences at each moment, by going forward once more through the positions
+// that backtracking has left. A position settles every figure but the balls that each batter has
+// faced, which depend on the way there. Those are carried along for the two at the crease, and put
+// aside as each one leaves.
+part of search
+
+// The balls that the batters at the crease have faced, on all the ways to one position and tally.
+data Faced { striker: Seen = :nothing, non_striker: Seen = :nothing }
+
+fn Faced.merge(edit self, other: Faced) {
+  @striker.merge(other.striker)
+  @non_striker.merge(other.non_striker)
+}
+
+// A batter who isn't at the crease is still to come in.
+fn Faced.by(self, situation: Situation, batter: Size) -> Seen {
+  if batter == situation.striker { return @striker }
+  if batter == situation.non_striker { return @non_striker }
+  :always(0)
+}
+
+type Ways = Map<Progress, Map<Tally, Faced>>
+
+// What the sequences bring to an over. They've used the same marks, so the bowlers' figures agree.
+data Arrival { bowlers: List<Figures>, ways: Ways = Map() }
+
+type Survey {
+  book: read Book,
+  ledger: read Ledger,
+  asked: Asked,
+  spreads: Map<moments.Index, Spread> = Map(),
+  // For each moment, the balls faced by the batters who can have left since the one before.
+  leavers: List<Map<Size, Seen>> = [],
+}
+
+// The doubts at each moment that's asked for and has a delivery after it. Call it after
+// `backtrack`.
+fn Search.compare_moments(edit self, asked: Asked) -> Map<moments.Index, Doubts> {
+  var survey = Survey { book: @book, ledger: @ledger, asked }
+  var first = Arrival { bowlers: @book.bowlers.map(_ => audit.figures_from_marks([])) }
+  first.ways[Progress.new(@book)] =
+    Map.of_pairs([(0, Faced { striker: :always(0), non_striker: :always(0) })])
+
+  var arrivals = Map<StageId, Arrival>.of_pairs([(rota.start, first)])
+  for stage, opening in @openings {
+    var arrival = arrivals.swap_remove(stage) else continue
+    turns = @order.turns_after(@book, stage)
+    if opening.turn is some(turn) {
+      var steps = List<Step>()
+      _ = @strike_out(opening, turns, step => steps.push(step))
+      survey.follow_over(turn, opening.behind, steps, edit arrival)
+    }
+
+    for turn in turns {
+      positions = @openings[turn.stage].positions
+      if positions.is_empty() { continue }
+      edit next = arrivals.get_or_insert_by(turn.stage, () => Arrival { bowlers: arrival.bowlers })
+      join(edit next.ways, arrival.ways, positions)
+    }
+  }
+
+  survey.doubts()
+}
+
+// Adds those of `more` that lead to one of `positions`.
+fn join(edit ways: Ways, more: Ways, positions: Positions) {
+  for progress, by_tally in more {
+    fitting = positions.get(progress) else continue
+    edit joined = ways.get_or_insert(progress, Map())
+    for tally, faced in by_tally {
+      if fitting.has(tally) { joined.get_or_insert(tally, Faced {}).merge(faced) }
+    }
+  }
+}
+
+// Takes `arrival` to the end of the over. `steps` are as `strike_out` gives them, last ball first.
+fn Survey.follow_over(edit self, turn: Turn, behind: Size, steps: [Step], edit arrival: Arrival) {
+  over = @book.bowlers[turn.bowler].overs[turn.over]
+  earlier = copy arrival.bowlers[turn.bowler]
+  for ball, same_ball in steps.chunks_by(step => step.ball).reversed() {
+    moment = same_ball[0].from.situation_at(@ledger, 0).valid_balls
+    if (ball == 0 or over.marks[ball - 1].call == :fair) and @asked.has(moment) {
+      @compare(moment, behind + ball + 1, turn.bowler, arrival)
+    }
+
+    var next = Ways()
+    for step in same_ball {
+      @follow(step, over.marks[ball], arrival.ways[step.from], edit next)
+    }
+
+    arrival.ways = next
+    arrival.bowlers[turn.bowler] =
+      earlier.plus(audit.figures_from_marks([Over { ..over, marks: over.marks[..=ball] }]))
+  }
+}
+
+fn Survey.follow(edit self, step: Step, mark: Mark, by_tally: Map<Tally, Faced>, edit next: Ways) {
+  progress = step.from.after(mark, step.play)
+  (before, after) = (step.from.situation_at(@ledger, 0), progress.situation_at(@ledger, 0))
+  rise = @ledger.rise(mark, step.play)
+  edit reached = next.get_or_insert(progress, Map())
+  var overall = Faced {}
+  for tally in step.tallies.iter() {
+    var faced = by_tally[tally]
+    faced.striker = faced.striker.plus(Int(mark.call != :wide))
+    overall.merge(faced)
+    reached.get_or_insert(tally + rise, Faced {}).merge(Faced {
+      striker: faced.by(before, after.striker),
+      non_striker: faced.by(before, after.non_striker),
+    })
+  }
+
+  delivery = Delivery { before, play: step.play }
+  for leaver in [delivery.departed(), delivery.also_departed()] {
+    batter = leaver else continue
+    moment = before.valid_balls + 1  // A wide or a no-ball also comes before the next moment.
+    @leavers.grow_to(moment + 1, Map())
+    @leavers[moment].get_or_insert(batter, :nothing).merge(overall.by(before, batter))
+  }
+}
+
+// Adds the sequences in `arrival`, which go on with `bowler` and the record numbered `next`.
+fn Survey.compare(edit self, moment: moments.Index, next: Int, bowler: Size, arrival: Arrival) {
+  edit seen = @spreads.get_or_insert_by(moment, () => Spread.new(@book))
+  seen.next.add(next)
+  seen.bowler.add(bowler)
+  for index, figures in arrival.bowlers { seen.bowlers[index].add(figures) }
+
+  for progress, by_tally in arrival.ways {
+    var overall = Faced {}
+    for tally, faced in by_tally {
+      overall.merge(faced)
+      if seen.runs != :several { seen.runs.add(progress.situation_at(@ledger, tally).runs) }
+    }
+
+    now = progress.situation_at(@ledger, 0)
+    seen.wickets.add(now.wickets)
+    seen.striker.add(now.striker)
+    seen.non_striker.add(now.non_striker)
+    for index, edit batter in seen.batters {
+      if index == now.striker or index == now.non_striker {
+        batter.add(:at_crease, progress.strokes_made(index), overall.by(now, index))
+      } else if index >= now.next_batter() {
+        batter.add(:to_come, 0, :always(0))
+      } else {
+        // `doubts` adds their balls.
+        batter.add(:gone, @book.batters[index].strokes.size, :nothing)
+      }
+    }
+  }
+}
+
+// A sequence in which a batter has left goes on through every later moment, with their balls as
+// they were.
+fn Survey.doubts(edit self) -> Map<moments.Index, Doubts> {
+  var found = Map<moments.Index, Doubts>()
+  var on_leaving = List.filled(@book.batters.size, Seen.nothing)
+  last = @spreads.keys().max() else return found
+  for moment in 0..=last {
+    if @leavers.get(moment) is some(left) {
+      for batter, balls in left { on_leaving[batter].merge(balls) }
+    }
+
+    edit seen = @spreads.get(moment) else continue
+    for index, balls in on_leaving { seen.batters[index].balls.merge(balls) }
+    found[moment] = seen.doubts(@book)
+  }
+
+  found
+}
