@@ -1,14 +1,17 @@
-// scorebook [FILE]
+// scorebook [--at MOMENT] [FILE]
 //
 // Reads one innings from a scorebook, and prints its deliveries in order.
 import cli
 import io
 import system
+import ./cricket
+import ./moments
 import ./parse
 import ./reconstruct
 import ./records
 import ./scorebook { Book }
 import ./search
+import ./situations { Playable }
 
 const exit_no_fit: u8 = 1
 const exit_unreadable: u8 = 2
@@ -17,9 +20,10 @@ const exit_output_lost: u8 = 3
 // Turns a cricket scorebook into one sequence of deliveries, and marks what had to be inferred.
 data Options {
   file: cli.FileOrDash?,  // the scorebook, or standard input if there's none
+  at: Text?,  // also give the situation after so many overs, such as 18.3, or at all moments
 }
 
-Options is cli.Cli { file as "FILE" }
+Options is cli.Cli { file as "FILE", at as "--at MOMENT" }
 
 fn read_book(file: cli.FileOrDash?) -> Book {
   bytes = io.reader_or_stdin(file?.path()).read_all()
@@ -54,17 +58,22 @@ fn explain(book: Book, furthest: search.NoFit) -> Text {
   "{stop}, with {striker} on strike and {partner} at the other end"
 }
 
-fn print_report(report: records.Report) {
-  claim if succeeds { io.printed() == report.json().bytes }
+fn explain_late_moment(innings: cricket.Innings) -> Text {
+  last = innings.deliveries.last() else return "the innings has no deliveries, and so no moments"
+  "no delivery follows that moment: the last that has one is {moments.name(last.before.valid_balls)}"
+}
 
-  io.with_stdout(add => add(report.json()))
+fn print_report(report: records.Report, playable: List<Playable>?) {
+  claim if succeeds { io.printed() == report.json(playable).bytes }
+
+  io.with_stdout(add => add(report.json(playable)))
 }
 
 fn main() -> u8 {
   // The only records that are printed are those of the book that was read, and only once.
   claim never uses Stdout except [print_report, cli.read, cli.report]
   claim print_report.calls.size <= 1
-  claim before print_report(report) {
+  claim before print_report(report, _) {
     any read_book(_) returned book {
       any reconstruct.from_book(checked, _, _) returned found {
         checked == book and records.report(book, found) returned report
@@ -73,6 +82,12 @@ fn main() -> u8 {
   }
 
   options = cli.read<Options>("scorebook") catch e { return cli.report(e) }
+  asked = if options.at is some(text) { moments.parse(text) } else { none }
+  if options.at is not none and asked is none {
+    complain(none, "--at takes 'all', or overs and up to five balls, as in 18.3")
+    return exit_unreadable
+  }
+
   book = read_book(options.file) catch e {
     match e {
       parse.Unreadable(fault) => complain(fault.line, fault.message)
@@ -82,7 +97,7 @@ fn main() -> u8 {
     return exit_unreadable
   }
 
-  found = reconstruct.from_book(book, warn_of_long_search) catch e {
+  found = reconstruct.from_book(book, warn_of_long_search, asked) catch e {
     match e {
       reconstruct.DoesNotAddUp(sums) => for each in sums.mismatches {
         complain(each.line, each.message)
@@ -93,7 +108,14 @@ fn main() -> u8 {
     return exit_no_fit
   }
 
-  print_report(records.report(book, found)) catch e {
+  if asked is some(:only(_) | :too_late) and found.doubts.is_empty() {
+    complain(none, explain_late_moment(found.innings))
+    return exit_unreadable
+  }
+
+  report = records.report(book, found)
+  playable = asked.map(_ => situations.from_records(book, report.deliveries, found.doubts))
+  print_report(report, playable) catch e {
     complain(none, "the output is incomplete: {e}")
     return exit_output_lost
   }

@@ -110,21 +110,8 @@ test "a book that no sequence fits exits with 1, and says where to look" with sc
   })
 }
 
-const short_chase = """
-  batter Ames | bowled | Lee | 4 | fell at 7
-    4
-  batter Birch | not out |  | 7
-    1 6
-  batter Cole | not out |  | 1
-    1
-  bowler Khan | 1-1-0-0
-    . . . . . .
-  bowler Lee | 0.4-0-15-1
-    wd nb+1 4 W wd 1 6
-  overs 2
-  target 13
-  total 15/1
-  """
+const short_chase: Str = embed "../test/situations/short-chase.txt"
+const situation_cases = embed "../test/situations/"
 
 test "a delivery after the allowed overs exits with 1, and names that line" with scenarios {
   with_tool(() => {
@@ -139,6 +126,61 @@ test "a book that plays on after its target exits with 1" with scenarios {
       "no sequence of deliveries fits the book: the best attempt stops at over 2, ball 4, "
         + "on 9/1, having reached the target of 9",
     ])
+  })
+}
+
+fn situation_case(file: Str) -> Text {
+  (_, contents) =
+    situation_cases.first_where(((name, _)) => name == file) else panic("no such case")
+  contents.utf8_lossy()
+}
+
+test "each book in test/situations gives the JSON that's beside it" with scenarios {
+  (stem, at) =
+    each(("short-chase", "1.2"), ("two-leave-in-a-chase", "all"), ("swappable-overs", "3.0"))
+  with_tool(() => {
+    expect run_command("--at {at}", input: situation_case("{stem}.txt"))
+      == CommandResult { stdout: situation_case("{stem}.json") }
+  })
+}
+
+test "a figure may be a guess though the next record isn't marked" with scenarios {
+  with_tool(() => {
+    expect run_command("--at 2 village.txt")
+      == CommandResult { stdout: situation_case("village.json") }
+  })
+}
+
+test "situations are only added to the end of the output" with scenarios {
+  with_tool(() => {
+    printed = run_command("village.txt --at {each("all", "0", "2.5")}").stdout
+    expect printed.cut_text(",\n  \"situations\": [\n").0 + "\n}\n" == village_json
+  })
+}
+
+test "a badly written moment exits with 2, whatever the book" with scenarios {
+  with_tool(() => {
+    expect run_command("--at={each("3.6", "", "-1", "end")} {each("village.txt", "missing")}")
+      == refusal(2, ["--at takes 'all', or overs and up to five balls, as in 18.3"])
+  })
+}
+
+test "a moment with no delivery after it exits with 2, but only if the book fits" with scenarios {
+  at = each("1.4", "2", "99999999999999999999")
+  with_tool(() => {
+    expect run_command("--at {at}", input: short_chase)
+      == refusal(2, ["no delivery follows that moment: the last that has one is 1.3"])
+    expect run_command("--at {at}", input: short_chase.replace("15/1", "16/1"))
+      == refusal(1, ["line 13: the bowlers' runs, byes and leg byes come to 15, not 16"])
+  })
+}
+
+test "an innings with no deliveries has no moments" with scenarios {
+  book = "batter A | not out | | 0\nbatter B | not out | | 0\ntotal 0/0"
+  with_tool(() => {
+    expect run_command("--at all", input: book).stdout.ends_with("\"situations\": []\n}\n")
+    expect run_command("--at 0", input: book)
+      == refusal(2, ["the innings has no deliveries, and so no moments"])
   })
 }
 

@@ -7,6 +7,7 @@ import ./doubt { Field }
 import ./promises
 import ./reconstruct { Reconstruction }
 import ./scorebook { Book }
+import ./situations { Playable }
 import ./verify { names_players_in }
 
 pub data Score { runs: Int, wickets: Int }
@@ -158,15 +159,22 @@ fn stretches(deliveries: [Record]) -> List<Stretch> {
   })
 }
 
-// Each record has a line of its own, so that two conversions can be compared with diff.
-pub fn Report.json(self) -> Text {
+// Each record and situation has a line of its own, so that two conversions can be compared with
+// diff. `playable` is none if no situation was asked for.
+pub fn Report.json(self, playable: List<Playable>? = none) -> Text {
   deliveries = json_lines(@deliveries.map(each => json.encode(each)))
   doubtful = json_lines(@inferred_stretches.map(each => json.encode(each)))
+  last_key = if playable is some(list) {
+    ",\n  \"situations\": {json_lines(list.map(each => json.encode(each)))}"
+  } else {
+    ""
+  }
+
   """
     \{
       "total": {json.encode(@total)},
       "deliveries": {deliveries},
-      "inferred_stretches": {doubtful}
+      "inferred_stretches": {doubtful}{last_key}
     }
 
     """

@@ -32,7 +32,7 @@ pub data Playable {
   inferred: List<Key>,
 }
 
-Playable is Json { writes_null = true }
+pub Playable is Json { writes_null = true }
 
 // What the records so far give one batter.
 data Batting { name: Text, left: How? = none, runs: Int = 0, balls: Int = 0 }
