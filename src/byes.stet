@@ -129,9 +129,7 @@ pub fn Ledger.each_hidden(
 ) {
   for runs, able in @column(kind).can_hide[marked.count(kind)] {
     if not tallies.has_any(able) { continue }
-    var both = copy tallies
-    both.retain_all(able)
-    visit(runs, both)
+    visit(runs, common(tallies, able))
   }
 }
 
@@ -156,6 +154,12 @@ pub fn only(tallies: Tallies, keep: fn(Tally) -> Bool) -> Tallies {
   }
 
   kept
+}
+
+pub fn common(tallies: Tallies, others: Tallies) -> Tallies {
+  var both = copy tallies
+  both.retain_all(others)
+  both
 }
 
 // Adds `rise` to every tally, 64 at a time.

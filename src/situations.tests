@@ -239,6 +239,12 @@ test "so are those of a quiet innings, whose overs fit in many orders" {
   expect_as_modeled(made_up_page(each(0..20), conditions, 1.0))
 }
 
+test "so are those of an innings that's full of unmarked byes" {
+  set_time_limit(120s)
+  conditions = Conditions { deliveries: 80, side: 11, bowlers: 3, dots: 0.15, wicket: 20, extra: 2 }
+  expect_as_modeled(made_up_page(each(0..8), conditions, 0.7))
+}
+
 test "so are those of an innings of 50 overs" {
   set_time_limit(120s)
   conditions = Conditions {

@@ -19,7 +19,27 @@ fn Faced.by(self, situation: Situation, batter: Size) -> Seen {
   :always(0)
 }
 
-type Ways = Map<Progress, Map<Tally, Faced>>
+// One position's tallies, each under the balls that have been faced with it. Hundreds of tallies
+// make only a few groups, so they can be followed at once, as they are in the search.
+type Groups = Map<Faced, Tallies>
+type Ways = Map<Progress, Groups>
+
+// Adds a way to reach each of `tallies`. Those that had another way may have to change groups.
+fn add_way(edit groups: Groups, faced: Faced, take tallies: Tallies) {
+  for at in 0..groups.size {
+    if not tallies.has_any(groups.value_at(at)) { continue }
+    both = byes.common(tallies, groups.value_at(at))
+    tallies.remove_all(both)
+
+    var merged = copy groups.key_at(at)
+    merged.merge(faced)
+    if merged == groups.key_at(at) { continue }
+    groups.value_at(at).remove_all(both)
+    groups.get_or_insert(merged, Tallies.new()).add_all(both)
+  }
+
+  if not tallies.is_empty() { groups.get_or_insert(faced, Tallies.new()).add_all(tallies) }
+}
 
 // What the sequences bring to an over. They've used the same marks, so the bowlers' figures agree.
 data Arrival { bowlers: List<Figures>, ways: Ways = Map() }
@@ -39,7 +59,7 @@ fn Search.compare_moments(edit self, asked: Asked) -> Map<moments.Index, Doubts>
   var survey = Survey { book: @book, ledger: @ledger, asked }
   var first = Arrival { bowlers: @book.bowlers.map(_ => audit.figures_from_marks([])) }
   first.ways[Progress.new(@book)] =
-    Map.of_pairs([(0, Faced { striker: :always(0), non_striker: :always(0) })])
+    Map.of_pairs([(Faced { striker: :always(0), non_striker: :always(0) }, Tallies.of([0]))])
 
   var arrivals = Map<StageId, Arrival>.of_pairs([(rota.start, first)])
   for stage, opening in @openings {
@@ -64,11 +84,11 @@ fn Search.compare_moments(edit self, asked: Asked) -> Map<moments.Index, Doubts>
 
 // Adds those of `more` that lead to one of `positions`.
 fn join(edit ways: Ways, more: Ways, positions: Positions) {
-  for progress, by_tally in more {
+  for progress, groups in more {
     fitting = positions.get(progress) else continue
-    edit joined = ways.get_or_insert(progress, Map())
-    for tally, faced in by_tally {
-      if fitting.has(tally) { joined.get_or_insert(tally, Faced {}).merge(faced) }
+    for faced, tallies in groups {
+      if not tallies.has_any(fitting) { continue }
+      add_way(edit ways.get_or_insert(progress, Map()), faced, byes.common(tallies, fitting))
     }
   }
 }
@@ -94,20 +114,22 @@ fn Survey.follow_over(edit self, turn: Turn, behind: Size, steps: [Step], edit a
   }
 }
 
-fn Survey.follow(edit self, step: Step, mark: Mark, by_tally: Map<Tally, Faced>, edit next: Ways) {
+fn Survey.follow(edit self, step: Step, mark: Mark, groups: Groups, edit next: Ways) {
   progress = step.from.after(mark, step.play)
   (before, after) = (step.from.situation_at(@ledger, 0), progress.situation_at(@ledger, 0))
   rise = @ledger.rise(mark, step.play)
   edit reached = next.get_or_insert(progress, Map())
   var overall = Faced {}
-  for tally in step.tallies.iter() {
-    var faced = by_tally[tally]
-    faced.striker = faced.striker.plus(Int(mark.call != :wide))
+  for earlier, tallies in groups {
+    if not tallies.has_any(step.tallies) { continue }
+    faced = Faced { ..earlier, striker: earlier.striker.plus(Int(mark.call != :wide)) }
     overall.merge(faced)
-    reached.get_or_insert(tally + rise, Faced {}).merge(Faced {
+    at_new_ends = Faced {
       striker: faced.by(before, after.striker),
       non_striker: faced.by(before, after.non_striker),
-    })
+    }
+
+    add_way(edit reached, at_new_ends, byes.raised(byes.common(tallies, step.tallies), rise))
   }
 
   delivery = Delivery { before, play: step.play }
@@ -126,11 +148,14 @@ fn Survey.compare(edit self, moment: moments.Index, next: Int, bowler: Size, arr
   seen.bowler.add(bowler)
   for index, figures in arrival.bowlers { seen.bowlers[index].add(figures) }
 
-  for progress, by_tally in arrival.ways {
+  for progress, groups in arrival.ways {
     var overall = Faced {}
-    for tally, faced in by_tally {
-      overall.merge(faced)
-      if seen.runs != :several { seen.runs.add(progress.situation_at(@ledger, tally).runs) }
+    for faced, tallies in groups {
+      for tally in tallies.iter() {
+        overall.merge(faced)
+        seen.runs.add(progress.situation_at(@ledger, tally).runs)
+        if seen.runs == :several { break }
+      }
     }
 
     now = progress.situation_at(@ledger, 0)
