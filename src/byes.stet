@@ -174,3 +174,16 @@ pub fn raised(tallies: Tallies, rise: Size) -> Tallies {
 
   Tallies.of_words(moved)
 }
+
+// The tallies that `rise` would raise to one of these.
+pub fn lowered(tallies: Tallies, rise: Size) -> Tallies {
+  words = tallies.key()
+  (whole, part) = (rise / 64, rise % 64)
+  var moved = List.filled(max(words.size - whole, 0), u64(0))
+  for at, edit word in moved {
+    word = words[at + whole] >> part
+    if part > 0 and words.get(at + whole + 1) is some(above) { word |= above <<% (64 - part) }
+  }
+
+  Tallies.of_words(moved)
+}

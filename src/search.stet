@@ -184,8 +184,8 @@ fn Search.strike_out(self, opening: Opening, turns: [Turn], visit: fn(Step)) -> 
     for progress, tallies in reached[ball] {
       progress.each_reading(@book, @ledger, tallies, turn.bowler, mark, (play, able) => {
         goal = fitting.get(progress.after(mark, play)) else return
-        rise = @ledger.rise(mark, play)
-        leading = byes.only(able, tally => goal.has(tally + rise))
+        var leading = byes.lowered(goal, @ledger.rise(mark, play))
+        leading.retain_all(able)
         if leading.is_empty() { return }
         add(edit earlier, progress, leading)
         visit(Step { ball, from: progress, tallies: leading, play })
