@@ -1,7 +1,10 @@
-// What the game can rely on, worded from the records alone. records.report is proved to keep each
-// of these. They share no arithmetic with the code that writes or checks the deliveries.
+// What the game can rely on, worded from the records alone. records.report and
+// situations.from_records are proved to keep these. They share no arithmetic with the code that
+// writes or checks the deliveries.
+import ./cricket { How }
 import ./records { Out, Record }
 import ./scorebook { Batter, Book, Bowler, Total }
+import ./situations { BatterLine, BowlerLine, Playable }
 
 pub spec fn charged(record: Record) -> Int {
   record.bat_runs + record.extras.wides + record.extras.no_balls
@@ -131,4 +134,81 @@ pub spec fn ends_follow(record: Record, next: Record) -> Bool {
         and (may_have_crossed or (next.striker == name) == ((record.striker == name) != swaps))
     }
   }
+}
+
+pub spec fn valid_balls(records: [Record]) -> Int { records.count(each => each.call == :fair) }
+
+// Whether the record at `at` comes at the start, or straight after a valid ball.
+pub spec fn follows_a_moment(records: [Record], at: Int) -> Bool {
+  0 <= at < records.size and (at == 0 or records[at - 1].call == :fair)
+}
+
+// A situation is exactly what the records before `next` come to.
+pub spec fn sums_up(now: Playable, records: [Record], book: Book) -> Bool {
+  if not follows_a_moment(records, now.next - 1) { return false }
+  earlier = records[..now.next - 1]
+  next = records[now.next - 1]
+  now.at == "{valid_balls(earlier) / 6}.{valid_balls(earlier) % 6}"
+    and now.score.runs == earlier.sum(scored)
+    and now.score.wickets == earlier.sum(wickets)
+    and (if book.target is some(target) {
+      now.needed == target - earlier.sum(scored)
+    } else {
+      now.needed is none
+    })
+    and (if book.allowance is some(allowance) {
+      now.balls_left == allowance.overs * 6 - valid_balls(earlier)
+    } else {
+      now.balls_left is none
+    })
+    and now.bowler == next.bowler
+    and now.striker == next.striker
+    and now.non_striker == next.non_striker
+    and now.batters.size == book.batters.size
+    and now.bowlers.size == book.bowlers.size
+    and (every at, line in now.batters {
+      line.name == book.batters[at].name and sums_up_batter(line, earlier, next)
+    })
+    and (every at, line in now.bowlers {
+      line.name == book.bowlers[at].name and sums_up_bowler(line, earlier)
+    })
+}
+
+pub spec fn runs_of(name: Str, records: [Record]) -> Int {
+  records.sum(each => if each.striker == name { each.bat_runs } else { 0 })
+}
+
+pub spec fn balls_faced(name: Str, records: [Record]) -> Int {
+  records.count(each => each.striker == name and each.call is :fair | :no_ball)
+}
+
+pub spec fn how_left(name: Str, records: [Record]) -> How? {
+  last = records.last() else return none
+  if also_out(last) is some(also) and also.batter == name { return also.how }
+  if last.out is some(out) and out.batter == name { return out.how }
+  how_left(name, records[..records.size - 1])
+}
+
+pub spec fn sums_up_batter(line: BatterLine, earlier: [Record], next: Record) -> Bool {
+  line.runs == runs_of(line.name, earlier)
+    and line.balls == balls_faced(line.name, earlier)
+    and if how_left(line.name, earlier) is some(how) {
+      line.status == how.name
+    } else if is_at_crease(line.name, next) {
+      line.status == "in"
+    } else {
+      line.status == "to_come"
+    }
+}
+
+pub spec fn bowled_by(name: Str, records: [Record]) -> [Record] {
+  records.filter(each => each.bowler == name)
+}
+
+pub spec fn sums_up_bowler(line: BowlerLine, earlier: [Record]) -> Bool {
+  bowled = bowled_by(line.name, earlier)
+  line.balls == valid_balls(bowled)
+    and line.maidens == maidens(bowled)
+    and line.runs == bowled.sum(charged)
+    and line.wickets == bowled.count(is_bowlers_wicket)
 }

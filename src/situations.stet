@@ -1,7 +1,10 @@
 // The situations that a replay can start from. Each is added up from the printed records alone.
+part proofs/situations
+
 import json { Json }
 import ./cricket { How, balls_per_over }
 import ./moments
+import ./promises
 import ./records { Record, Score }
 import ./scorebook { Book }
 import ./spread { BatterField, BowlerField, Doubts, Key }
@@ -35,27 +38,28 @@ pub data Playable {
 pub Playable is Json { writes_null = true }
 
 // What the records so far give one batter.
-data Batting { name: Text, left: How? = none, runs: Int = 0, balls: Int = 0 }
+data Batting { left: How? = none, runs: Int = 0, balls: Int = 0 }
 
-fn Batting.add(edit self, record: Record) {
-  if record.striker == @name {
-    @runs += record.bat_runs
-    @balls += Int(record.call != :wide)
+fn Batting.after(self, name: Str, record: Record) -> Batting {
+  var next = self
+  if record.striker == name {
+    next.runs += record.bat_runs
+    next.balls += Int(record.call != :wide)
   }
 
-  if record.out is some(out) and out.batter == @name { @left = out.how }
-  if record.also_out is some(some(out)) and out.batter == @name { @left = out.how }
+  if record.out is some(out) and out.batter == name { next.left = out.how }
+  if record.also_out is some(some(out)) and out.batter == name { next.left = out.how }
+  next
 }
 
-fn Batting.line(self, next: Record, inferred: [BatterField]) -> BatterLine {
-  is_in = next.striker == @name or next.non_striker == @name
+fn Batting.line(self, name: Str, next: Record, inferred: [BatterField]) -> BatterLine {
+  is_in = next.striker == name or next.non_striker == name
   status = if @left is some(how) { how.name } else if is_in { "in" } else { "to_come" }
-  BatterLine { name: @name, status, runs: @runs, balls: @balls, inferred }
+  BatterLine { name, status, runs: @runs, balls: @balls, inferred }
 }
 
 // What the records so far give one bowler.
 data Bowling {
-  name: Text,
   balls: Int = 0,
   maidens: Int = 0,
   runs: Int = 0,
@@ -64,31 +68,65 @@ data Bowling {
   dots: Int? = none,  // its balls so far, while it could still be a maiden
 }
 
-fn Bowling.add(edit self, record: Record) {
-  if record.bowler != @name { return }
+fn Bowling.after(self, name: Str, record: Record) -> Bowling {
+  if record.bowler != name { return self }
   charged = record.bat_runs + record.extras.wides + record.extras.no_balls
-  @balls += Int(record.call == :fair)
-  @runs += charged
-  @wickets += Int(record.out is some(out) and out.how.is_bowlers)
-
-  if record.over != @over { (@over, @dots) = (record.over, 0) }
-  @dots = if @dots is some(dots) and record.call == :fair and charged == 0 {
-    dots + 1
+  earlier: Int? = if record.over == @over { @dots } else { 0 }
+  dots: Int? = if earlier is some(count) and record.call == :fair and charged == 0 {
+    count + 1
   } else {
     none
   }
 
-  if @dots == balls_per_over { @maidens += 1 }
+  Bowling {
+    balls: @balls + Int(record.call == :fair),
+    maidens: @maidens + Int(dots == balls_per_over),
+    runs: @runs + charged,
+    wickets: @wickets + Int(record.out is some(out) and out.how.is_bowlers),
+    over: record.over,
+    dots,
+  }
 }
 
-fn Bowling.line(self, inferred: [BowlerField]) -> BowlerLine {
-  BowlerLine {
-    name: @name,
-    balls: @balls,
-    maidens: @maidens,
-    runs: @runs,
-    wickets: @wickets,
-    inferred,
+fn Bowling.line(self, name: Str, inferred: [BowlerField]) -> BowlerLine {
+  BowlerLine { name, balls: @balls, maidens: @maidens, runs: @runs, wickets: @wickets, inferred }
+}
+
+// Everyone's figures, in the book's order.
+data Card { batters: List<Batting>, bowlers: List<Bowling> }
+
+// Takes the card past the record at `done`.
+fn Card.add(edit self, book: Book, records: [Record], done: Size) {
+  proved require done < records.size, promises.carries_on_from(records[..done], records[done])
+  proved require is_card_of(self, book, records[..done])
+  claim is_card_of(self, book, records[..done + 1])
+
+  for index, edit batting in @batters {
+    invariant every at in 0..index {
+      is_batting_of(@batters[at], book.batters[at].name, records[..done + 1])
+    }
+
+    invariant every at in index..@batters.size {
+      is_batting_of(@batters[at], book.batters[at].name, records[..done])
+    }
+
+    next = batting.after(book.batters[index].name, records[done])
+    proof batting_carries_on(batting, next, book.batters[index].name, records, done)
+    batting = next
+  }
+
+  for index, edit bowling in @bowlers {
+    invariant every at in 0..index {
+      is_bowling_of(@bowlers[at], book.bowlers[at].name, records[..done + 1])
+    }
+
+    invariant every at in index..@bowlers.size {
+      is_bowling_of(@bowlers[at], book.bowlers[at].name, records[..done])
+    }
+
+    next = bowling.after(book.bowlers[index].name, records[done])
+    proof bowling_carries_on(bowling, next, book.bowlers[index].name, records, done)
+    bowling = next
   }
 }
 
@@ -98,28 +136,36 @@ pub fn from_records(
   records: [Record],
   doubts: Map<moments.Index, Doubts>,
 ) -> List<Playable> {
-  var batters = book.batters.map(batter => Batting { name: batter.name })
-  var bowlers = book.bowlers.map(bowler => Bowling { name: bowler.name })
+  proved require every at, each in records { promises.carries_on_from(records[..at], each) }
+  claim every now in result { promises.sums_up(now, records, book) }
+
+  var card = Card {
+    batters: List.filled(book.batters.size, Batting {}),
+    bowlers: List.filled(book.bowlers.size, Bowling {}),
+  }
+
   var found = List<Playable>(), moment: moments.Index = 0
   for at, record in records {
+    invariant is_card_of(card, book, records[..at])
+    invariant moment == promises.valid_balls(records[..at])
+    invariant every now in found { promises.sums_up(now, records, book) }
+
     if (at == 0 or records[at - 1].call == :fair) and doubts.get(moment) is some(marks) {
-      found.push(playable(book, moment, record, batters, bowlers, marks))
+      found.push(card.playable(book, moment, record, marks))
     }
 
-    for edit batter in batters { batter.add(record) }
-    for edit bowler in bowlers { bowler.add(record) }
+    card.add(book, records, at)
     moment += Int(record.call == :fair)
   }
 
   found
 }
 
-fn playable(
+fn Card.playable(
+  self,
   book: Book,
   moment: moments.Index,
   next: Record,
-  batters: [Batting],
-  bowlers: [Bowling],
   doubts: Doubts,
 ) -> Playable {
   Playable {
@@ -131,8 +177,14 @@ fn playable(
     bowler: next.bowler,
     striker: next.striker,
     non_striker: next.non_striker,
-    batters: List.filled_by(batters.size, at => batters[at].line(next, doubts.batters[at])),
-    bowlers: List.filled_by(bowlers.size, at => bowlers[at].line(doubts.bowlers[at])),
+    batters: List.filled_by(
+      @batters.size,
+      at => @batters[at].line(book.batters[at].name, next, doubts.batters[at]),
+    ),
+    bowlers: List.filled_by(
+      @bowlers.size,
+      at => @bowlers[at].line(book.bowlers[at].name, doubts.bowlers[at]),
+    ),
     inferred: doubts.keys,
   }
 }
