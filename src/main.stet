@@ -81,6 +81,15 @@ fn main() -> u8 {
     }
   }
 
+  // Any situations are added up from those same records.
+  claim before print_report(report, playable) {
+    playable is not some(list) or any read_book(_) returned book {
+      any situations.from_records(source, deliveries, _) returned made {
+        source == book and deliveries == report.deliveries and made == list
+      }
+    }
+  }
+
   options = cli.read<Options>("scorebook") catch e { return cli.report(e) }
   asked = if options.at is some(text) { moments.parse(text) } else { none }
   if options.at is not none and asked is none {

@@ -139,6 +139,11 @@ pub fn from_records(
   proved require every at, each in records { promises.carries_on_from(records[..at], each) }
   claim every now in result { promises.sums_up(now, records, book) }
 
+  // Each moment in `doubts` has one situation, which has that moment's marks.
+  claim every now in result { is_marked_from(now, records, doubts) }
+  claim every later in 1..result.size { result[later - 1].next < result[later].next }
+  claim has_each_moment(result, records, doubts, records.size)
+
   var card = Card {
     batters: List.filled(book.batters.size, Batting {}),
     bowlers: List.filled(book.bowlers.size, Bowling {}),
@@ -149,6 +154,8 @@ pub fn from_records(
     invariant is_card_of(card, book, records[..at])
     invariant moment == promises.valid_balls(records[..at])
     invariant every now in found { promises.sums_up(now, records, book) }
+    invariant every now in found { is_marked_from(now, records, doubts) and now.next <= at }
+    invariant has_each_moment(found, records, doubts, at)
 
     if (at == 0 or records[at - 1].call == :fair) and doubts.get(moment) is some(marks) {
       found.push(card.playable(book, moment, record, marks))
@@ -159,6 +166,31 @@ pub fn from_records(
   }
 
   found
+}
+
+spec fn is_marked_from(
+  now: Playable,
+  records: [Record],
+  doubts: Map<moments.Index, Doubts>,
+) -> Bool {
+  1 <= now.next <= records.size
+    and doubts.get(promises.valid_balls(records[..now.next - 1])) is some(marks)
+    and now.inferred == marks.keys
+    and (every at, line in now.batters { marks.batters.get(at) == line.inferred })
+    and (every at, line in now.bowlers { marks.bowlers.get(at) == line.inferred })
+}
+
+spec fn has_each_moment(
+  found: [Playable],
+  records: [Record],
+  doubts: Map<moments.Index, Doubts>,
+  done: Int,
+) -> Bool {
+  every at in 0..done {
+    if promises.follows_a_moment(records, at) and doubts.has(promises.valid_balls(records[..at])) {
+      any now in found { now.next == at + 1 }
+    }
+  }
 }
 
 fn Card.playable(
@@ -186,5 +218,50 @@ fn Card.playable(
       at => @bowlers[at].line(book.bowlers[at].name, doubts.bowlers[at]),
     ),
     inferred: doubts.keys,
+  }
+}
+
+// A game that starts from a situation, and plays the rest of the records, ends with the book's own
+// figures. records.report is proved to give records like these.
+pub proof fn playing_on_ends_with_the_book(book: Book, records: [Record], now: Playable) {
+  require promises.sums_up(now, records, book), promises.give_total(records, book.total)
+  require every batter in book.batters { promises.give_runs(records, batter) }
+  require every bowler in book.bowlers { promises.give_figures(records, bowler) }
+
+  spec rest = records[now.next - 1..]
+  claim now.score.runs + rest.sum(promises.scored) == book.total.runs
+  claim now.score.wickets + rest.sum(promises.wickets) == book.total.wickets
+  claim every at, line in now.batters {
+    line.runs + promises.runs_of(line.name, rest) == book.batters[at].runs
+  }
+
+  claim every at, line in now.bowlers {
+    bowled = promises.bowled_by(line.name, rest)
+    figures = book.bowlers[at].figures
+    line.balls + promises.valid_balls(bowled) == figures.valid_balls
+      and line.runs + bowled.sum(promises.charged) == figures.runs
+      and line.wickets + bowled.count(promises.is_bowlers_wicket) == figures.wickets
+  }
+
+  prove identical(records, records[..now.next - 1] + rest)
+}
+
+// A game is never handed a match that's already over, or a batter at the crease who is out.
+pub proof fn a_situation_can_be_played(book: Book, records: [Record], now: Playable) {
+  require promises.sums_up(now, records, book), promises.dismissed_stay_out(records)
+  require every at, each in records { promises.carries_on_from(records[..at], each) }
+  require every each in records { promises.is_within_chase(each, book) }
+  claim if now.needed is some(runs) { runs > 0 }
+  claim if now.balls_left is some(balls) { balls > 0 }
+  claim every line in now.batters {
+    (line.status == "in") == (line.name == now.striker or line.name == now.non_striker)
+  }
+
+  prove every line in now.batters {
+    if promises.is_at_crease(line.name, records[now.next - 1]) {
+      promises.how_left(line.name, records[..now.next - 1]) is none
+    }
+  } by {
+    never_left(line.name, records, now.next - 1, now.next - 1)
   }
 }

@@ -143,3 +143,13 @@ proof fn last_over_counts_alone(bowled: [Record], start: Int) {
     prove identical(bowled[end..][start - end..], bowled[start..])
   }
 }
+
+proof fn never_left(name: Str, records: [Record], done: Int, later: Int) {
+  require promises.dismissed_stay_out(records), 0 <= done <= later < records.size
+  decreases done
+  claim if promises.is_at_crease(name, records[later]) {
+    promises.how_left(name, records[..done]) is none
+  }
+
+  if done > 0 { never_left(name, records, done - 1, later) }
+}
