@@ -106,22 +106,12 @@ fn Card.add(edit self, book: Book, records: [Record], done: Size) {
       is_batting_of(@batters[at], book.batters[at].name, records[..done + 1])
     }
 
-    invariant every at in index..@batters.size {
-      is_batting_of(@batters[at], book.batters[at].name, records[..done])
-    }
-
-    next = batting.after(book.batters[index].name, records[done])
-    proof batting_carries_on(batting, next, book.batters[index].name, records, done)
-    batting = next
+    batting = batting.after(book.batters[index].name, records[done])
   }
 
   for index, edit bowling in @bowlers {
     invariant every at in 0..index {
       is_bowling_of(@bowlers[at], book.bowlers[at].name, records[..done + 1])
-    }
-
-    invariant every at in index..@bowlers.size {
-      is_bowling_of(@bowlers[at], book.bowlers[at].name, records[..done])
     }
 
     next = bowling.after(book.bowlers[index].name, records[done])
@@ -261,7 +251,5 @@ pub proof fn a_situation_can_be_played(book: Book, records: [Record], now: Playa
     if promises.is_at_crease(line.name, records[now.next - 1]) {
       promises.how_left(line.name, records[..now.next - 1]) is none
     }
-  } by {
-    never_left(line.name, records, now.next - 1, now.next - 1)
   }
 }

@@ -61,18 +61,6 @@ spec fn dots_in_last_over(bowled: [Record]) -> Int? {
   }
 }
 
-proof fn batting_carries_on(
-  before: Batting,
-  next: Batting,
-  name: Str,
-  records: [Record],
-  done: Size,
-) {
-  require done < records.size, next == before.after(name, records[done])
-  require is_batting_of(before, name, records[..done])
-  claim is_batting_of(next, name, records[..done + 1])
-}
-
 proof fn bowling_carries_on(
   before: Bowling,
   next: Bowling,
@@ -85,16 +73,11 @@ proof fn bowling_carries_on(
   require is_bowling_of(before, name, records[..done])
   claim is_bowling_of(next, name, records[..done + 1])
 
-  spec earlier = promises.bowled_by(name, records[..done])
   spec bowled = promises.bowled_by(name, records[..done + 1])
-  if records[done].bowler == name {
-    prove identical(bowled, earlier + [records[done]])
-    one_more_ball(bowled)
-  } else {
-    prove identical(bowled, earlier)
-  }
+  if records[done].bowler == name { one_more_ball(bowled) }
 }
 
+// What the last record does to its bowler's dots and maidens.
 proof fn one_more_ball(bowled: [Record]) {
   require bowled.size > 0
 
@@ -115,15 +98,7 @@ proof fn one_more_ball(bowled: [Record]) {
 
   spec start = last_over_start(bowled)
   last_over_counts_alone(bowled, start)
-  prove promises.is_maiden(bowled[start..]) == (dots_in_last_over(bowled) == 6)
-  if is_same_over {
-    prove last_over_start(earlier) == start
-    last_over_counts_alone(earlier, start)
-    prove promises.is_maiden(earlier[start..]) == (dots_in_last_over(earlier) == 6)
-    prove identical(earlier[..start], bowled[..start])
-  } else {
-    prove start == earlier.size
-  }
+  if is_same_over { last_over_counts_alone(earlier, start) }
 }
 
 proof fn last_over_counts_alone(bowled: [Record], start: Int) {
@@ -142,14 +117,4 @@ proof fn last_over_counts_alone(bowled: [Record], start: Int) {
     prove identical(bowled[end..][..start - end], bowled[..start][end..])
     prove identical(bowled[end..][start - end..], bowled[start..])
   }
-}
-
-proof fn never_left(name: Str, records: [Record], done: Int, later: Int) {
-  require promises.dismissed_stay_out(records), 0 <= done <= later < records.size
-  decreases done
-  claim if promises.is_at_crease(name, records[later]) {
-    promises.how_left(name, records[..done]) is none
-  }
-
-  if done > 0 { never_left(name, records, done - 1, later) }
 }
