@@ -3,6 +3,7 @@
 set -eu
 
 count_records() { grep -c '"number":' out; }
+count_situations() { grep -c '"at":' out; }
 
 book=$(dirname "$0")/bare-innings.txt
 "$PROGRAM" "$book" > out 2> err
@@ -17,6 +18,16 @@ timeout 30 "$PROGRAM" "$(dirname "$0")/two-day-innings.txt" > out 2> err
 
 # It has no retirement and no penalty runs, so the rules for those mustn't change a byte of it.
 [ "$(cksum < out)" = "1482642789 293049" ]
+
+# Nor may they multiply the work of comparing situations, which leaves the records as they were.
+grep '"number":' out > records
+timeout 30 "$PROGRAM" --at all "$(dirname "$0")/two-day-innings.txt" > out
+grep '"number":' out | cmp - records
+[ "$(count_situations)" = 1034 ]
+
+# This takes about a tenth of a second. The time limit leaves room for a busy machine.
+timeout 5 "$PROGRAM" --at all "$(dirname "$0")/fifty-over-chase.txt" > out
+[ "$(count_situations)" = 300 ]
 
 # Unmarked penalty runs mustn't make a long search either, though any ball could have them.
 sed 's|^total 579/10|penalties 5 5 5\
@@ -53,3 +64,7 @@ awk 'BEGIN {
 "$PROGRAM" long > out
 [ "$(count_records)" = 120000 ]
 grep -qF '"inferred_stretches": []' out
+
+timeout 60 "$PROGRAM" --at all long > out
+[ "$(count_situations)" = 120000 ]
+if grep -qF '"inferred":["' out; then exit 1; fi

@@ -22,6 +22,9 @@ examples=$(dirname "$0")/../examples
 expect_exit 0 "$PROGRAM" "$examples/village.txt"
 diff "$examples/village.json" out
 
+expect_exit 0 "$PROGRAM" --at 0.3 "$examples/chase.txt"
+diff "$examples/chase.json" out
+
 sed 's|28/2|29/2|' "$examples/village.txt" > wrong
 expect_exit 1 "$PROGRAM" < wrong
 expect_text err 'come to 28, not 29'
