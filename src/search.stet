@@ -184,8 +184,14 @@ fn Search.strike_out(self, opening: Opening, turns: [Turn], visit: fn(Step)) -> 
     for progress, tallies in reached[ball] {
       progress.each_reading(@book, @ledger, tallies, turn.bowler, mark, (play, able) => {
         goal = fitting.get(progress.after(mark, play)) else return
-        var leading = byes.lowered(goal, @ledger.rise(mark, play))
-        leading.retain_all(able)
+        rise = @ledger.rise(mark, play)
+        var leading = copy able
+        if rise == 0 {
+          leading.retain_all(goal)  // Most plays hide nothing, and this spares them a second set.
+        } else {
+          leading.retain_all(byes.lowered(goal, rise))
+        }
+
         if leading.is_empty() { return }
         add(edit earlier, progress, leading)
         visit(Step { ball, from: progress, tallies: leading, play })
