@@ -8,7 +8,8 @@ interleaves them into one sequence that says who faced every ball, and marks wha
 
 It reads one innings, from a file or from standard input, and prints JSON. It exits with 1 if no
 sequence fits the book, with 2 if the book can't be read, and with 3 if the output was lost. Standard
-error says which line doesn't add up, or how far the best attempt got.
+error says which line doesn't add up, or how far the best attempt got. `--at 18.3` adds the
+[situation](#situations) at that moment, for a replay to start from.
 
 ## The book
 
@@ -47,6 +48,11 @@ error says which line doesn't add up, or how far the best attempt got.
 - **`total RUNS/WICKETS`** is required.
 - **`catches never-cross`** says that a new batter always takes the caught batter's end, as they
   have since October 2022. The default is `catches may-cross`.
+- **`overs 20`** is the most that the innings could last. A book with a delivery in a later over
+  doesn't fit.
+- **`target 151`** is the score that wins. Nothing is bowled once the score has reached it, which can
+  settle what would otherwise be marked. The winning ball may pass it, and the side needn't reach it.
+  This line and `overs` are optional, take a whole number from 1, and apply with or without `--at`.
 
 | Mark | Means |
 |-|-|
@@ -97,6 +103,61 @@ the `deliveries`, and the `inferred_stretches`. This is one delivery:
 - A stretch, such as `{"first":18,"last":19,"inferred":["score","striker","out"]}`, is an unbroken
   run of records with something inferred.
 
+## Situations
+`--at 18.3` asks for the moment straight after 18 overs and 3 valid balls, before any wide or no-ball
+that follows. `18` means `18.0`, and `0.0` is the start. `--at all` asks for every moment that has a
+delivery after it. The output gains a last key, `situations`, with one on each line, and is otherwise
+the same. A badly written moment exits with 2. So does one with no delivery after it, and the message
+gives the last that has one.
+
+This chase is [examples/chase.txt](examples/chase.txt):
+
+    # Nether Stoke need 15 from two overs
+    batter Ede   | bowled  | Ames | 5 | fell at 10
+      4 1
+    batter Frost | not out |      | 8
+      2 2 4
+    batter Gale  | not out |      | 1
+      1
+
+    bowler Cole | 1-0-7-0
+      4 . 1 . 2 .
+    bowler Ames | 0.5-0-8-1
+      wd W 1 . 2 4
+
+    byes 2
+    overs 2
+    target 15
+    total 17/1
+
+`tmp/main --at 0.3 examples/chase.txt` prints [examples/chase.json](examples/chase.json), which ends
+with 10 needed off 9:
+
+    {"at":"0.3","next":4,"score":{"runs":5,"wickets":0},"needed":10,"balls_left":9,
+     "bowler":"Cole","striker":"Frost","non_striker":"Ede",
+     "batters":[{"name":"Ede","status":"in","runs":5,"balls":3,"inferred":[]},
+                {"name":"Frost","status":"in","runs":0,"balls":0,"inferred":[]},
+                {"name":"Gale","status":"to_come","runs":0,"balls":0,"inferred":[]}],
+     "bowlers":[{"name":"Cole","balls":3,"maidens":0,"runs":5,"wickets":0,"inferred":[]},
+                {"name":"Ames","balls":0,"maidens":0,"runs":0,"wickets":0,"inferred":[]}],
+     "inferred":["score","needed"]}
+
+The two byes could have come from the second ball, so it may have been 8 off 9. They had come by the
+time that Ede fell at 10, so nothing is inferred at `--at 1.2`, with 4 needed off 4.
+
+- `next` is the number of the record that's bowled next. `score`, `bowler`, `striker` and
+  `non_striker` are as in that record.
+- `needed` is the target less the runs, and `balls_left` counts the valid balls left in the allowed
+  overs. Each is null without its line in the book.
+- `batters` and `bowlers` have everyone, in the book's order, with their figures so far.
+- A batter's `status` is `to_come`, `in`, or how they left, as in the records. Their `balls` include
+  no-balls and leave out wides. A bowler's `balls` are the valid ones, and a maiden counts once it's
+  complete.
+- A player's `inferred` names the fields that some other fitting sequence has differently at the same
+  moment, even if it gets there at another record number. The situation's own does so for its keys,
+  and names `batters` or `bowlers` if anyone there has something inferred. So a figure can be certain
+  after a marked stretch, and a guess when the next record is unmarked.
+
 ## Time and memory
 The search has no limit, and its cost varies widely between books that look alike. Numbering some of
 the overs helps most. These are made-up innings with six bowlers, three dots in four, and an unmarked
@@ -114,9 +175,25 @@ The slowest isn't a limit. Overs that fit in many orders, as maidens do, can sti
 without over numbers take minutes, or run out of memory. Unmarked penalty runs add to the cost: three
 awards take one innings of 173 overs from 0.7 s to 1.6 s, and thirty take it to 5 s.
 
+`--at` goes once more through the sequences that fit, for one moment or for all. These are 48 other
+books of the same kind for each row, with the time that each takes without `--at` in brackets.
+
+| Overs, at most | Over numbers and falls | Median with `--at all` | Slowest with `--at all` |
+|-|-|-|-|
+| 50 | none | 0.01 s (under 0.01 s) | 0.04 s (0.03 s), 20 MB |
+| 110 | none | 0.09 s (0.07 s) | 1.6 s (1.2 s), 90 MB |
+| 200 | none | 0.7 s (0.6 s) | 7 s (4.7 s), 310 MB |
+| 200 | a fifth | 0.04 s (0.03 s) | 0.3 s (0.25 s), 20 MB |
+| 200 | all | 0.02 s (0.01 s) | 0.03 s (0.02 s), 20 MB |
+
+A book whose search is slow takes up to a little over twice as long with `--at`, so 50 overs can take
+more than a second. Among 240 harder books of that length, with many more byes, run outs or maidens, the
+slowest took 2.3 s (1.2 s). Thirty unnumbered maidens with four run outs take 9 s (4 s).
+
 ## What's proved, checked and tested
-The proofs start from the book once it's been read, and stop at the records before they're turned
-into JSON. [src/promises.stet](src/promises.stet) states the rules from the records' own fields.
+The proofs start from the book once it's been read, and stop at the records and situations before
+they're turned into JSON. [src/promises.stet](src/promises.stet) states the rules from the records'
+own fields.
 
 **Proved** of the records:
 - A batter who has left, as `out` or as `also_out`, is never at the crease again, and one who hasn't
@@ -131,6 +208,16 @@ into JSON. [src/promises.stet](src/promises.stet) states the rules from the reco
 - Comparing two rival deliveries marks exactly the fields in which their records would differ, and a
   record can't differ in any other way. Finding the rivals is only tested.
 
+**Proved** of the situations:
+- Each is exactly what the printed records before `next` come to, in the moment, the score, what's
+  needed and left, and every player's status and figures.
+- Playing on from `next` ends with the book's total, its batters' runs, and its bowlers' balls, runs and
+  wickets. That the maidens then come out right is only tested.
+- At least one run is needed and one ball is left, where the book has those lines. The batters who are
+  `in` are just those at the crease.
+- Each carries the marks that the search gave for its own moment, and they come in order. Finding the
+  marks, and that every moment that was asked for has them, is only tested.
+
 **Checked on every run.** The search's sequence is played afresh before anything is printed, and the
 command panics if any of these is false. It's proved that no records are printed without that check.
 - Every batter's runs, every bowler's figures, the byes, the leg byes, the penalties and the total
@@ -139,6 +226,8 @@ command panics if any of these is false. It's proved that no records are printed
 - Of two batters who leave together, `also_out` is one who retired, and the later in the order if both
   did. It's proved that the records then name them so.
 - One bowler bowls a whole over, and another bowls the next. It's proved that the records then do.
+- Nothing is bowled after the allowed overs, or once the target is reached. It's proved that no record
+  then is.
 - The deliveries on which the inferred fields were worked out are the ones that were played. It's
   proved that each record then shows its own delivery, with that delivery's inferred fields.
 - The deliveries follow each batter's scores and dismissal, each bowler's marks, the over numbers
@@ -154,7 +243,12 @@ Only the chosen sequence is checked, and not its rivals.
   20 overs with a side of eleven, sixteen of 50 overs and four of 100. Books that may not fit are
   only compared up to 50 overs, and books with penalty runs up to 13. The models and the search
   share our reading of the Laws.
-- Reading the book, apart from a proof that no two batters or two bowlers share a name.
+- That a figure in a situation is marked just if two fitting sequences differ on it. That's compared
+  with the first model on 120 books of up to 28 deliveries, and with the second on 88 innings of up to
+  about 20 overs and four of 50. Half of them are chases. What `target` and `overs` rule out is compared
+  on 240 more books of up to 90 deliveries.
+- Reading the moment, and reading the book, apart from a proof that no two batters or two bowlers
+  share a name.
 - The JSON text, the stretches, the messages and the exit codes.
 
 All the books are made up. No real scorebook has been tried.
