@@ -1,11 +1,14 @@
 # Notes
 
 ## Open questions
-None.
+- **Should a book be refused if no sequence gives a batter its balls faced?** It is, with exit code 1,
+  even if that batter is not out and `--at` isn't given. Showing the number anyway would break rule 10,
+  and showing another would break rule 12. So a card whose scorer miscounted, or counted wides, has to
+  have that number corrected or left off.
 
 ## Rules that must always hold
-1. An accepted innings gives every batter their runs, every bowler their figures and the team its
-   total, exactly as the book has them.
+1. An accepted innings gives every batter their runs and any balls faced, every bowler their figures
+   and the team its total, exactly as the book has them.
 2. A batter who has left, whether dismissed or retired, is never at the crease again.
 3. A delivery that must be bowled again never counts toward the six.
 4. The batters swap ends after odd runs, and the bowling changes ends after six valid balls.
@@ -19,6 +22,8 @@ None.
 10. A situation is exactly what the printed records before it come to, so playing on from `next` ends
     with the book's own figures.
 11. Asking for situations changes nothing else in the output.
+12. Once a batter has left, every situation gives them the balls faced that the book does. If it's
+    certain that they've left, that isn't marked as inferred.
 
 ## Other rules
 - Only the last over of the innings may be unfinished.
