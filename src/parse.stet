@@ -147,17 +147,29 @@ fn read_crossing(line: Line) -> Bool {
 fn read_batter(entry: Entry, bowlers: [Bowler]) -> Batter {
   line = entry.heading
   columns = line.columns()
-  if columns.size is not 4 | 5 {
+  if columns.size < 4 {
     fail line.error("expected 'batter NAME | HOW OUT | BOWLER | RUNS', and perhaps '| fell at N'")
+  }
+
+  // The balls faced come last, and only a fall may come between them and the runs.
+  faced = if columns.size > 4 { count_of_balls(columns[columns.size - 1]) } else { none }
+  between = columns[4..columns.size - Int(faced is not none)]
+  if between.size > 1 or between.any(column => not column.starts_with("fell at ")) {
+    fail line.error("expected 'fell at N', 'N balls' or both, in that order, after the runs")
   }
 
   Batter {
     line: line.number,
     name: columns[0],
-    out: read_dismissal(line, columns[1], columns[2], columns.get(4), bowlers),
+    out: read_dismissal(line, columns[1], columns[2], between.first(), bowlers),
     runs: line.number_in(columns[3]),
+    balls: faced.map(count => line.number_in(count.trim())),
     strokes: entry.rows.flat_map(read_scores),
   }
+}
+
+fn count_of_balls(column: Str) -> Str? {
+  column.strip_suffix(" balls") else column.strip_suffix(" ball")
 }
 
 fn read_dismissal(line: Line, words: Str, name: Str, fall: Str?, bowlers: [Bowler]) -> Dismissal? {
@@ -175,11 +187,7 @@ fn read_dismissal(line: Line, words: Str, name: Str, fall: Str?, bowlers: [Bowle
       else fail line.error("{name} isn't one of the bowlers")
   }
 
-  if fall is some(column) {
-    score = column.strip_prefix("fell at ") else fail line.error("expected 'fell at N'")
-    dismissal.fell_at = line.number_in(score.trim())
-  }
-
+  dismissal.fell_at = fall.map(column => line.number_in(column.trim_prefix("fell at ").trim()))
   dismissal
 }
 

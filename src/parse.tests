@@ -83,6 +83,25 @@ test "a limit on the chase is one whole number from 1, given once" {
 expect book("{openers}total 0/0\novers 20").allowance == Allowance { line: 4, overs: 20 }
 expect book("{openers}total 0/0\ntarget 151").target == 151
 
+test "any batter's line may end with their balls faced, and means what it did" {
+  line = each("not out | | 0", "retired | | 0", "run out | | 0 | fell at 3")
+  (column, balls): (Str, Runs) =
+    each(("0 balls", 0), ("1 balls", 1), ("1 ball", 1), ("120 ball", 120), ("4 \t balls", 4))
+  plain = book("{openers}batter C | {line}\ntotal 0/0").batters[2]
+  expect plain.balls is none
+  expect book("{openers}batter C | {line} | {column}\ntotal 0/0").batters[2]
+    == Batter { ..plain, balls }
+}
+
+test "the balls faced are one whole number and its word, given once, after any fall" {
+  line = each("not out | | 0", "run out | | 0", "run out | | 0 | fell at 3")
+  number =
+    each("", "-1 ", "+1 ", "2.5 ", "two ", "2 3 ", "5000000000 ", "4", "4 balls | 4 ", "| 4 ")
+  expect refusal("{openers}batter C | {line} | {number}balls\ntotal 0/0").starts_with("3: ")
+  column = each("", "4", "4 Balls", "4 balls faced", "balls 4", "4 balls |", "4 balls | fell at 3")
+  expect refusal("{openers}batter C | {line} | {column}\ntotal 0/0").starts_with("3: ")
+}
+
 test "a refusal says where the mistake is" {
   (text, expected) = each(
     ("", "0: the total is missing"),
@@ -105,6 +124,9 @@ test "a refusal says where the mistake is" {
     ("batter C | bowled | X | 0", "3: X isn't one of the bowlers"),
     ("batter C | run out | X | 0", "3: no bowler is credited"),
     ("batter C | run out | | 0 | 12", "3: expected 'fell at N'"),
+    ("batter C | not out | | 0 | fell at 0 | 1 ball", "3: a batter who is not out"),
+    ("batter C | run out | | 0 | 1 ball | fell at 0", "3: expected 'fell at N', 'N balls' or both"),
+    ("batter C | run out | | 1 ball", "3: expected a number, but found '1 ball'"),
     ("bowler X", "3: expected 'bowler NAME"),
     ("bowler X | 1-0-0", "3: expected overs, maidens"),
     ("bowler X | 0.6-0-0-0", "3: a part of an over"),

@@ -18,8 +18,16 @@ pub data Allowance { line: Int, overs: Runs }
 
 pub data Total { line: Int, runs: Runs, wickets: Runs }
 
-// `strokes` has only the balls that the batter scored from. `out` is none for "not out".
-pub data Batter { line: Int, name: Text, runs: Runs, strokes: List<Runs>, out: Dismissal? }
+// `strokes` has only the balls that the batter scored from. `out` is none for "not out". `balls`
+// is all that they faced, with no-balls and without wides, if the book gives that.
+pub data Batter {
+  line: Int,
+  name: Text,
+  runs: Runs,
+  strokes: List<Runs>,
+  out: Dismissal?,
+  balls: Runs? = none,
+}
 
 // `bowler` and `fell_at`, the team's score when the batter left, are none if the book omits them.
 pub data Dismissal { how: How, bowler: Size?, fell_at: Runs? }
