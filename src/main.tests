@@ -136,11 +136,32 @@ fn situation_case(file: Str) -> Text {
 }
 
 test "each book in test/situations gives the JSON that's beside it" with scenarios {
-  (stem, at) =
-    each(("short-chase", "1.2"), ("two-leave-in-a-chase", "all"), ("swappable-overs", "3.0"))
+  (stem, at) = each(
+    ("short-chase", "1.2"),
+    ("two-leave-in-a-chase", "all"),
+    ("swappable-overs", "3.0"),
+    ("balls-faced", "0.3"),
+    ("faced-no-balls", "0.1"),
+    ("run-out-without-facing", "0.2"),
+    ("balls-faced-in-a-chase", "all"),
+    ("retired-after-one-ball", "0.2"),
+  )
   with_tool(() => {
     expect run_command("--at {at}", input: situation_case("{stem}.txt"))
       == CommandResult { stdout: situation_case("{stem}.json") }
+  })
+}
+
+const balls_faced: Str = embed "../test/situations/balls-faced.txt"
+
+test "badly written balls faced exit with 2, and name their line" with scenarios {
+  with_tool(() => {
+    expect run_command("", input: balls_faced.replace("2 balls", "2.5 balls"))
+      == refusal(2, ["line 3: expected a number, but found '2.5'"])
+    expect run_command("", input: balls_faced.replace("fell at 7 | 3 balls", "3 balls | fell at 7"))
+      == refusal(2, [
+        "line 1: expected 'fell at N', 'N balls' or both, in that order, after the runs",
+      ])
   })
 }
 

@@ -106,6 +106,7 @@ fn omit_as_in(given: Page, edit written: Page) {
   for index, edit line in written.batters {
     if given.batters[index].bowler is none { line.bowler = none }
     if given.batters[index].fell_at is none { line.fell_at = none }
+    if given.batters[index].balls is none { line.balls = none }
   }
 
   for bowler, edit boxes in written.bowlers {
@@ -169,7 +170,9 @@ fn is_start_of(given: Page, written: Page) -> Bool {
   for index, line in written.batters {
     goal = given.batters[index]
     if not begins_with(goal.scores, line.scores) { return false }
+    if goal.balls is some(most) and line.balls is some(count) and count > most { return false }
     if line.how == "not out" { continue }
+    if goal.balls is not none and goal.balls != line.balls { return false }
     if line.scores != goal.scores { return false }
     if goal.bowler is not none and goal.bowler != line.bowler { return false }
     if goal.fell_at is not none and goal.fell_at != line.fell_at { return false }
@@ -187,6 +190,10 @@ fn is_start_of(given: Page, written: Page) -> Bool {
 }
 
 fn is_all_of(given: Page, written: Page) -> Bool {
+  for index, line in written.batters {
+    if given.batters[index].balls is some(balls) and line.balls != balls { return false }
+  }
+
   (given.runs, given.wickets) == (written.runs, written.wickets)
     and given.batters.map(line => (line.scores, line.how))
       == written.batters.map(line => (line.scores, line.how))

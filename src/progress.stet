@@ -4,10 +4,16 @@ import ./byes { Kind, Ledger, Marked, Tallies, Tally }
 import ./cricket { Credit, Exit, How, Play, Role, Runs, Situation }
 import ./scorebook { Book, Dismissal, Mark }
 
+// A count of one batter's scores or balls, which can't pass their runs or balls in the book. The
+// search holds millions of positions, and a wider count would slow it.
+pub type Count = u32
+
 pub type Progress {
   situation: Situation = Situation {},  // its runs leave out all byes, leg byes and penalty runs
-  striker_strokes: Size = 0,            // how many of their scores each batter has made
-  non_striker_strokes: Size = 0,
+  striker_strokes: Count = 0,           // how many of their scores each batter has made
+  non_striker_strokes: Count = 0,
+  striker_balls: Count = 0,  // how many they've faced, or 0 if the book doesn't give their balls
+  non_striker_balls: Count = 0,
   marked: Marked = Marked {},
   no_ball_extras: Int,  // the runs still to come from no-balls that are in no batter's scores
 }
@@ -27,15 +33,30 @@ pub fn Progress.situation_at(self, ledger: Ledger, tally: Tally) -> Situation {
   Situation { ..@situation, runs: @score(ledger, tally) }
 }
 
-pub fn Progress.strokes_made(self, batter: Size) -> Size {
+pub fn Progress.strokes_made(self, batter: Size) -> Count {
   if batter == @situation.striker { return @striker_strokes }
   if batter == @situation.non_striker { return @non_striker_strokes }
   0  // They're still to come in.
 }
 
+fn Progress.balls_counted(self, batter: Size) -> Count {
+  if batter == @situation.striker { return @striker_balls }
+  if batter == @situation.non_striker { return @non_striker_balls }
+  0
+}
+
+// Where the same sequence would be in a book that gave no balls faced.
+pub fn Progress.without_balls(self) -> Progress {
+  Progress { ..self, striker_balls: 0, non_striker_balls: 0 }
+}
+
 // `play` has to be one of the readings of `mark`.
-pub fn Progress.after(self, mark: Mark, play: Play) -> Progress {
+pub fn Progress.after(self, book: Book, mark: Mark, play: Play) -> Progress {
   var next = self
+  if play.call != :wide and book.batters[@situation.striker].balls is not none {
+    next.striker_balls += 1
+  }
+
   if play.runs_for(:bat) > 0 { next.striker_strokes += 1 }
   if play.call == :no_ball { next.no_ball_extras -= play.runs_for(:call) }
 
@@ -45,6 +66,8 @@ pub fn Progress.after(self, mark: Mark, play: Play) -> Progress {
     situation,
     striker_strokes: next.strokes_made(situation.striker),
     non_striker_strokes: next.strokes_made(situation.non_striker),
+    striker_balls: next.balls_counted(situation.striker),
+    non_striker_balls: next.balls_counted(situation.non_striker),
     marked: @marked.after(mark),
   }
 }
@@ -56,7 +79,9 @@ pub fn Progress.is_complete(self, book: Book, ledger: Ledger, tally: Tally) -> B
     and @situation.next_batter() >= book.batters.size
     and [@situation.striker, @situation.non_striker].all(index => {
       batter = book.batters.get(index) else return true
-      batter.out is none and @strokes_made(index) == batter.strokes.size
+      batter.out is none
+        and @strokes_made(index) == batter.strokes.size
+        and (batter.balls is none or batter.balls == @balls_counted(index))
     })
 }
 
@@ -72,6 +97,7 @@ pub fn Progress.each_reading(
   visit: fn(Play, Tallies),
 ) {
   if @situation.next_batter() > book.batters.size { return }
+  if mark.call != :wide and book.batters[@situation.striker].balls == @striker_balls { return }
 
   in_time = if @highest_score(book, ledger) is some(highest) {
     byes.only(tallies, tally => @score(ledger, tally) <= highest)
@@ -213,12 +239,14 @@ fn Progress.timing(self, ledger: Ledger, tally: Tally, kind: Kind) -> Int {
   if ledger.is_due(kind, @marked, tally, @situation.valid_balls) { -1 } else { 1 }
 }
 
-// A batter's dismissal, if after `play` they've made all their scores.
+// A batter's dismissal, if after `play` they've made all their scores and faced all their balls.
 fn Progress.due_dismissal(self, book: Book, play: Play, who: Role) -> Dismissal? {
   index = @situation.batter(who)
   batter = book.batters[index]
   made = @strokes_made(index) + Int(who == :striker and play.runs_for(:bat) > 0)
-  if made < batter.strokes.size { none } else { batter.out }
+  if made < batter.strokes.size { return none }
+  faced = @balls_counted(index) + Int(who == :striker and play.call != :wide)
+  if batter.balls is some(balls) and faced < balls { none } else { batter.out }
 }
 
 // A bowler's wicket needs a W, and any other exit needs there to be none.

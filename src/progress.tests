@@ -22,7 +22,7 @@ fn first_plays(book: Book) -> List<Play> {
 }
 
 fn is_complete_after(book: Book, play: Play) -> Bool {
-  Progress.new(book).after(book.marks()[0], play).is_complete(book, Ledger.new(book), 0)
+  Progress.new(book).after(book, book.marks()[0], play).is_complete(book, Ledger.new(book), 0)
 }
 
 // What the mark can mean as the first ball of the innings.

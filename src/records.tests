@@ -244,6 +244,70 @@ test "a whole side's chase is marked, or refused, just as the model has it" {
   expect_as_modeled(page)
 }
 
+// As `try_innings`, but the slip is in the balls faced.
+fn try_counted<E>(seed: Int, conditions: Conditions, forgotten: F64, compare: fn(Page) fails E) {
+  var rng = random.new(seed)
+  var played = scorer.play(edit rng, conditions)
+  played.page.forget(edit rng, forgotten)
+  expect_true_unless_marked(convert(played.page), played.rows)
+  compare(played.page)
+  played.page.miscount(edit rng)
+  compare(played.page)
+}
+
+test "a few balls are marked, or refused, just where the sequences with the balls faced differ" {
+  conditions = Conditions {
+    deliveries: 8,
+    side: each(3, 5),
+    bowlers: 2,
+    dots: 0.7,
+    wicket: 4,
+    extra: 4,
+    together: 3,
+    award: 15,
+    counted: each(0.4, 1.0),
+  }
+
+  try_counted(each(0..30), conditions, 0.7, expect_as_listed)
+}
+
+test "a whole side's innings with balls faced is marked, or refused, just as the model has it" {
+  set_time_limit(120s)
+  conditions = each(
+    Conditions {
+      deliveries: 80,
+      side: 11,
+      bowlers: 4,
+      dots: 0.5,
+      wicket: 8,
+      extra: 8,
+      together: 4,
+    },
+    Conditions { deliveries: 50, side: 11, bowlers: 4, dots: 0.9, wicket: 15, extra: 15 },
+  )
+  try_counted(
+    each(0..10),
+    Conditions { ..conditions, counted: each(0.4, 1.0) },
+    0.7,
+    expect_as_modeled,
+  )
+}
+
+test "an innings of 50 overs with balls faced is marked, or refused, just as the model has it" {
+  set_time_limit(120s)
+  conditions = Conditions {
+    deliveries: 310,
+    side: 11,
+    bowlers: 6,
+    dots: 0.55,
+    wicket: 25,
+    extra: 35,
+    counted: each(0.5, 1.0),
+  }
+
+  try_counted(each(0..2), conditions, 0.3, expect_as_modeled)
+}
+
 test "penalty runs that are marked change the score, and nothing else about any record" {
   var rng = random.new(each(0..30))
   conditions = Conditions { deliveries: 60, side: 11, bowlers: 4, dots: 0.6, wicket: 10, extra: 10 }

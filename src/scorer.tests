@@ -25,6 +25,7 @@ pub data Line {
   how: Text = "not out",
   bowler: Int? = none,
   fell_at: Int? = none,
+  balls: Int? = 0,
 }
 
 pub data Box {
@@ -154,6 +155,8 @@ pub fn Match.bowl(edit self, ball: Ball) {
   if ball.kind == "b" { @page.byes.push(ball.runs) }
   if ball.kind == "lb" { @page.leg_byes.push(ball.runs) }
   if ball.kind == "bat" and ball.runs > 0 { @page.batters[@batter(true)].scores.push(ball.runs) }
+  edit facing = @page.batters[@batter(true)]
+  if facing.balls is some(count) and ball.call != "wd" { facing.balls = count + 1 }
 
   if ball.bowler == @page.bowlers.size { @page.bowlers.push([]) }
   edit boxes = @page.bowlers[ball.bowler]
@@ -192,7 +195,8 @@ pub fn Page.text(self) -> Text {
   for index, line in @batters {
     bowler = if line.bowler is some(number) { "Bowler {number}" } else { "" }
     fall = if line.fell_at is some(score) { " | fell at {score}" } else { "" }
-    text.add("batter Batter {index} | {line.how} | {bowler} | {line.scores.sum()}{fall}\n")
+    faced = if line.balls is some(count) { " | {count} balls" } else { "" }
+    text.add("batter Batter {index} | {line.how} | {bowler} | {line.scores.sum()}{fall}{faced}\n")
     for row in line.scores.chunks(40) { text.add("  {spaced(row)}\n") }
   }
 
@@ -219,7 +223,8 @@ pub fn Page.text(self) -> Text {
 fn spaced(numbers: [Int]) -> Text { numbers.map(number => "{number}").join(" ") }
 
 // The odds are one in so many balls. `together` is the odds that the other batter retires as one
-// leaves, and `award` the odds of penalty runs, if those ever happen.
+// leaves, and `award` the odds of penalty runs, if those ever happen. `counted` is the probability
+// that a batter's balls faced are written down, if any are.
 pub data Conditions {
   deliveries: Int,
   side: Int,
@@ -229,6 +234,7 @@ pub data Conditions {
   extra: Int,
   together: Int? = none,
   award: Int? = none,
+  counted: F64? = none,
 }
 
 // A finished innings, and the true record of each ball.
@@ -299,6 +305,12 @@ pub fn play(edit rng: Rng, conditions: Conditions) -> Played {
     game.bowl(ball)
   }
 
+  for edit line in game.page.batters {
+    if not (conditions.counted is some(probability) and rng.chance(probability)) {
+      line.balls = none
+    }
+  }
+
   Played { page: game.page, rows }
 }
 
@@ -313,6 +325,14 @@ pub fn Page.forget(edit self, edit rng: Rng, probability: F64) {
     for edit box in boxes {
       if rng.chance(probability) { box.number = none }
     }
+  }
+}
+
+// Puts a ball down to the wrong batter. The page may still fit, though with other sequences.
+pub fn Page.miscount(edit self, edit rng: Rng) {
+  for change in [1, -1] {
+    edit line = @batters[rng.below(@batters.size)]
+    line.balls = line.balls.map(count => max(count + change, 0))
   }
 }
 

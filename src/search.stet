@@ -10,7 +10,7 @@ import ./doubt { Choice, Field }
 import ./moments { Asked }
 import ./progress { Progress }
 import ./rota { Rota, StageId, Turn }
-import ./scorebook { Book, Figures, Mark, Over }
+import ./scorebook { Batter, Book, Figures, Mark, Over }
 import ./spread { Doubts, Seen, Spread }
 
 // This many positions take a few seconds.
@@ -38,24 +38,17 @@ type Search {
   ledger: Ledger,
   length: Size,
   order: Rota,
-  openings: Map<StageId, Opening>,  // each comes after all those that lead to it
+  openings: Map<StageId, Opening>,         // each comes after all those that lead to it
+  outline: Map<StageId, Opening>? = none,  // those that fit if the balls faced are left out
+  work: Int = 0,                           // how many positions have been reached
 }
 
 // Returns the likeliest sequence that fits, marked wherever another differs from it. The book has
 // to have passed the audit. `on_long_search` is called once, if that turns out to be a lot of work.
 pub fn find(book: Book, on_long_search: fn(), asked: Asked? = none) -> Found {
-  first = Opening { turn: none, behind: 0, positions: just(Progress.new(book), 0) }
-  var search = Search {
-    book,
-    ledger: Ledger.new(book),
-    length: book.marks().size,
-    order: Rota.new(book),
-    openings: Map.of_pairs([(rota.start, first)]),
-  }
-
-  furthest = search.go_forward(on_long_search)
-  noted = search.backtrack()
-  if search.openings[rota.start].positions.is_empty() { fail furthest }
+  var search = Search.new(book)
+  if book.batters.any(batter => batter.balls is not none) { search.draw_outline(on_long_search) }
+  noted = search.run(on_long_search)
 
   var choices = noted.map(choice => choice else panic("a fitting sequence has every delivery"))
   for at, delivery in search.likeliest() { choices[at].prefer(delivery) }
@@ -63,6 +56,35 @@ pub fn find(book: Book, on_long_search: fn(), asked: Asked? = none) -> Found {
     choices,
     doubts: if asked is some(which) { search.compare_moments(which) } else { Map() },
   }
+}
+
+fn Search.new(book: Book) -> Search {
+  first = Opening { turn: none, behind: 0, positions: just(Progress.new(book), 0) }
+  Search {
+    book,
+    ledger: Ledger.new(book),
+    length: book.marks().size,
+    order: Rota.new(book),
+    openings: Map.of_pairs([(rota.start, first)]),
+  }
+}
+
+// Leaves each opening just the positions that fit, and compares the deliveries that lead on from
+// them.
+fn Search.run(edit self, on_long_search: fn()) -> List<Choice?> {
+  furthest = @go_forward(on_long_search)
+  noted = @backtrack()
+  if @openings[rota.start].positions.is_empty() { fail furthest }
+  noted
+}
+
+// Counting balls splits each position into many, and most positions lead nowhere. So the search is
+// run without them first, and then only counts along the ways that are left.
+fn Search.draw_outline(edit self, on_long_search: fn()) {
+  book = Book { ..@book, batters: @book.batters.map(batter => Batter { ..batter, balls: none }) }
+  var first = Search.new(book)
+  _ = first.run(on_long_search)
+  (@order, @outline, @work) = (first.order, first.openings, first.work)
 }
 
 fn just(progress: Progress, tally: Tally) -> Positions {
@@ -75,20 +97,28 @@ fn add(edit positions: Positions, progress: Progress, tallies: Tallies) {
   }
 }
 
+// Adds those of `more` that are in `outline`, once their balls faced are left out.
+fn add_within(edit positions: Positions, more: Positions, outline: Positions) {
+  for progress, tallies in more {
+    fitting = outline.get(progress.without_balls()) else continue
+    add(edit positions, progress, byes.common(tallies, fitting))
+  }
+}
+
 fn has(positions: Positions, progress: Progress, tally: Tally) -> Bool {
   positions.get(progress) is some(tallies) and tallies.has(tally)
 }
 
 // Gives each opening the positions that can be reached there.
 fn Search.go_forward(edit self, on_long_search: fn()) -> NoFit {
-  var furthest = NoFit { deliveries: 0, situation: Situation {} }, work = 0, at = 0
+  var furthest = NoFit { deliveries: 0, situation: Situation {} }, at = 0
   while at < @openings.size {
     stage = @openings.key_at(at)
     behind = @openings.value_at(at).behind
     reached = @play_over(@openings.value_at(at))
     for bowled, positions in reached {
-      if work < long_search <= work + positions.size { on_long_search() }
-      work += positions.size
+      if @work < long_search <= @work + positions.size { on_long_search() }
+      @work += positions.size
       if behind + bowled > furthest.deliveries and not positions.is_empty() {
         tally = positions.value_at(0).first_from(0) else panic("a position has a tally")
         situation = positions.key_at(0).situation_at(@ledger, tally)
@@ -103,7 +133,11 @@ fn Search.go_forward(edit self, on_long_search: fn()) -> NoFit {
       for turn in @order.turns_after(@book, stage) {
         edit next =
           @openings.get_or_insert(turn.stage, Opening { turn, behind: behind + reached.size - 1 })
-        for progress, tallies in closing { add(edit next.positions, progress, tallies) }
+        if @outline is some(outline) {
+          add_within(edit next.positions, closing, outline[turn.stage].positions)
+        } else {
+          for progress, tallies in closing { add(edit next.positions, progress, tallies) }
+        }
       }
     }
 
@@ -121,7 +155,11 @@ fn Search.play_over(self, opening: Opening) -> List<Positions> {
     var next = Positions()
     for progress, tallies in reached[ball] {
       progress.each_reading(@book, @ledger, tallies, turn.bowler, mark, (play, able) => {
-        add(edit next, progress.after(mark, play), byes.raised(able, @ledger.rise(mark, play)))
+        add(
+          edit next,
+          progress.after(@book, mark, play),
+          byes.raised(able, @ledger.rise(mark, play)),
+        )
       })
     }
 
@@ -183,7 +221,7 @@ fn Search.strike_out(self, opening: Opening, turns: [Turn], visit: fn(Step)) -> 
     var earlier = Positions()
     for progress, tallies in reached[ball] {
       progress.each_reading(@book, @ledger, tallies, turn.bowler, mark, (play, able) => {
-        goal = fitting.get(progress.after(mark, play)) else return
+        goal = fitting.get(progress.after(@book, mark, play)) else return
         rise = @ledger.rise(mark, play)
         var leading = copy able
         if rise == 0 {
@@ -242,7 +280,7 @@ fn Search.likeliest(edit self) -> List<Delivery> {
           .min_by(each => progress.rank(@ledger, tally, each))
         else panic("a fitting position has a way on")
       deliveries.push(Delivery { before: progress.situation_at(@ledger, tally), play })
-      progress = progress.after(mark, play)
+      progress = progress.after(@book, mark, play)
       tally += @ledger.rise(mark, play)
     }
   }

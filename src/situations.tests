@@ -259,6 +259,43 @@ test "so are those of an innings of 50 overs" {
   expect_as_modeled(made_up_page(each(0..4), conditions, 1.0))
 }
 
+test "the balls faced settle the records, and a batter who is in still shows their count so far" {
+  text = "batter A | run out | | 0 | 2 balls\nbatter B | not out | | 0\nbatter C | not out | | 0\n"
+    + "bowler X | 0.5-0-0-0\n  . . . . .\ntotal 0/1"
+  (deliveries, found) = convert(text)
+  expect deliveries.map(each => each.out?.batter else "") == ["", "A", "", "", ""]
+  expect found.map(each => each.batters[0].balls) == [0, 1, 2, 2, 2]
+  expect found.all(each => each.batters[0].inferred.is_empty())
+}
+
+test "the balls faced are a guess while a batter may yet have more of them to come" {
+  text = "batter A | retired | | 0 | 2 balls\nbatter B | not out | | 0\nbatter C | not out | | 0\n"
+    + "bowler X | 0.5-0-0-0\n  . . . . .\nbyes 1 1\ntotal 2/0"
+  expect convert(text).1[2].batters[0].inferred == [:status, :balls]
+}
+
+test "a batter who has left has the book's balls faced, and the marks are the model's" {
+  set_time_limit(120s)
+  conditions = each(
+    Conditions { deliveries: 12, side: 5, bowlers: 2, dots: 0.7, wicket: 4, extra: 4, together: 3 },
+    Conditions { deliveries: 70, side: 11, bowlers: 4, dots: 0.6, wicket: 8, extra: 10 },
+  )
+  page = made_up_page(each(0..15), Conditions { ..conditions, counted: each(0.4, 1.0) }, 0.7)
+  (deliveries, found) = convert(page.text())
+  expect_marked_as_seen(found, modeled(page))
+  expect found.map(each => each.figures())
+    == model.sightings_in(page, deliveries.map(record_rows.of))
+
+  for now in found {
+    for index, line in now.batters {
+      balls = page.batters[index].balls else continue
+      if line.status is "in" | "to_come" { continue }
+      expect line.balls == balls
+      expect line.inferred.has(:status) or not line.inferred.has(:balls)
+    }
+  }
+}
+
 test "one moment's situation is the same as when all are asked for" {
   conditions = Conditions {
     deliveries: 30,

@@ -1,7 +1,7 @@
 // Compares the fitting sequences at each moment, by going forward once more through the positions
 // that backtracking has left. A position settles every figure but the balls that each batter has
-// faced, which depend on the way there. Those are carried along for the two at the crease, and put
-// aside as each one leaves.
+// faced, which depend on the way there unless the book gives them. Those are carried along for the
+// two at the crease, and put aside as each one leaves.
 part of search
 
 // The balls that the batters at the crease have faced, on all the ways to one position and tally.
@@ -115,7 +115,7 @@ fn Survey.follow_over(edit self, turn: Turn, behind: Size, steps: [Step], edit a
 }
 
 fn Survey.follow(edit self, step: Step, mark: Mark, groups: Groups, edit next: Ways) {
-  progress = step.from.after(mark, step.play)
+  progress = step.from.after(@book, mark, step.play)
   (before, after) = (step.from.situation_at(@ledger, 0), progress.situation_at(@ledger, 0))
   rise = @ledger.rise(mark, step.play)
   edit reached = next.get_or_insert(progress, Map())

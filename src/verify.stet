@@ -28,6 +28,7 @@ pub fn reproduces(book: Book, innings: Innings) -> Bool {
 
     if runs_scored(index, deliveries) != batter.runs { return false }
     if not follows_line(index, batter, deliveries) { return false }
+    if batter.balls is some(balls) and balls_faced(index, deliveries) != balls { return false }
   }
 
   for index, bowler in book.bowlers {
@@ -154,6 +155,10 @@ fn runs_scored(batter: Int, deliveries: [Delivery]) -> Int {
   } else {
     0
   })
+}
+
+pub fn balls_faced(batter: Int, deliveries: [Delivery]) -> Int {
+  deliveries.count(each => each.before.striker == batter and each.play.call != :wide)
 }
 
 // Whether the batter makes the book's scores in the book's order, and leaves as it says.

@@ -56,6 +56,12 @@ test "the final check accepts more detail, if it's true" {
   expect passes_after_change(village, right, fuller)
 }
 
+test "the final check counts the balls faced, with no-balls and without wides" {
+  (column, faced) = each(("fell at 22", 8), ("fell at 25", 8), ("|      | 3", 1), ("|      | 2", 2))
+  balls = each(0..12)
+  expect passes_after_change(village, column, "{column} | {balls} balls") == (balls == faced)
+}
+
 test "the final check has play stop after the allowed overs" {
   expect passes_after_change(village, "total", "overs 3\ntotal")
   expect not passes_after_change(village, "total", "overs 2\ntotal")

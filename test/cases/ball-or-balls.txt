@@ -1,0 +1,9 @@
+batter Ede | bowled | Ames | 6 | fell at 7 | 3 ball
+  4 2
+batter Frost | not out |  | 2
+  2
+batter Gale | not out |  | 1 | 1 balls
+  1
+bowler Ames | 1-0-10-1
+  4 wd 2 W 1 2 .
+total 10/1
