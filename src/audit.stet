@@ -14,6 +14,7 @@ pub fn mismatches(book: Book) -> List<Mismatch> {
     + in_allowance(book)
     + in_figures(book)
     + in_strokes(book)
+    + in_balls(book)
     + in_wickets(book)
     + in_byes(book, :byes, book.byes)
     + in_byes(book, :leg_byes, book.leg_byes)
@@ -110,6 +111,26 @@ fn in_strokes(book: Book) -> List<Mismatch> {
     if least <= hit <= most { continue }
     message = "the batters have {hit.with_noun("score", "scores")} of {runs}, "
       + "and the bowlers have {hit.clamp(least, most)}"
+    found.push(Mismatch { line: none, message })
+  }
+
+  found
+}
+
+fn in_balls(book: Book) -> List<Mismatch> {
+  var found = book.batters.filter_map(batter => {
+    balls = try batter.balls
+    if balls >= batter.strokes.size { return none }
+    message = "{batter.name} has {batter.strokes.size.with_noun("score", "scores")} "
+      + "from {balls.with_noun("ball", "balls")}"
+    Mismatch { line: batter.line, message }
+  })
+
+  given = book.batters.filter_map(batter => batter.balls)
+  faced = given.sum(balls => Int(balls))
+  bowled = book.marks().count(mark => mark.call != :wide)
+  if faced > bowled or (faced < bowled and given.size == book.batters.size) {
+    message = "the balls faced come to {faced}, and the deliveries other than wides to {bowled}"
     found.push(Mismatch { line: none, message })
   }
 

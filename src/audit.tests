@@ -19,6 +19,12 @@ test "each sum is checked" {
     ("28/2", "29/2", "18: the bowlers' runs, byes and leg byes come to 28, not 29"),
     ("28/2", "28/3", "18: the batters who are out come to 2, not 3"),
     ("| Khan |", "| Lee |", "14: the batters give Lee 1 wicket, and the figures have 0"),
+    ("fell at 22", "fell at 22 | 2 balls", "2: Ames has 3 scores from 2 balls"),
+    (
+      "fell at 22",
+      "fell at 22 | 20 balls",
+      "0: the balls faced come to 20, and the deliveries other than wides to 19",
+    ),
     ("run out", "bowled", "0: the batters give the bowlers 2 wickets, and the deliveries have 1"),
     (". 1 .", "b1 1 .", "0: the bowlers have a b1 that 'byes' doesn't list"),
     (". 1 .", "lb1 1 lb1", "0: the bowlers have a lb1 that 'leg-byes' doesn't list"),
@@ -43,6 +49,17 @@ test "the batters and the bowlers have to agree on each score, and not only on t
     "0: the batters have 1 score of 2, and the bowlers have 2",
     "0: the batters have 2 scores of 3, and the bowlers have 1",
   ]
+}
+
+test "the balls faced have to make up the innings only if every batter has them" {
+  counted = village
+    .replace("fell at 22", "fell at 22 | 8 balls")
+    .replace("fell at 25", "fell at 25 | 8 balls")
+    .replace("|      | 2", "| | 2 | 2 balls")
+  (last, is_right) = each(("", true), ("| 1 ball", true), ("| 2 balls", false))
+  text = counted.replace("|      | 3", "| | 3 {last}")
+  expect mismatches(parse.book(text)).is_empty() == is_right
+  expect mismatches(parse.book(text.replace("22 | 8", "22 | 6"))).is_empty() == last.is_empty()
 }
 
 test "an over that's begun counts against the allowance, even with no valid ball" {

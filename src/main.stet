@@ -42,8 +42,14 @@ fn warn_of_long_search() {
 
 fn explain(book: Book, furthest: search.NoFit) -> Text {
   at = furthest.situation
-  attempt = "no sequence of deliveries fits the book: the best attempt"
+  attempt = if furthest.blames_balls {
+    "no sequence of deliveries fits the book unless the balls faced are left out: the best attempt"
+  } else {
+    "no sequence of deliveries fits the book: the best attempt"
+  }
+
   if furthest.deliveries == book.marks().size {
+    if furthest.blames_balls { return "{attempt} bowls every ball" }
     rest = if book.penalties.is_empty() { " or a bye" } else { ", a bye or a penalty" }
     return "{attempt} bowls every ball, but leaves a batter, a score, a dismissal{rest} unused"
   }

@@ -165,6 +165,31 @@ test "badly written balls faced exit with 2, and name their line" with scenarios
   })
 }
 
+test "balls faced that no sequence gives exit with 1, even for a batter who is not out"
+    with scenarios {
+  attempt = "no sequence of deliveries fits the book unless the balls faced are left out: "
+    + "the best attempt"
+  options = each("", "--at all")
+  with_tool(() => {
+    expect run_command(options, input: village.replace("fell at 22", "fell at 22 | 5 balls"))
+      == refusal(1, [
+        "{attempt} stops at over 3, ball 1, on 22/0, with Ames on strike and Birch at the other end",
+      ])
+    expect run_command(options, input: village.replace("|      | 3", "| | 3 | 3 balls"))
+      == refusal(1, ["{attempt} bowls every ball"])
+    expect run_command(options, input: balls_faced.replace("3 balls", "4 balls"))
+      == refusal(1, ["the balls faced come to 7, and the deliveries other than wides to 6"])
+  })
+}
+
+test "the balls faced aren't blamed for a book that doesn't fit without them" with scenarios {
+  wrong = village.replace("2 6 4 1", "2 6 1 4")
+  with_tool(() => {
+    expect run_command("", input: wrong.replace("fell at 22", "fell at 22 | 5 balls"))
+      == run_command("", input: wrong)
+  })
+}
+
 test "a figure may be a guess though the next record isn't marked" with scenarios {
   with_tool(() => {
     expect run_command("--at 2 village.txt")

@@ -33,6 +33,10 @@ pub spec fn give_runs(records: [Record], batter: Batter) -> Bool {
   records.sum(each => if each.striker == batter.name { each.bat_runs } else { 0 }) == batter.runs
 }
 
+pub spec fn give_balls(records: [Record], batter: Batter) -> Bool {
+  if batter.balls is some(balls) { balls_faced(batter.name, records) == balls }
+}
+
 // Each extra is in its own column, and the byes, leg byes and penalty runs come as the book lists
 // them.
 pub spec fn give_extras(records: [Record], book: Book) -> Bool {

@@ -43,6 +43,7 @@ pub fn report(book: Book, found: Reconstruction) -> Report {
   proved require book.has_distinct_names(), verify.adds_up(book, found.innings.deliveries)
   claim promises.give_total(result.deliveries, book.total)
   claim every batter in book.batters { promises.give_runs(result.deliveries, batter) }
+  claim every batter in book.batters { promises.give_balls(result.deliveries, batter) }
   claim every bowler in book.bowlers { promises.give_figures(result.deliveries, bowler) }
   claim promises.give_extras(result.deliveries, book)
   claim result.total.runs == book.total.runs and result.total.wickets == book.total.wickets
@@ -76,6 +77,10 @@ pub fn report(book: Book, found: Reconstruction) -> Report {
   proof total_carries_over(book, deliveries, found.innings.deliveries)
   prove every index, batter in book.batters { promises.give_runs(deliveries, batter) } by {
     runs_carry_over(book, deliveries, found.innings.deliveries, index)
+  }
+
+  prove every index, batter in book.batters { promises.give_balls(deliveries, batter) } by {
+    balls_carry_over(book, deliveries, found.innings.deliveries, index)
   }
 
   prove every index, bowler in book.bowlers { promises.give_figures(deliveries, bowler) } by {

@@ -16,8 +16,9 @@ import ./spread { Doubts, Seen, Spread }
 // This many positions take a few seconds.
 const long_search = 5_000_000
 
-// The furthest that any attempt got.
-pub data NoFit { deliveries: Int, situation: Situation }
+// The furthest that any attempt got. `blames_balls` says that the book fits without its balls
+// faced.
+pub data NoFit { deliveries: Int, situation: Situation, blames_balls: Bool = false }
 
 // The chosen sequence, and the doubts at each moment that was asked for and has a delivery after
 // it.
@@ -74,7 +75,10 @@ fn Search.new(book: Book) -> Search {
 fn Search.run(edit self, on_long_search: fn()) -> List<Choice?> {
   furthest = @go_forward(on_long_search)
   noted = @backtrack()
-  if @openings[rota.start].positions.is_empty() { fail furthest }
+  if @openings[rota.start].positions.is_empty() {
+    fail NoFit { ..furthest, blames_balls: @outline is not none }
+  }
+
   noted
 }
 

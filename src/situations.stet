@@ -236,6 +236,28 @@ pub proof fn playing_on_ends_with_the_book(book: Book, records: [Record], now: P
   prove identical(records, records[..now.next - 1] + rest)
 }
 
+// A batter who has left has the book's own balls faced. Anyone else has no more than those, and
+// gets the rest by playing on.
+pub proof fn the_balls_faced_are_the_books(book: Book, records: [Record], now: Playable) {
+  require promises.sums_up(now, records, book), promises.dismissed_stay_out(records)
+  require every batter in book.batters { promises.give_balls(records, batter) }
+
+  spec rest = records[now.next - 1..]
+  claim every at, line in now.batters {
+    if book.batters[at].balls is some(balls) {
+      line.balls + promises.balls_faced(line.name, rest) == balls
+        and (line.status == "in" or line.status == "to_come" or line.balls == balls)
+    }
+  }
+
+  prove identical(records, records[..now.next - 1] + rest)
+  prove every line in now.batters {
+    if promises.how_left(line.name, records[..now.next - 1]) is not none {
+      every each in rest { not promises.is_at_crease(line.name, each) }
+    }
+  }
+}
+
 // A game is never handed a match that's already over, or a batter at the crease who is out.
 pub proof fn a_situation_can_be_played(book: Book, records: [Record], now: Playable) {
   require promises.sums_up(now, records, book), promises.dismissed_stay_out(records)

@@ -25,6 +25,7 @@ pub fn reproduces(book: Book, innings: Innings) -> Bool {
   for index, batter in book.batters {
     // The invariants here and below spare the prover a long search.
     invariant every done in 0..index { runs_off_bat(done, deliveries) == book.batters[done].runs }
+    invariant every done in 0..index { faces_their_balls(done, book.batters[done], deliveries) }
 
     if runs_scored(index, deliveries) != batter.runs { return false }
     if not follows_line(index, batter, deliveries) { return false }
@@ -63,6 +64,7 @@ pub spec fn adds_up(book: Book, deliveries: [Delivery]) -> Bool {
     and are_scores_of(:leg_byes, deliveries, book.leg_byes)
     and are_awards_of(deliveries, book.penalties)
     and (every index, batter in book.batters { runs_off_bat(index, deliveries) == batter.runs })
+    and (every index, batter in book.batters { faces_their_balls(index, batter, deliveries) })
     and (every index, bowler in book.bowlers {
       come_to(deliveries.filter(each => each.play.bowler == index), bowler.figures)
     })
@@ -78,6 +80,10 @@ pub spec fn are_awards_of(deliveries: [Delivery], listed: [Runs]) -> Bool {
 
 pub spec fn runs_off_bat(batter: Int, deliveries: [Delivery]) -> Int {
   deliveries.sum(each => if each.before.striker == batter { each.play.runs_for(:bat) } else { 0 })
+}
+
+pub spec fn faces_their_balls(index: Int, batter: Batter, deliveries: [Delivery]) -> Bool {
+  if batter.balls is some(balls) { balls_faced(index, deliveries) == balls }
 }
 
 pub spec fn come_to(bowled: [Delivery], analysis: Figures) -> Bool {

@@ -72,6 +72,13 @@ proof fn runs_carry_over(book: Book, records: [Record], deliveries: [Delivery], 
   claim promises.give_runs(records, book.batters[index])
 }
 
+proof fn balls_carry_over(book: Book, records: [Record], deliveries: [Delivery], index: Size) {
+  require book.has_distinct_names(), all_show(book, records, deliveries)
+  require index < book.batters.size
+  claim promises.balls_faced(book.batters[index].name, records)
+    == verify.balls_faced(index, deliveries)
+}
+
 proof fn figures_carry_over(book: Book, records: [Record], deliveries: [Delivery], index: Size) {
   require book.has_distinct_names(), all_show(book, records, deliveries)
   require every each in deliveries { verify.is_lawful(book, each.play) }
