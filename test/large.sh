@@ -29,6 +29,25 @@ grep '"number":' out | cmp - records
 timeout 5 "$PROGRAM" --at all "$(dirname "$0")/fifty-over-chase.txt" > out
 [ "$(count_situations)" = 300 ]
 
+# Counting balls mustn't multiply the work either. Each batter is given the balls that they face in
+# the records, and has just those in every situation once they've left.
+for name in fifty-over-chase two-day-innings; do
+  book=$(dirname "$0")/$name.txt
+  "$PROGRAM" "$book" | grep '"number":' | grep -v '"call":"wide"' > faced
+  awk 'NR == FNR { sub(/.*"striker":"/, ""); sub(/".*/, ""); balls[$0]++; next }
+    $1 == "batter" { $0 = $0 " | " balls[$2] + 0 " balls" }
+    { print }' faced "$book" > counted
+  timeout 30 "$PROGRAM" --at all counted > out 2> err
+  [ ! -s err ]
+
+  grep -oE '"name":"[^"]*","status":"[a-z_]*","runs":[0-9]*,"balls":[0-9]*' out |
+    grep -vE '"status":"(in|to_come)"' |
+    sed 's/"name":"\([^"]*\)".*:/\1 /' | sort -u > shown
+  awk '$1 == "batter" { print $2, $(NF - 1) }' counted | sort > given
+  [ "$(wc -l < shown)" -ge 7 ]
+  [ -z "$(comm -23 shown given)" ]
+done
+
 # Unmarked penalty runs mustn't make a long search either, though any ball could have them.
 sed 's|^total 579/10|penalties 5 5 5\
 total 594/10|' "$(dirname "$0")/two-day-innings.txt" > awarded
@@ -68,3 +87,6 @@ grep -qF '"inferred_stretches": []' out
 timeout 60 "$PROGRAM" --at all long > out
 [ "$(count_situations)" = 120000 ]
 if grep -qF '"inferred":["' out; then exit 1; fi
+
+sed 's/^batter .*/& | 60000 balls/' long > counted
+timeout 60 "$PROGRAM" --at all counted | cmp - out

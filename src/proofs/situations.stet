@@ -98,6 +98,8 @@ proof fn one_more_ball(bowled: [Record]) {
 
   spec start = last_over_start(bowled)
   last_over_counts_alone(bowled, start)
+
+  // The same over was the last one before this ball, too.
   if is_same_over { last_over_counts_alone(earlier, start) }
 }
 
