@@ -37,6 +37,15 @@ error says which line doesn't add up, or how far the best attempt got. `--at 18.
   bat. HOW OUT is `not out`, `bowled`, `caught`, `lbw`, `stumped`, `hit wicket`, `run out`,
   `obstructing the field`, `retired` or `retired out`. The bowler may be blank if it's unknown, and
   `| fell at N`, the team's score at the time, may be left off.
+- **`| 4 balls`** may end any batter's line, after any fall, even if they're not out. It's the balls
+  that they faced in their whole innings, with no-balls and without wides, as a whole number from 0 and
+  then `balls` or `ball`. Only a sequence that gives them just that many fits, with or without `--at`.
+  So it can change the records and settle what would otherwise be marked, and a miscounted number can
+  get the book refused. Correct it, or leave it off.
+
+      batter Ede   | bowled  | Ames | 5 | fell at 10 | 4 balls
+      batter Frost | not out |      | 8 | 6 balls
+
 - **`bowler NAME | OVERS-MAIDENS-RUNS-WICKETS`**, with an indented line for each over. List the
   bowlers as they came on. If you know an over's place in the innings, begin its line with it, as in
   `7: . . 4 . 1 .`
@@ -153,6 +162,8 @@ time that Ede fell at 10, so nothing is inferred at `--at 1.2`, with 4 needed of
 - A batter's `status` is `to_come`, `in`, or how they left, as in the records. Their `balls` include
   no-balls and leave out wides. A bowler's `balls` are the valid ones, and a maiden counts once it's
   complete.
+- A batter who has left has the book's own balls faced, if it gives them, and those aren't inferred if
+  it's certain that they've left. One who is still in has their count so far.
 - A player's `inferred` names the fields that some other fitting sequence has differently at the same
   moment, even if it gets there at another record number. The situation's own does so for its keys,
   and names `batters` or `bowlers` if anyone there has something inferred. So a figure can be certain
@@ -190,6 +201,22 @@ A book whose search is slow takes up to a little over twice as long with `--at`,
 more than a second. Among 240 harder books of that length, with many more byes, run outs or maidens, the
 slowest took 2.3 s (1.2 s). Thirty unnumbered maidens with four run outs take 9 s (4 s).
 
+A book that gives balls faced is searched without them, and then again with them, which costs most
+where it gives only some. These are 24 other books of the same kind for each row, with `--at all`. Each
+cell has the median and the slowest.
+
+| Overs, at most | Over numbers and falls | No balls faced | Every batter's | Half of the batters' |
+|-|-|-|-|-|
+| 50 | none | 0.01 s, 0.03 s | 0.01 s, 0.05 s | 0.01 s, 0.06 s |
+| 110 | none | 0.06 s, 2.3 s | 0.1 s, 7 s | 0.1 s, over 30 s |
+| 200 | none | 0.6 s, 10 s | 2 s, over 30 s | 3 s, over 30 s |
+| 200 | a fifth | 0.05 s, 0.3 s | 0.2 s, 3 s | 0.2 s, 10 s |
+| 200 | all | 0.02 s, 0.03 s | 0.06 s, 0.3 s | 0.06 s, 3 s |
+| 50, with a bye every two overs | none | 0.02 s, 1.1 s | 0.2 s, 14 s | 0.2 s, over 30 s |
+
+Ten runs were stopped at 30 s, having taken up to 3 GB. Of 2,400 more ordinary 50-over books with balls
+faced, the slowest took 0.2 s.
+
 ## What's proved, checked and tested
 The proofs start from the book once it's been read, and stop at the records and situations before
 they're turned into JSON. [src/promises.stet](src/promises.stet) states the rules from the records'
@@ -213,6 +240,8 @@ own fields.
   needed and left, and every player's status and figures.
 - Playing on from `next` ends with the book's total, its batters' runs, and its bowlers' balls, runs and
   wickets. That the maidens then come out right is only tested.
+- A batter who has left has the balls faced that the book gives, and any other reaches them by playing
+  on. That they aren't marked once the batter has certainly left is only tested.
 - At least one run is needed and one ball is left, where the book has those lines. The batters who are
   `in` are just those at the crease.
 - Each carries the marks that the search gave for its own moment, and they come in order. Finding the
@@ -220,9 +249,9 @@ own fields.
 
 **Checked on every run.** The search's sequence is played afresh before anything is printed, and the
 command panics if any of these is false. It's proved that no records are printed without that check.
-- Every batter's runs, every bowler's figures, the byes, the leg byes, the penalties and the total
-  are the book's. It's proved that the records then add up to them too, by the players' names, with
-  penalty runs counted in the total and for no batter or bowler.
+- Every batter's runs and any balls faced, every bowler's figures, the byes, the leg byes, the
+  penalties and the total are the book's. It's proved that the records then add up to them too, by the
+  players' names, with penalty runs counted in the total and for no batter or bowler.
 - Of two batters who leave together, `also_out` is one who retired, and the later in the order if both
   did. It's proved that the records then name them so.
 - One bowler bowls a whole over, and another bowls the next. It's proved that the records then do.
@@ -247,6 +276,8 @@ Only the chosen sequence is checked, and not its rivals.
   with the first model on 120 books of up to 28 deliveries, and with the second on 88 innings of up to
   about 20 overs and four of 50. Half of them are chases. What `target` and `overs` rule out is compared
   on 240 more books of up to 90 deliveries.
+- What the balls faced settle or rule out. The records are compared with the models on 164 innings of up
+  to 50 overs, each also with a ball miscounted, and the situations on 60 of up to 70 deliveries.
 - Reading the moment, and reading the book, apart from a proof that no two batters or two bowlers
   share a name.
 - The JSON text, the stretches, the messages and the exit codes.
