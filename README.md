@@ -214,8 +214,8 @@ cell has the median and the slowest.
 | 200 | all | 0.02 s, 0.03 s | 0.06 s, 0.3 s | 0.06 s, 3 s |
 | 50, with a bye every two overs | none | 0.02 s, 1.1 s | 0.2 s, 14 s | 0.2 s, over 30 s |
 
-Ten runs were stopped at 30 s, having taken up to 3 GB. Of 2,400 more ordinary 50-over books with balls
-faced, the slowest took 0.2 s.
+Ten runs were stopped at 30 s, having taken up to 3 GB. Of 2,400 versions of 400 ordinary 50-over books with
+balls faced, the slowest took 0.2 s.
 
 ## What's proved, checked and tested
 The proofs start from the book once it's been read, and stop at the records and situations before
