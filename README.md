@@ -219,51 +219,57 @@ balls faced, the slowest took 0.2 s.
 
 ## What's proved, checked and tested
 The proofs start from the book once it's been read, and stop at the records and situations before
-they're turned into JSON. [src/promises.stet](src/promises.stet) states the rules from the records'
-own fields.
+they're turned into JSON. They don't show that a good book is accepted, or that the right things are
+marked as inferred: both are only tested. [src/promises.stet](src/promises.stet) states the rules from
+the records' own fields.
 
 **Proved** of the records:
 - A batter who has left, as `out` or as `also_out`, is never at the crease again, and one who hasn't
   is still in for the next ball.
 - A wide or a no-ball never counts toward the six, and an over ends on its sixth valid ball.
 - The batters change ends after odd runs or at the end of the over, and stay if both or neither
-  happen. The next batter in the order takes the place of one who leaves, and goes to the other end
-  just if the two had crossed. If both leave, the next two come in. Whether they had crossed, and which
-  end each of two new batters takes, is the search's choice.
-- Penalty runs add to the team's runs, and change neither the ends, the over nor the wickets.
+  happen.
+- The next batter in the order takes the place of one who leaves, or the other end if the two had
+  crossed. If both leave, the next two come in, at either end. The search chooses the crossings and
+  those ends.
+- Penalty runs add to the team's runs, and don't change the ends, the over or the wickets.
 - Each record's score is that of the records before it.
-- Comparing two rival deliveries marks exactly the fields in which their records would differ, and a
-  record can't differ in any other way. Finding the rivals is only tested.
 
 **Proved** of the situations:
-- Each is exactly what the printed records before `next` come to, in the moment, the score, what's
+- Each is exactly what the printed records before `next` come to: the moment, the score, what's
   needed and left, and every player's status and figures.
+- The batters who are `in` are just the two at the crease.
+- They come in order.
+
+**Proved** of the inferred marks:
+- Comparing two possible deliveries marks exactly the fields in which their records would differ.
+- The marks that are handed to the records and situations go on the delivery or moment that they
+  belong to. Finding the marks and handing them over is only tested.
+
+**Checked on every run.** That the search finds a right sequence isn't proved. So the one that it chose
+is played afresh before anything is printed, and the command panics if any of these is false. It's
+proved that this check is never skipped, and that records which pass it keep these rules:
+- Every batter's runs and any balls faced, every bowler's figures, the byes, the leg byes, the
+  penalties and the total are the book's. Penalty runs count in the total, and for no batter or bowler.
+- Of two batters who leave together, `also_out` is one who retired, and the later in the order if both
+  did.
+- One bowler bowls a whole over, and another bowls the next.
+- Nothing is bowled after the allowed overs, or once the target is reached.
+
+Once that check has passed, it's also proved of each situation that:
 - Playing on from `next` ends with the book's total, its batters' runs, and its bowlers' balls, runs and
   wickets. That the maidens then come out right is only tested.
-- A batter who has left has the balls faced that the book gives, and any other reaches them by playing
-  on. That they aren't marked once the batter has certainly left is only tested.
-- At least one run is needed and one ball is left, where the book has those lines. The batters who are
-  `in` are just those at the crease.
-- Each carries the marks that the search gave for its own moment, and they come in order. Finding the
-  marks, and that every moment that was asked for has them, is only tested.
+- A batter who has left has any balls faced that the book gives, and any other reaches them by playing
+  on.
+- At least one run is needed if the book has a `target`, and one ball is left if it has `overs`.
 
-**Checked on every run.** The search's sequence is played afresh before anything is printed, and the
-command panics if any of these is false. It's proved that no records are printed without that check.
-- Every batter's runs and any balls faced, every bowler's figures, the byes, the leg byes, the
-  penalties and the total are the book's. It's proved that the records then add up to them too, by the
-  players' names, with penalty runs counted in the total and for no batter or bowler.
-- Of two batters who leave together, `also_out` is one who retired, and the later in the order if both
-  did. It's proved that the records then name them so.
-- One bowler bowls a whole over, and another bowls the next. It's proved that the records then do.
-- Nothing is bowled after the allowed overs, or once the target is reached. It's proved that no record
-  then is.
-- The deliveries on which the inferred fields were worked out are the ones that were played. It's
-  proved that each record then shows its own delivery, with that delivery's inferred fields.
-- The deliveries follow each batter's scores and dismissal, each bowler's marks, the over numbers
-  and the order of the bowlers. Every listed batter comes in, and each run and dismissal is possible
-  from its kind of ball. That this part of the check is itself right is only tested.
+The check covers these too, but that it does so rightly is only tested:
+- The deliveries follow each batter's scores, dismissal and fall of wicket, each bowler's marks, the
+  over numbers and the order of the bowlers. Every listed batter comes in.
+- Each run, dismissal and crossing is possible from its kind of ball, and `catches never-cross` is
+  obeyed.
 
-Only the chosen sequence is checked, and not its rivals.
+The other fitting sequences, from which the marks come, aren't checked.
 
 **Only tested:**
 - That every guess is marked and nothing else is, and that a book is refused only if nothing fits.
@@ -276,8 +282,10 @@ Only the chosen sequence is checked, and not its rivals.
   with the first model on 120 books of up to 28 deliveries, and with the second on 88 innings of up to
   about 20 overs and four of 50. Half of them are chases. What `target` and `overs` rule out is compared
   on 240 more books of up to 90 deliveries.
-- What the balls faced settle or rule out. The records are compared with the models on 164 innings of up
-  to 50 overs, each also with a ball miscounted, and the situations on 60 of up to 70 deliveries.
+- What the balls faced settle or rule out, and that they aren't marked once the batter has certainly
+  left. The records are compared with the models on 164 innings of up to 50 overs, each also with a ball
+  miscounted, and the situations on 60 of up to 70 deliveries.
+- That every moment that was asked for gets a situation.
 - Reading the moment, and reading the book, apart from a proof that no two batters or two bowlers
   share a name.
 - The JSON text, the stretches, the messages and the exit codes.
