@@ -56,3 +56,85 @@ README.md or NOTES.md allows each of these, but they could hurt a user. The wors
    the wrong batter faces. An over of five balls goes last. A non-striker who was run out before the first
    ball is shown at the crease for it. Openers listed the wrong way round, with a single each, are
    accepted.
+
+## 2027-01-09, a second review, of f0d4cc5
+**One bug was found,** and there are three more things for the owner to decide.
+
+### The bug: a shared over can be accepted, with an over that was never bowled
+It happens if the first of the two bowlers sent down only no-balls or wides, as when one is taken off for
+two beamers. Below, X began over 3 with two no-balls, and Z bowled the rest of it.
+
+    batter A | not out | | 1
+      1
+    batter B | not out | | 4
+      4
+    bowler X | 1-1-2-0
+      . . . . . .
+      nb nb
+    bowler Y | 1-0-4-0
+      . . 4 . . .
+    bowler Z | 1-0-1-0
+      . 1 . . . .
+    total 7/0
+
+- **The right answer** is exit code 1. README.md says under "Limits" that a book with "an over that two
+  bowlers shared" is refused, and keeps it apart from the events that may give wrong records. The same
+  book could also come from an innings that stopped two no-balls into over 4, so it may be that promise
+  that has to change.
+- **The program** exits with 0. It gives over 3 to Z alone, and puts the no-balls in an over 4, as records
+  19 and 20. So records 13 to 20 are wrong, and nothing is marked as inferred. `--at 2` has Z about to
+  bowl, also unmarked. `wd wd` is accepted too. With `overs 3`, or with both lines numbered, it's refused.
+- **How often:** 200 made-up 20-over innings, with no `overs` line, each had one of their last five overs
+  begun in this way. 198 were accepted with an unmarked 21st over, and 91 once the falls were given.
+
+### What was tried
+- Longer books than the first review compared, against another exhaustive model. Of 574 books, 438 had
+  over 20 overs, 78 had over 100, and the longest had 220. They had up to ten bowlers, many unmarked
+  extras, and all, some or none of the falls, over numbers and balls faced. About a third were put
+  through a random miscopying. The program agreed on all 97 refusals, and on every record, situation and
+  inferred mark of the rest. None had a `target` or `overs`. The model gave up on 106 more as too large.
+- 168 made-up innings of junior, village, 20-over, one-day and Test cricket, each written down in seven
+  ways. No unmarked field differed from what had happened. Those of up to 60 overs took 2 s at most, and
+  nine runs on Test innings were stopped at 12 s.
+- The ticket's promise about books without balls faced. On 296 of them, with and without `--at all`, the
+  output is byte for byte that of c6bfc4f, and the total time is the same.
+- The given cases, odd command lines, a book that arrives in pieces, non-blocking pipes, a full disk, and
+  closed input and output. Each gave the right output or exit code.
+
+### For the owner to decide
+README.md or NOTES.md allows each of these. The worst is first.
+
+1. **A batter who retires and comes back can bat with himself.** The notes give him a second line under
+   another name, but nothing ties the two together. Below, Ames retired after the first ball, and came
+   back when Birch was out. Records 5 and 6 have "Ames (resumed)" facing with "Ames" at the other end. It's
+   marked as inferred, but a game can't replay it. Adding `fell at 1` for Ames prevents it. It's rare:
+   none of 400 made-up village innings with a resumed batter had it.
+
+       batter Ames | retired | | 1
+         1
+       batter Birch | bowled | X | 0
+       batter Cole | run out | | 0
+       batter Ames (resumed) | not out | | 4
+         4
+       batter Dunn | not out | | 0
+       bowler X | 1-0-5-1
+         1 . W . 4 .
+       total 5/2
+
+2. **A Test innings can take a minute and gigabytes, even with every fall given.** Of 60 made-up innings
+   of up to 160 overs, with up to seven bowlers and no over numbers or balls faced, the median took 0.5 s.
+   The slowest, 384 all out in 123 overs, took 66 s and 3.5 GB, and the next 32 s and 1.9 GB. Numbering a
+   fifth of the overs brought both down to 0.3 s or less.
+
+3. **A non-striker who is run out backing up, straight after a wicket, gives wrong records with no mark.**
+   The notes say that two dismissals on one ball don't fit, but the book needn't be refused, and "Limits"
+   doesn't list this. Below, B was run out before the second ball was bowled. Record 2 has B at the crease
+   in place of D, and the score as 0/1 and not 0/2.
+
+       batter A | bowled | X | 0 | fell at 0
+       batter B | run out | | 0 | fell at 0
+       batter C | not out | | 0
+       batter D | not out | | 0
+       bowler X | 0.2-0-0-1
+         W .
+       total 0/2
