@@ -145,6 +145,7 @@ test "each book in test/situations gives the JSON that's beside it" with scenari
     ("run-out-without-facing", "0.2"),
     ("balls-faced-in-a-chase", "all"),
     ("retired-after-one-ball", "0.2"),
+    ("run-out-before-the-win", "0.1"),
   )
   with_tool(() => {
     expect run_command("--at {at}", input: situation_case("{stem}.txt"))
