@@ -38,6 +38,9 @@ fn next_balls(given: Page, by_mark: Map<Text, List<Ball>>, game: Match) -> List<
     if (bowler == game.last_bowler) != game.is_over_begun { continue }
     mark = next_mark(given, game, bowler) else continue
     for kind in by_mark[mark] {
+      score = game.page.runs + Int(kind.call != "") + kind.runs + kind.award
+      wins = given.target is some(target) and score >= target
+      if wins and scorer.needs_a_live_ball(kind.how) { continue }
       if kind.how == "" or kind.how == given.batters[game.batter(kind.is_striker_out)].how {
         partner = given.batters[game.batter(not kind.is_striker_out)]
         if kind.partner_how == "" or kind.partner_how == partner.how {

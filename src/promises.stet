@@ -14,6 +14,11 @@ pub spec fn scored(record: Record) -> Int {
   charged(record) + record.extras.byes + record.extras.leg_byes + record.extras.penalties
 }
 
+// Nobody takes penalty runs, or the one for a wide or a no-ball.
+pub spec fn runs_taken(record: Record) -> Int {
+  scored(record) - record.extras.penalties - Int(record.call != :fair)
+}
+
 pub spec fn also_out(record: Record) -> Out? { record.also_out else none }
 
 pub spec fn wickets(record: Record) -> Int {
@@ -84,6 +89,16 @@ pub spec fn is_within_chase(record: Record, book: Book) -> Bool {
     and (if book.target is some(target) { record.score.runs < target })
 }
 
+// Nobody is run out, or out obstructing, on a boundary or the winning ball.
+pub spec fn is_out_to_a_live_ball(record: Record, book: Book) -> Bool {
+  every leaver in [record.out, also_out(record)] {
+    if leaver is some(out) and out.how is :run_out | :obstructing {
+      runs_taken(record) < 4
+        and (if book.target is some(target) { record.score.runs + scored(record) < target })
+    }
+  }
+}
+
 pub spec fn is_at_crease(name: Str, record: Record) -> Bool {
   record.striker == name or record.non_striker == name
 }
@@ -129,8 +144,7 @@ pub spec fn bowlers_take_turns(records: [Record]) -> Bool {
 // over, unless the two may have crossed as the other was caught, run out or obstructing.
 // Penalty runs aren't run, so they have no say in it.
 pub spec fn ends_follow(record: Record, next: Record) -> Bool {
-  runs_taken = scored(record) - record.extras.penalties - Int(record.call != :fair)
-  swaps = (runs_taken % 2 == 1) != (next.over != record.over)
+  swaps = (runs_taken(record) % 2 == 1) != (next.over != record.over)
   may_have_crossed = record.out is some(out) and out.how is :caught | :run_out | :obstructing
   every name in [record.striker, record.non_striker] {
     if record.out?.batter != name and also_out(record)?.batter != name {

@@ -50,6 +50,7 @@ pub fn report(book: Book, found: Reconstruction) -> Report {
   claim promises.dismissed_stay_out(result.deliveries)
   claim every each in result.deliveries { promises.names_leavers(each, book) }
   claim every each in result.deliveries { promises.is_within_chase(each, book) }
+  claim every each in result.deliveries { promises.is_out_to_a_live_ball(each, book) }
   claim promises.bowlers_take_turns(result.deliveries)
   claim every at, each in result.deliveries {
     promises.carries_on_from(result.deliveries[..at], each)

@@ -244,6 +244,25 @@ test "a whole side's chase is marked, or refused, just as the model has it" {
   expect_as_modeled(page)
 }
 
+test "a short chase has its run outs only on balls that were live, and is marked to match" {
+  var rng = random.new(each(0..100))
+  conditions = Conditions {
+    deliveries: 5,
+    side: 5,
+    bowlers: 2,
+    dots: 0.4,
+    wicket: 3,
+    extra: 3,
+    together: 4,
+    award: 8,
+    usual_how: each("run out", "obstructing the field"),
+  }
+
+  var page = made_up_page(edit rng, conditions, 0.8)
+  page.make_chase(edit rng)
+  expect_as_listed(page)
+}
+
 // As `try_innings`, but the slip is in the balls faced.
 fn try_counted<E>(seed: Int, conditions: Conditions, forgotten: F64, compare: fn(Page) fails E) {
   var rng = random.new(seed)

@@ -67,6 +67,8 @@ fn is_bowlers(how: Str) -> Bool {
 
 pub fn is_retirement(how: Str) -> Bool { how is "retired" | "retired out" }
 
+pub fn needs_a_live_ball(how: Str) -> Bool { how is "run out" | "obstructing the field" }
+
 pub fn Ball.is_possible(self, may_cross: Bool) -> Bool {
   is_byes = @kind is "b" | "lb"
   if @runs == 0 and @kind != "bat" { return false }
@@ -74,6 +76,7 @@ pub fn Ball.is_possible(self, may_cross: Bool) -> Bool {
   if @call == "" and @kind == "extra" { return false }
   if @is_shown and not is_byes { return false }
   if @is_award_shown and @award == 0 { return false }
+  if @runs >= 4 and needs_a_live_ball(@how) { return false }
   if @partner_how != "" {
     // Two new batters may take either end.
     if @how == "" or not is_retirement(@partner_how) { return false }
@@ -224,7 +227,8 @@ fn spaced(numbers: [Int]) -> Text { numbers.map(number => "{number}").join(" ") 
 
 // The odds are one in so many balls. `together` is the odds that the other batter retires as one
 // leaves, and `award` the odds of penalty runs, if those ever happen. `counted` is the probability
-// that a batter's balls faced are written down, if any are.
+// that a batter's balls faced are written down, if any are. Half the batters leave in the
+// `usual_how`, if there is one.
 pub data Conditions {
   deliveries: Int,
   side: Int,
@@ -235,6 +239,7 @@ pub data Conditions {
   together: Int? = none,
   award: Int? = none,
   counted: F64? = none,
+  usual_how: Text? = none,
 }
 
 // A finished innings, and the true record of each ball.
@@ -274,6 +279,7 @@ fn random_ball(edit rng: Rng, conditions: Conditions) -> Ball {
 
   if rng.below(conditions.wicket) == 0 {
     ball.how = hows[rng.below(hows.size)]
+    if conditions.usual_how is some(how) and rng.chance(0.5) { ball.how = how }
     ball.is_striker_out = rng.chance(0.8)
     ball.has_crossed = rng.chance(0.3)
     if conditions.together is some(odds) and rng.below(odds) == 0 {

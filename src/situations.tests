@@ -115,14 +115,17 @@ fn Playable.figures(self) -> model.Sightings {
   Map.of(found, ((figure, value)) => (figure, Set.of([value])))
 }
 
-// A made-up book that fits. Half of them are chases that end on the winning ball.
+// A made-up book that fits. Half of them are chases that end on the winning ball, or one run short
+// if a batter was run out or obstructing on it.
 fn made_up_page(seed: Int, conditions: Conditions, forgotten: F64) -> Page {
   var rng = random.new(seed)
   var played = scorer.play(edit rng, conditions)
   played.page.forget(edit rng, forgotten)
   if seed % 2 == 0 {
-    (runs, _) = played.rows[played.rows.size - 1][2].cut('/')
-    played.page.target = (runs.to_int() else panic("not a score")) + 1
+    last = played.rows[played.rows.size - 1]
+    before = last[2].cut('/').0.to_int() else panic("not a score")
+    is_lost = last[9].contains("run out") or last[9].contains("obstructing")
+    played.page.target = 1 + if is_lost { played.page.runs } else { before }
     played.page.overs = played.page.bowlers.sum(boxes => boxes.size) + rng.below(2)
   }
 
@@ -223,6 +226,22 @@ test "the situations of an eventful innings are marked just as the model has the
     Conditions { deliveries: 125, side: 11, bowlers: 6, dots: 0.35, wicket: 12, extra: 15 },
   )
   expect_as_modeled(made_up_page(each(0..10), conditions, each(0.5, 1.0)))
+}
+
+test "so are those of an innings that's full of run outs" {
+  conditions = Conditions {
+    deliveries: 14,
+    side: 6,
+    bowlers: 3,
+    dots: 0.4,
+    wicket: 4,
+    extra: 5,
+    together: 4,
+    award: 15,
+    usual_how: "run out",
+  }
+
+  expect_as_modeled(made_up_page(each(0..40), conditions, 0.8))
 }
 
 test "so are those of a quiet innings, whose overs fit in many orders" {

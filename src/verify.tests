@@ -145,6 +145,11 @@ test "a play is lawful just if the made-up scorer thinks it possible" {
     (1, Credit.call, "extra"),
     (1, Credit.byes, "b"),
     (1, Credit.leg_byes, "lb"),
+    (3, Credit.call, "extra"),
+    (4, Credit.bat, "bat"),
+    (4, Credit.call, "extra"),
+    (4, Credit.byes, "b"),
+    (5, Credit.leg_byes, "lb"),
   )
   play = Play { bowler: 0, call, runs, credit }
   ball = Ball { call: call_mark, runs, kind }
