@@ -24,6 +24,7 @@
 11. Asking for situations changes nothing else in the output.
 12. Once a batter has left, every situation gives them the balls faced that the book does. If it's
     certain that they've left, that isn't marked as inferred.
+13. Nobody is run out, or out obstructing, on a boundary or the winning ball.
 
 ## Other rules
 - Only the last over of the innings may be unfinished.
@@ -40,7 +41,8 @@
   byes and penalty runs through the innings, and to leave batters uncrossed. The same book always
   gives the same records.
 - An award may be of any number of runs from 1, and not only five.
-- Byes, leg byes and penalty runs count toward the target. A batter may leave on the winning ball.
+- Byes, leg byes and penalty runs count toward the target, so any of them can make a ball the winning
+  one. A batter may retire on that ball, or be the bowler's wicket.
 - An over of nothing but wides and no-balls counts as an over begun, against `overs`.
 - A moment has one digit after its point, so `3.` and `3.05` are badly written. That's found before
   the book is read. A book that doesn't fit exits with 1, however late the moment is.

@@ -73,9 +73,17 @@ error says which line doesn't add up, or how far the best attempt got. `--at 18.
 | `nb`, `nb+4`, `nb+b1` | A no-ball. `nb` may hide byes, and the 4 may be off the bat or extras. |
 | `.+p5`, `W+p5`, `nb+1+p5` | Any mark above, with penalty runs. A mark without `+p` may hide an award. |
 
-A run out or a retirement has no mark, and may come on any ball that isn't a `W`. Both batters may
-leave after one ball, even a `W`, if at least one of them is `retired` or `retired out`. Both then fell
-at the score after that ball, and the next two may take either end, even with `catches never-cross`.
+A run out or a retirement has no mark, and may come on any ball that isn't a `W`, except as below. Both
+batters may leave after one ball, even a `W`, if at least one of them is `retired` or `retired out`.
+Both then fell at the score after that ball, and the next two may take either end, even with
+`catches never-cross`.
+
+Nobody is `run out`, or out `obstructing the field`, on a ball that was dead by then:
+- **A boundary,** which is any ball from which four or more runs were taken: off the bat, as byes or
+  leg byes, marked or hidden, or on top of a wide or a no-ball. The one run for the call doesn't count,
+  and nor do penalty runs, so `wd+3` allows a run out and `wd+4` doesn't. An all-run four is treated as
+  a boundary.
+- **The winning ball,** on which the score reaches the `target`.
 
 ## Limits
 - **The formats** of the book and the records are this command's own, and it reads and writes no others.
@@ -255,6 +263,7 @@ proved that this check is never skipped, and that records which pass it keep the
   did.
 - One bowler bowls a whole over, and another bowls the next.
 - Nothing is bowled after the allowed overs, or once the target is reached.
+- Nobody is run out, or out obstructing, on a boundary or the winning ball.
 
 Once that check has passed, it's also proved of each situation that:
 - Playing on from `next` ends with the book's total, its batters' runs, and its bowlers' balls, runs and

@@ -4,6 +4,9 @@ import json { Json }
 
 pub const balls_per_over = 6
 
+// A book doesn't say which fours were all run, so this many runs or more count as a boundary.
+pub const boundary = 4
+
 pub type Runs = Int where 0 <= it <= 4_294_967_295
 
 // The umpire's call. Only a fair delivery counts toward the over.
@@ -30,6 +33,9 @@ pub table How | words: Str              | is_wicket: Bool | is_bowlers: Bool {
 }
 
 pub fn How.is_retirement(self) -> Bool { self is :retired | :retired_out }
+
+// Whether it happens as the runs are taken, which rules out a boundary and the winning ball.
+pub fn How.needs_a_live_ball(self) -> Bool { self is :run_out | :obstructing }
 
 // The batters' roles as the ball is bowled.
 pub type Role = striker | non_striker

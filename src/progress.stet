@@ -144,7 +144,12 @@ fn Progress.each_exit(
     out = @due_dismissal(book, play, who) else continue
     if not allows(mark, play.bowler, who, out) { continue }
     exit = Exit { who, how: out.how }
-    on_score = @on_score(ledger, able, play, out)
+    var on_score = @on_score(ledger, able, play, out)
+    if out.how.needs_a_live_ball() {
+      if play.runs >= cricket.boundary { continue }
+      if book.target is some(target) { @keep_short_of(target, ledger, play, edit on_score) }
+    }
+
     visit(Play { ..play, exit }, on_score)
     if may_cross(book, out.how) {
       visit(Play { ..play, exit: Exit { ..exit, has_crossed: true } }, on_score)
@@ -172,6 +177,14 @@ fn Progress.on_score(
 ) -> Tallies {
   fall = out.fell_at else return tallies
   byes.only(tallies, tally => @score(ledger, tally) + play.team_runs() == fall)
+}
+
+// Leaves those of `tallies` with which `play` doesn't bring the score to `target`. As above,
+// they're only tried if the last of them would.
+fn Progress.keep_short_of(self, target: Runs, ledger: Ledger, play: Play, edit tallies: Tallies) {
+  needed = target - play.team_runs()
+  if @score(ledger, ledger.final_tally()) < needed { return }
+  tallies = byes.only(tallies, tally => @score(ledger, tally) < needed)
 }
 
 // The other batter can leave too, but only by retiring. If both retire, the exit is that of the

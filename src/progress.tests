@@ -81,7 +81,31 @@ test "the batters may have crossed on a catch, unless the book rules it out" {
   expect readings("W", "caught | X | 0", more: "catches never-cross") == "0 bat striker out"
 }
 
-test "any ball may hide a run out or a retirement, at either end" {
+test "only a retirement may come with four runs or more, not counting the call or an award" {
+  (mark, more, is_live) = each(
+    ("wd+3", "", true),
+    ("nb+b3", "byes 3", true),
+    ("wd+3+p5", "penalties 5", true),
+    ("wd+4", "", false),
+    ("nb+4", "", false),
+    ("lb5", "leg-byes 5", false),
+  )
+  how = each("run out", "obstructing the field", "retired", "retired out")
+  expect readings(mark, waiting, "{how} | | 0", more).contains("out")
+    == (is_live or how.starts_with("retired"))
+}
+
+test "a dot may hide a run out or the byes that end the ball, but not both" {
+  expect readings(".", waiting, "run out | | 0", each("byes 4", "byes 1\ntarget 1"))
+      .cut_text(" byes, ").1
+    == "0 bat, 0 bat non_striker out, 0 bat non_striker out crossed"
+}
+
+test "the bowler may take a wicket with the winning wide" {
+  expect readings("wd+W", "stumped | X | 0", more: "target 1") == "0 bat striker out"
+}
+
+test "a ball that stays live may hide a run out or a retirement, at either end" {
   expect readings("1", "retired | | 1\n  1", "run out | | 0")
     == "1 bat, 1 bat striker out, 1 bat non_striker out, 1 bat non_striker out crossed, "
       + "1 bat non_striker and partner out, 1 bat non_striker and partner out crossed"

@@ -45,6 +45,7 @@ pub fn reproduces(book: Book, innings: Innings) -> Bool {
   deliveries.all(each => names_players_in(book, each) and is_lawful(book, each.play))
     and deliveries.all(names_leavers_in_order)
     and deliveries.all(each => is_in_play(book, each.before))
+    and deliveries.all(each => not is_run_out_after_winning(book, each))
     and everyone_comes_in_order(book, innings)
     and scores_of(:byes, deliveries) == book.byes
     and scores_of(:leg_byes, deliveries) == book.leg_byes
@@ -58,6 +59,7 @@ pub spec fn adds_up(book: Book, deliveries: [Delivery]) -> Bool {
   (every each in deliveries { names_players_in(book, each) and is_lawful(book, each.play) })
     and (every each in deliveries { names_leavers_in_order(each) })
     and (every each in deliveries { is_in_play(book, each.before) })
+    and (every each in deliveries { not is_run_out_after_winning(book, each) })
     and deliveries.sum(each => each.play.team_runs()) == book.total.runs
     and deliveries.sum(each => each.play.wickets()) == book.total.wickets
     and are_scores_of(:byes, deliveries, book.byes)
@@ -119,6 +121,13 @@ pub fn is_in_play(book: Book, situation: Situation) -> Bool {
     and (book.target is not some(target) or situation.runs < target)
 }
 
+// The match is over once the winning run is made, so it's too late for a run out or an obstruction.
+pub fn is_run_out_after_winning(book: Book, delivery: Delivery) -> Bool {
+  target = book.target else return false
+  exit = delivery.play.exit else return false
+  exit.how is :run_out | :obstructing and delivery.before.runs >= target - delivery.play.team_runs()
+}
+
 // Every batter who's listed comes in, and the bowlers come on as they're listed.
 fn everyone_comes_in_order(book: Book, innings: Innings) -> Bool {
   innings.now.next_batter() >= book.batters.size
@@ -143,7 +152,7 @@ pub fn is_lawful(book: Book, play: Play) -> Bool {
     :bowled | :lbw => play.call == :fair and not needs_crossing
     :caught => play.call == :fair and (book.may_cross_on_catch or not needs_crossing)
     :stumped | :hit_wicket => play.call != :no_ball and not needs_crossing
-    :run_out | :obstructing => true
+    :run_out | :obstructing => play.runs < cricket.boundary
     :retired | :retired_out => not needs_crossing
   }
 }

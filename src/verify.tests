@@ -72,6 +72,14 @@ test "the final check has play stop at the target, which the last ball may pass 
   expect not passes_after_change(village, "total", "target 25\ntotal")
 }
 
+test "the final check has nobody run out or obstructing on the winning ball, though one may retire" {
+  how = each("run out", "obstructing the field", "retired out")
+  text = "batter A | not out | | 0\nbatter B | {how} | | 0\n"
+    + "bowler X | 0.0-0-2-0\n  1: wd+1+p5\npenalties 5\ntotal 7/1"
+  expect passes_after_change(text, "total", "target 8\ntotal")
+  expect passes_after_change(text, "total", "target {each(1, 7)}\ntotal") == (how == "retired out")
+}
+
 const idle_batters = "batter A | not out | | 0\nbatter B | not out | | 0\n"
 
 test "the final check follows marked byes, and the order of each list" {
