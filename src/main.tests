@@ -110,6 +110,29 @@ test "a book that no sequence fits exits with 1, and says where to look" with sc
   })
 }
 
+test "an over that was shared after two no-balls exits with 1, and names their line"
+    with scenarios {
+  book = """
+    batter Ames | not out |  | 1
+      1
+    batter Birch | not out |  | 4
+      4
+    bowler Khan | 1-1-2-0
+      . . . . . .
+      nb nb
+    bowler Lee | 1-0-4-0
+      . . 4 . . .
+    bowler Moss | 1-0-1-0
+      . 1 . . . .
+    total 7/0
+    """
+  with_tool(() => {
+    expect run_command("", input: book) == refusal(1, [
+      "line 7: this over has no valid ball: number it if the innings really ended there",
+    ])
+  })
+}
+
 const short_chase: Str = embed "../test/situations/short-chase.txt"
 const situation_cases = embed "../test/situations/"
 
