@@ -197,6 +197,11 @@ fn is_all_of(given: Page, written: Page) -> Bool {
     if given.batters[index].balls is some(balls) and line.balls != balls { return false }
   }
 
+  is_won = given.target is some(target) and given.runs >= target
+  for boxes in given.bowlers {
+    if boxes.any(box => box.balls == 0 and box.number is none) and not is_won { return false }
+  }
+
   (given.runs, given.wickets) == (written.runs, written.wickets)
     and given.batters.map(line => (line.scores, line.how))
       == written.batters.map(line => (line.scores, line.how))

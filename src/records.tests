@@ -263,6 +263,45 @@ test "a short chase has its run outs only on balls that were live, and is marked
   expect_as_listed(page)
 }
 
+test "an over that two bowlers shared is refused, wherever the first was taken off" {
+  var rng = random.new(each(0..30))
+  var conditions = Conditions {
+    deliveries: 50,
+    side: 11,
+    bowlers: 4,
+    dots: 0.6,
+    wicket: 15,
+    extra: 3,
+    taken_off: each(1..30),
+  }
+
+  // The innings stops at the end of its fourth over, or just before.
+  var rehearsal = copy rng
+  overs =
+    scorer.play(edit rehearsal, conditions).rows.chunks_by(row => row[0]).map(over => over.size)
+  conditions.deliveries = overs[..4].sum() - each(0, 1)
+
+  var page = scorer.play(edit rng, conditions).page
+  if page.over_lines() == 4 { return }  // The change of bowler came between two overs.
+  page.forget(edit rng, each(0.3, 1.0))
+  expect convert(page) fails reconstruct.DoesNotAddUp { .. } | search.NoFit { .. }
+}
+
+test "an innings may end in an over with no valid ball, if that's numbered or wins the match" {
+  var rng = random.new(each(0..20))
+  deliveries = each(1, 2, 9, 10, 11)
+  conditions = Conditions { deliveries, side: 4, bowlers: 2, dots: 0.3, wicket: 20, extra: 3 }
+  var page = scorer.play(edit rng, conditions).page
+  for edit boxes in page.bowlers {
+    for edit box in boxes {
+      if rng.chance(0.7) { box.number = none }
+    }
+  }
+
+  if each(false, true) { page.make_chase(edit rng) }
+  expect_as_listed(page)
+}
+
 // As `try_innings`, but the slip is in the balls faced.
 fn try_counted<E>(seed: Int, conditions: Conditions, forgotten: F64, compare: fn(Page) fails E) {
   var rng = random.new(seed)

@@ -163,7 +163,7 @@ pub fn Match.bowl(edit self, ball: Ball) {
 
   if ball.bowler == @page.bowlers.size { @page.bowlers.push([]) }
   edit boxes = @page.bowlers[ball.bowler]
-  if not @is_over_begun { boxes.push(Box { number: @over }) }
+  if not @is_over_begun or ball.bowler != @last_bowler { boxes.push(Box { number: @over }) }
   edit box = boxes[boxes.size - 1]
   box.marks.push(ball.mark())
   box.balls += 1 - penalty
@@ -228,7 +228,8 @@ fn spaced(numbers: [Int]) -> Text { numbers.map(number => "{number}").join(" ") 
 // The odds are one in so many balls. `together` is the odds that the other batter retires as one
 // leaves, and `award` the odds of penalty runs, if those ever happen. `counted` is the probability
 // that a batter's balls faced are written down, if any are. Half the batters leave in the
-// `usual_how`, if there is one.
+// `usual_how`, if there is one. If an over is under way after `taken_off` deliveries, a new bowler
+// finishes it.
 pub data Conditions {
   deliveries: Int,
   side: Int,
@@ -240,6 +241,7 @@ pub data Conditions {
   award: Int? = none,
   counted: F64? = none,
   usual_how: Text? = none,
+  taken_off: Int? = none,
 }
 
 // A finished innings, and the true record of each ball.
@@ -305,6 +307,10 @@ pub fn play(edit rng: Rng, conditions: Conditions) -> Played {
       if change != game.last_bowler { attack[game.facing] = change }
     }
 
+    if game.is_over_begun and rows.size == conditions.taken_off {
+      attack[game.facing] = game.page.bowlers.size
+    }
+
     ball = Ball { ..random_ball(edit rng, conditions), bowler: attack[game.facing] }
     if not ball.is_possible(game.page.may_cross) { continue }
     rows.push(game.row(ball))
@@ -320,16 +326,20 @@ pub fn play(edit rng: Rng, conditions: Conditions) -> Played {
   Played { page: game.page, rows }
 }
 
-// Rubs out each of the things that a book may omit, with the given probability.
+pub fn Page.over_lines(self) -> Int { @bowlers.sum(boxes => boxes.size) }
+
+// Rubs out each of the things that a book may omit, with the given probability. A last over with no
+// valid ball needs its number.
 pub fn Page.forget(edit self, edit rng: Rng, probability: F64) {
   for edit line in @batters {
     if rng.chance(probability) { line.fell_at = none }
     if rng.chance(probability / 2.0) { line.bowler = none }
   }
 
+  last = @over_lines()
   for edit boxes in @bowlers {
     for edit box in boxes {
-      if rng.chance(probability) { box.number = none }
+      if rng.chance(probability) and (box.balls > 0 or box.number != last) { box.number = none }
     }
   }
 }
@@ -345,5 +355,5 @@ pub fn Page.miscount(edit self, edit rng: Rng) {
 // Gives the innings a target and a last over that are near its end. Some then play on too long.
 pub fn Page.make_chase(edit self, edit rng: Rng) {
   @target = max(1, @runs + [1, 0, 0, 0, -1, -3][rng.below(6)])
-  @overs = max(1, @bowlers.sum(boxes => boxes.size) + [2, 0, 0, 0, 0, -1][rng.below(6)])
+  @overs = max(1, @over_lines() + [2, 0, 0, 0, 0, -1][rng.below(6)])
 }

@@ -126,7 +126,7 @@ fn made_up_page(seed: Int, conditions: Conditions, forgotten: F64) -> Page {
     before = last[2].cut('/').0.to_int() else panic("not a score")
     is_lost = last[9].contains("run out") or last[9].contains("obstructing")
     played.page.target = 1 + if is_lost { played.page.runs } else { before }
-    played.page.overs = played.page.bowlers.sum(boxes => boxes.size) + rng.below(2)
+    played.page.overs = played.page.over_lines() + rng.below(2)
   }
 
   played.page
