@@ -28,6 +28,7 @@
 
 ## Other rules
 - Only the last over of the innings may be unfinished.
+- An over with no valid ball needs its number even if it's the only over, or the last wicket fell in it.
 - A maiden is a complete over with nothing charged to the bowler, so byes don't spoil one.
 - Only a stumping or a hit wicket can be the bowler's wicket from a wide.
 - After a run out or an obstruction, the new batter may be at either end.

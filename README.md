@@ -48,7 +48,9 @@ error says which line doesn't add up, or how far the best attempt got. `--at 18.
 
 - **`bowler NAME | OVERS-MAIDENS-RUNS-WICKETS`**, with an indented line for each over. List the
   bowlers as they came on. If you know an over's place in the innings, begin its line with it, as in
-  `7: . . 4 . 1 .`
+  `7: . . 4 . 1 .` An over with no valid ball fits only if its line is numbered, or the total reaches
+  the `target`. Otherwise it can't be told from the start of an over that another bowler finished, so
+  the book is refused. Number it if the innings really ended there.
 - **`byes`** and **`leg-byes`** list all of each, in the order that they were scored.
 - **`penalties`** lists all the awards of penalty runs to the batting side in the same way, as in
   `penalties 5 5`. Each comes with one delivery, of any kind, and a delivery has one at most. It joins
@@ -92,9 +94,14 @@ Nobody is `run out`, or out `obstructing the field`, on a ball that was dead by 
 - **The listed order is trusted,** of both batters and bowlers, and is never marked as inferred. A book
   with the openers the wrong way round is usually refused, but may be accepted with wrong records.
 - **The search has no limit** on time or memory. See "Time and memory" below.
-- **Some rare events can't be written down.** A book with an over of seven balls, an over that two
-  bowlers shared, "hit the ball twice", "handled the ball" or "timed out" is refused. A book with one
-  of these may be refused, or **accepted with wrong records that aren't marked as inferred:**
+- **An over that two bowlers shared** is refused, with one exception. If the first bowler sent down only
+  no-balls or wides, and the innings ended with a complete over, those balls can pass for an extra over
+  at the end. That takes a total that reaches the `target`, or their line being numbered as that extra
+  over. The records are then **wrong, and not marked as inferred.** Giving the line its true number gets
+  the book refused.
+- **Some rare events can't be written down.** A book with an over of seven balls, "hit the ball twice",
+  "handled the ball" or "timed out" is refused. A book with one of these may be refused, or
+  **accepted with wrong records that aren't marked as inferred:**
   - a short run
   - an over of five balls, which is put last if it fits there
   - a batter who leaves without being at the crease for a ball

@@ -11,6 +11,7 @@ pub fn mismatches(book: Book) -> List<Mismatch> {
   // Spacing means little while the overs themselves are wrong.
   overs = in_overs(book)
   (if overs.is_empty() { in_spacing(book) } else { overs })
+    + in_ending(book)
     + in_allowance(book)
     + in_figures(book)
     + in_strokes(book)
@@ -61,6 +62,17 @@ fn in_spacing(book: Book) -> List<Mismatch> {
 
     none
   })
+}
+
+// An over with no valid ball may be the start of one that another bowler finished, so the book has
+// to show that the innings ended there.
+fn in_ending(book: Book) -> List<Mismatch> {
+  if book.target is some(target) and book.total.runs >= target { return [] }
+  book.bowlers.flat_map(bowler => bowler.overs.filter_map(over => {
+    if over.valid_balls() > 0 or over.number is not none { return none }
+    message = "this over has no valid ball: number it if the innings really ended there"
+    Mismatch { line: over.line, message }
+  }))
 }
 
 fn in_allowance(book: Book) -> List<Mismatch> {

@@ -64,8 +64,16 @@ test "the balls faced have to make up the innings only if every batter has them"
 
 test "an over that's begun counts against the allowance, even with no valid ball" {
   expect after_slip("28/2", "28/2\novers {each(3, 4)}").is_empty()
-  expect after_slip("28/2", "29/2\novers 3\nbowler Moss | 0-0-1-0\n  wd")
+  expect after_slip("28/2", "29/2\novers 3\nbowler Moss | 0-0-1-0\n  4: wd")
     == ["19: the bowlers have 4 overs, and the innings could last only 3"]
+}
+
+test "an over with no valid ball needs its number, unless the total reaches the target" {
+  ending = "30/2\nbowler Moss | 0-0-2-0\n  {each("wd nb", "wd+1")}"
+  expect after_slip("28/2", ending.replace("  wd", "  4: wd")).is_empty()
+  expect after_slip("28/2", "{ending}\ntarget {each(29, 30)}").is_empty()
+  expect after_slip("28/2", ending + each("", "\ntarget 31", "\novers 4"))
+    == ["20: this over has no valid ball: number it if the innings really ended there"]
 }
 
 test "only one over may be unfinished" {
