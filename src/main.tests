@@ -133,6 +133,24 @@ test "an over that was shared after two no-balls exits with 1, and names their l
   })
 }
 
+test "a batter who resumes after being dismissed exits with 1, and names that line" with scenarios {
+  book = """
+    batter Ames | bowled | Khan | 0
+    batter Birch | bowled | Khan | 0
+    batter Cole | not out |  | 1
+      1
+    batter Ames (resumed) | not out |  | 4
+      4
+    bowler Khan | 0.4-0-5-2
+      W 1 W 4
+    total 5/2
+    """
+  with_tool(() => {
+    expect run_command("", input: book)
+      == refusal(1, ["line 5: Ames (resumed) needs Ames to be an earlier line that says 'retired'"])
+  })
+}
+
 const short_chase: Str = embed "../test/situations/short-chase.txt"
 const situation_cases = embed "../test/situations/"
 
