@@ -22,7 +22,7 @@ fn play_on(
   for ball in next_balls(given, by_mark, game) {
     var next = game
     next.bowl(ball)
-    rows.push(game.row(ball))
+    rows.push(game.row(ball, given))
     play_on(given, by_mark, next, edit rows, edit fits)
     _ = rows.pop()
   }
@@ -71,7 +71,11 @@ pub fn fitting_links(given: Page) -> List<List<Link>>? {
         next.bowl(ball)
         if not is_start_of(given, next.page) { continue }
         omit_as_in(given, edit next.page)
-        links.push(Link { from, row: game.row(ball), to: reached.position_or_insert(next, true) })
+        links.push(Link {
+          from,
+          row: game.row(ball, given),
+          to: reached.position_or_insert(next, true),
+        })
       }
     }
 
@@ -172,6 +176,7 @@ fn begins_with(whole: [Int], start: [Int]) -> Bool { whole.first_items(start.siz
 fn is_start_of(given: Page, written: Page) -> Bool {
   for index, line in written.batters {
     goal = given.batters[index]
+    if goal.name is some(name) and not may_be_in(given, written, name) { return false }
     if not begins_with(goal.scores, line.scores) { return false }
     if goal.balls is some(most) and line.balls is some(count) and count > most { return false }
     if line.how == "not out" { continue }
@@ -190,6 +195,17 @@ fn is_start_of(given: Page, written: Page) -> Bool {
   begins_with(given.byes, written.byes)
     and begins_with(given.leg_byes, written.leg_byes)
     and begins_with(given.penalties, written.penalties)
+}
+
+// A batter who is listed twice has to have retired, and missed a ball, to be in again.
+fn may_be_in(given: Page, written: Page, name: Str) -> Bool {
+  for batter in 0..given.batters.size {
+    if given.resumed_name(batter) == name {
+      return written.batters.get(batter) is some(line) and line.has_missed_a_ball
+    }
+  }
+
+  true
 }
 
 fn is_all_of(given: Page, written: Page) -> Bool {
@@ -230,7 +246,7 @@ data Cards { by_name: Map<Text, Set<Card>> = Map(), is_moment: Bool }
 // The figures at each moment of all the sequences that can be made from these links.
 pub fn sightings(given: Page, layers: [List<Link>]) -> List<Sightings> {
   var start = Cards { is_moment: true }, seen = List<Sightings>()
-  for index in 0..given.batters.size { start.by_name["Batter {index}"] = Set.of([Card {}]) }
+  for index in 0..given.batters.size { start.by_name[given.name(index)] = Set.of([Card {}]) }
   for index in 0..given.bowlers.size { start.by_name["Bowler {index}"] = Set.of([Card {}]) }
 
   var games = Map<Int, Cards>.of_pairs([(0, start)])
@@ -274,7 +290,8 @@ fn Card.after(self, name: Str, row: [Text]) -> Card {
   }
 
   for leaver in row[9].split_text(" and ") {
-    if leaver.strip_prefix("{name} ") is some(how) { card.how_out = how }
+    how = leaver.strip_prefix("{name} ") else continue
+    if not how.starts_with("(resumed)") { card.how_out = how }
   }
 
   if row[3] == name {

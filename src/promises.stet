@@ -103,6 +103,10 @@ pub spec fn is_at_crease(name: Str, record: Record) -> Bool {
   record.striker == name or record.non_striker == name
 }
 
+pub spec fn leaver_was_in(record: Record) -> Bool {
+  if record.out is some(out) { is_at_crease(out.batter, record) }
+}
+
 pub spec fn dismissed_stay_out(records: [Record]) -> Bool {
   every later in 0..records.size {
     every earlier in 0..later {
@@ -111,6 +115,23 @@ pub spec fn dismissed_stay_out(records: [Record]) -> Bool {
           not is_at_crease(also.batter, records[later])
         })
     }
+  }
+}
+
+pub spec fn is_same_person(first: Batter, again: Batter) -> Bool {
+  again.name == first.name + " (resumed)"
+}
+
+pub spec fn leaves(name: Str, how: How, record: Record) -> Bool {
+  (record.out is some(out) and out.batter == name and out.how == how)
+    or (also_out(record) is some(also) and also.batter == name and also.how == how)
+}
+
+// A batter's resumed line isn't at the crease until they've retired and then missed a delivery.
+pub spec fn resumes_after_a_break(records: [Record], first: Batter, again: Batter) -> Bool {
+  any missed in 1..records.size {
+    leaves(first.name, :retired, records[missed - 1])
+      and every at in 0..missed + 1 { not is_at_crease(again.name, records[at]) }
   }
 }
 

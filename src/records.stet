@@ -6,7 +6,7 @@ import ./cricket { Call, Delivery, Extras, How, Innings, Runs }
 import ./doubt { Field }
 import ./promises
 import ./reconstruct { Reconstruction }
-import ./scorebook { Book }
+import ./scorebook { Batter, Book }
 import ./situations { Playable }
 import ./verify { names_players_in }
 
@@ -48,7 +48,16 @@ pub fn report(book: Book, found: Reconstruction) -> Report {
   claim promises.give_extras(result.deliveries, book)
   claim result.total.runs == book.total.runs and result.total.wickets == book.total.wickets
   claim promises.dismissed_stay_out(result.deliveries)
+  claim every each in result.deliveries { promises.leaver_was_in(each) }
   claim every each in result.deliveries { promises.names_leavers(each, book) }
+  claim every again in book.batters {
+    every first in book.batters {
+      if promises.is_same_person(first, again) {
+        promises.resumes_after_a_break(result.deliveries, first, again)
+      }
+    }
+  }
+
   claim every each in result.deliveries { promises.is_within_chase(each, book) }
   claim every each in result.deliveries { promises.is_out_to_a_live_ball(each, book) }
   claim promises.bowlers_take_turns(result.deliveries)
@@ -124,6 +133,26 @@ fn record(book: Book, number: Int, delivery: Delivery, inferred: [Field]) -> Rec
       none
     },
     inferred,
+  }
+}
+
+// A batter is never at the crease with himself, and one who was dismissed never resumes. `report`
+// is proved to give records like these.
+pub proof fn two_lines_are_one_person(book: Book, records: [Record], first: Batter, again: Batter) {
+  require promises.resumes_after_a_break(records, first, again),
+    promises.dismissed_stay_out(records)
+  require every each in records {
+    promises.names_leavers(each, book) and promises.leaver_was_in(each)
+  }
+
+  claim every each in records {
+    not (promises.is_at_crease(first.name, each) and promises.is_at_crease(again.name, each))
+  }
+
+  claim every each in records {
+    every how: How {
+      if promises.leaves(first.name, how, each) { how == :retired }
+    }
   }
 }
 

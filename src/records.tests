@@ -302,6 +302,48 @@ test "an innings may end in an over with no valid ball, if that's numbered or wi
   expect_as_listed(page)
 }
 
+// As `try_innings`, but the slip is in who came back.
+fn try_resumed<E>(seed: Int, conditions: Conditions, compare: fn(Page) fails E) {
+  var rng = random.new(seed)
+  var played =
+    scorer.play(edit rng, Conditions { ..conditions, usual_how: "retired", resumes: 0.7 })
+  played.page.forget(edit rng, 0.8)
+  expect_true_unless_marked(convert(played.page), played.rows)
+  compare(played.page)
+  played.page.misname(edit rng)
+  compare(played.page)
+}
+
+test "a few balls in which batters come back are marked, or refused, just as the sequences have it" {
+  conditions = Conditions {
+    deliveries: 6,
+    side: each(4, 6),
+    bowlers: 2,
+    dots: 0.4,
+    wicket: 2,
+    extra: 4,
+    together: 4,
+    counted: 0.2,
+  }
+
+  try_resumed(each(0..100), conditions, expect_as_listed)
+}
+
+test "a whole side whose batters come back is marked, or refused, just as the model has it" {
+  set_time_limit(120s)
+  conditions = Conditions {
+    deliveries: 60,
+    side: 14,
+    bowlers: 4,
+    dots: 0.45,
+    wicket: 5,
+    extra: 12,
+    together: 4,
+  }
+
+  try_resumed(each(0..20), conditions, expect_as_modeled)
+}
+
 // As `try_innings`, but the slip is in the balls faced.
 fn try_counted<E>(seed: Int, conditions: Conditions, forgotten: F64, compare: fn(Page) fails E) {
   var rng = random.new(seed)

@@ -20,7 +20,11 @@ pub data Ball {
   is_award_shown: Bool = false,
 }
 
+// A batter is called by their place in the order, unless they have a `name`. `has_missed_a_ball`
+// says that one has been bowled since they retired.
 pub data Line {
+  name: Text? = none,
+  has_missed_a_ball: Bool = false,
   scores: List<Int> = [],
   how: Text = "not out",
   bowler: Int? = none,
@@ -47,6 +51,15 @@ pub data Page {
   may_cross: Bool = true,
   overs: Int? = none,
   target: Int? = none,
+}
+
+pub fn Page.name(self, batter: Int) -> Text { @batters[batter].name else "Batter {batter}" }
+
+// The line that this batter would have if they came back.
+pub fn Page.resumed_name(self, batter: Int) -> Text { "{@name(batter)} (resumed)" }
+
+fn Page.has_resumed(self, batter: Int) -> Bool {
+  @batters.any(line => line.name == @resumed_name(batter))
 }
 
 pub data Match {
@@ -120,8 +133,8 @@ fn Match.leavers(self, ball: Ball) -> List<(Int, Text)> {
   ].filter(((_, how)) => how != "")
 }
 
-// The values of the ball's record, in the order of its fields.
-pub fn Match.row(self, ball: Ball) -> List<Text> {
+// The values of the ball's record, in the order of its fields, with the names that `page` has.
+pub fn Match.row(self, ball: Ball, page: Page) -> List<Text> {
   taken = if ball.kind == "extra" { ball.runs } else { 0 }
   extras = [
     if ball.call == "wd" { 1 + taken } else { 0 },
@@ -135,8 +148,8 @@ pub fn Match.row(self, ball: Ball) -> List<Text> {
     "{@balls + 1}",
     "{@page.runs}/{@page.wickets}",
     "Bowler {ball.bowler}",
-    "Batter {@batter(true)}",
-    "Batter {@batter(false)}",
+    page.name(@batter(true)),
+    page.name(@batter(false)),
     match ball.call {
       "wd" => "wide"
       "nb" => "no_ball"
@@ -146,7 +159,7 @@ pub fn Match.row(self, ball: Ball) -> List<Text> {
     "{extras}",
     @leavers(ball)
       .sorted_by(((batter, how)) => (is_retirement(how), batter))
-      .map(((batter, how)) => "Batter {batter} {how}")
+      .map(((batter, how)) => "{page.name(batter)} {how}")
       .join(" and "),
   ]
 }
@@ -170,6 +183,7 @@ pub fn Match.bowl(edit self, ball: Ball) {
   box.runs += penalty + if ball.kind is "b" | "lb" { 0 } else { ball.runs }
   box.wickets += Int(is_bowlers(ball.how))
 
+  for edit line in @page.batters { line.has_missed_a_ball = line.how == "retired" }
   leavers = @leavers(ball)
   for _ in 0..ball.runs + Int(ball.has_crossed) { @ends.swap(0, 1) }
   for (victim, how) in leavers { @dismiss(victim, how, ball.bowler) }
@@ -199,7 +213,7 @@ pub fn Page.text(self) -> Text {
     bowler = if line.bowler is some(number) { "Bowler {number}" } else { "" }
     fall = if line.fell_at is some(score) { " | fell at {score}" } else { "" }
     faced = if line.balls is some(count) { " | {count} balls" } else { "" }
-    text.add("batter Batter {index} | {line.how} | {bowler} | {line.scores.sum()}{fall}{faced}\n")
+    text.add("batter {@name(index)} | {line.how} | {bowler} | {line.scores.sum()}{fall}{faced}\n")
     for row in line.scores.chunks(40) { text.add("  {spaced(row)}\n") }
   }
 
@@ -229,7 +243,7 @@ fn spaced(numbers: [Int]) -> Text { numbers.map(number => "{number}").join(" ") 
 // leaves, and `award` the odds of penalty runs, if those ever happen. `counted` is the probability
 // that a batter's balls faced are written down, if any are. Half the batters leave in the
 // `usual_how`, if there is one. If an over is under way after `taken_off` deliveries, a new bowler
-// finishes it.
+// finishes it. `resumes` is the probability that a batter who can come back does so at each chance.
 pub data Conditions {
   deliveries: Int,
   side: Int,
@@ -242,6 +256,7 @@ pub data Conditions {
   counted: F64? = none,
   usual_how: Text? = none,
   taken_off: Int? = none,
+  resumes: F64? = none,
 }
 
 // A finished innings, and the true record of each ball.
@@ -313,8 +328,12 @@ pub fn play(edit rng: Rng, conditions: Conditions) -> Played {
 
     ball = Ball { ..random_ball(edit rng, conditions), bowler: attack[game.facing] }
     if not ball.is_possible(game.page.may_cross) { continue }
-    rows.push(game.row(ball))
+    rows.push(game.row(ball, game.page))
+    newcomer = game.page.batters.size
     game.bowl(ball)
+    if conditions.resumes is some(probability) {
+      for line in newcomer..game.page.batters.size { game.page.recall(line, edit rng, probability) }
+    }
   }
 
   for edit line in game.page.batters {
@@ -324,6 +343,16 @@ pub fn play(edit rng: Rng, conditions: Conditions) -> Played {
   }
 
   Played { page: game.page, rows }
+}
+
+// May give a new batter's line to one who retired, and has been away for a ball.
+fn Page.recall(edit self, line: Int, edit rng: Rng, probability: F64) {
+  for batter in 0..line {
+    if @batters[batter].has_missed_a_ball and not @has_resumed(batter) and rng.chance(probability) {
+      @batters[line].name = @resumed_name(batter)
+      return
+    }
+  }
 }
 
 pub fn Page.over_lines(self) -> Int { @bowlers.sum(boxes => boxes.size) }
@@ -350,6 +379,13 @@ pub fn Page.miscount(edit self, edit rng: Rng) {
     edit line = @batters[rng.below(@batters.size)]
     line.balls = line.balls.map(count => max(count + change, 0))
   }
+}
+
+// Says that any one line is any batter coming back, however and whenever they left. If that's the
+// batter's own line, nobody has their name any more.
+pub fn Page.misname(edit self, edit rng: Rng) {
+  (batter, line) = (rng.below(@batters.size), rng.below(@batters.size))
+  if not @has_resumed(batter) { @batters[line].name = @resumed_name(batter) }
 }
 
 // Gives the innings a target and a last over that are near its end. Some then play on too long.

@@ -228,7 +228,7 @@ test "the situations of an eventful innings are marked just as the model has the
   expect_as_modeled(made_up_page(each(0..10), conditions, each(0.5, 1.0)))
 }
 
-test "so are those of an innings that's full of run outs" {
+test "so are those of an innings that's full of run outs, or of batters who come back" {
   conditions = Conditions {
     deliveries: 14,
     side: 6,
@@ -238,7 +238,8 @@ test "so are those of an innings that's full of run outs" {
     extra: 5,
     together: 4,
     award: 15,
-    usual_how: "run out",
+    usual_how: each("run out", "retired"),
+    resumes: 0.7,
   }
 
   expect_as_modeled(made_up_page(each(0..40), conditions, 0.8))
