@@ -9,7 +9,7 @@
 ## Rules that must always hold
 1. An accepted innings gives every batter their runs and any balls faced, every bowler their figures
    and the team its total, exactly as the book has them.
-2. A batter who has left, whether dismissed or retired, is never at the crease again.
+2. A batter who has left, whether dismissed or retired, is never at the crease again under that name.
 3. A delivery that must be bowled again never counts toward the six.
 4. The batters swap ends after odd runs, and the bowling changes ends after six valid balls.
 5. A guess is never passed off as a fact: whatever differs between two fitting sequences is marked
@@ -25,6 +25,7 @@
 12. Once a batter has left, every situation gives them the balls faced that the book does. If it's
     certain that they've left, that isn't marked as inferred.
 13. Nobody is run out, or out obstructing, on a boundary or the winning ball.
+14. A batter is never at the crease with himself, and one who was dismissed never resumes.
 
 ## Other rules
 - Only the last over of the innings may be unfinished.
@@ -33,8 +34,10 @@
 - Only a stumping or a hit wicket can be the bowler's wicket from a wide.
 - After a run out or an obstruction, the new batter may be at either end.
 - A retirement appears as `out` or `also_out` on the ball before it. `retired` isn't a wicket, and
-  `retired out` is. A batter who comes back needs a second line under another name, such as
-  "Ames (resumed)".
+  `retired out` is.
+- Only the exact ending ` (resumed)`, with one space and in lower case, ties two batters' lines
+  together. It means nothing in a bowler's name.
+- A resumed line that only comes in after the last ball still needs a missed delivery before it.
 - Two dismissals on one ball don't fit. For that rule and for the order of `out` and `also_out`,
   `retired out` is a retirement.
 - Two batters can't share a name, and nor can two bowlers.

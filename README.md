@@ -46,6 +46,18 @@ error says which line doesn't add up, or how far the best attempt got. `--at 18.
       batter Ede   | bowled  | Ames | 5 | fell at 10 | 4 balls
       batter Frost | not out |      | 8 | 6 balls
 
+- **A batter who retires and comes back** has a second line, `NAME (resumed)`, at the place where they
+  came back in. Where a book lists both that and NAME, they're one person. The resumed line comes in
+  only after NAME has retired and then missed at least one delivery of any kind. The book is refused if
+  NAME isn't an earlier line that says `retired`, and `retired out` won't do. The two lines keep their
+  own names and figures in the output. With no NAME listed, it's a name like any other. A third visit is
+  `NAME (resumed) (resumed)`.
+
+      batter Ames           | retired |      | 1
+      batter Birch          | caught  | Khan | 0
+      batter Cole           | run out |      | 1
+      batter Ames (resumed) | not out |      | 1
+
 - **`bowler NAME | OVERS-MAIDENS-RUNS-WICKETS`**, with an indented line for each over. List the
   bowlers as they came on. If you know an over's place in the innings, begin its line with it, as in
   `7: . . 4 . 1 .` An over with no valid ball fits only if its line is numbered, or the total reaches
@@ -271,6 +283,8 @@ proved that this check is never skipped, and that records which pass it keep the
 - One bowler bowls a whole over, and another bowls the next.
 - Nothing is bowled after the allowed overs, or once the target is reached.
 - Nobody is run out, or out obstructing, on a boundary or the winning ball.
+- `NAME (resumed)` isn't at the crease until a listed NAME has retired and then missed a delivery. So a
+  batter is never at the crease with himself, and one who was dismissed never resumes.
 
 Once that check has passed, it's also proved of each situation that:
 - Playing on from `next` ends with the book's total, its batters' runs, and its bowlers' balls, runs and

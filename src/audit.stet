@@ -16,6 +16,7 @@ pub fn mismatches(book: Book) -> List<Mismatch> {
     + in_figures(book)
     + in_strokes(book)
     + in_balls(book)
+    + in_resumptions(book)
     + in_wickets(book)
     + in_byes(book, :byes, book.byes)
     + in_byes(book, :leg_byes, book.leg_byes)
@@ -144,6 +145,23 @@ fn in_balls(book: Book) -> List<Mismatch> {
   if faced > bowled or (faced < bowled and given.size == book.batters.size) {
     message = "the balls faced come to {faced}, and the deliveries other than wides to {bowled}"
     found.push(Mismatch { line: none, message })
+  }
+
+  found
+}
+
+fn in_resumptions(book: Book) -> List<Mismatch> {
+  var found = List<Mismatch>()
+  for index, again in book.batters {
+    place = book.first_line_of(index) else continue
+    (first, line) = (book.batters[place], again.line)
+    if place > index or first.out?.how != :retired {
+      message = "{again.name} needs {first.name} to be an earlier line that says 'retired'"
+      found.push(Mismatch { line, message })
+    } else if place == index - 1 {
+      message = "{again.name} can't be the next in after {first.name}, who has to miss a delivery"
+      found.push(Mismatch { line, message })
+    }
   }
 
   found

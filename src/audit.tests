@@ -76,6 +76,24 @@ test "an over with no valid ball needs its number, unless the total reaches the 
     == ["20: this over has no valid ball: number it if the innings really ended there"]
 }
 
+// What the audit says of the resumed lines among these batters, who each have a name and a way out.
+fn resumptions(batters: [Str]) -> List<Text> {
+  book = parse.book(batters.map(each => "batter {each} | | 0\n").join("") + "total 0/0")
+  in_resumptions(book).map(each => "{each.line else 0}: {each.message}")
+}
+
+test "a resumed line needs an earlier one that says retired, unless there's no other" {
+  (other, again) = ("B | not out", "A (resumed) | retired")
+  needs = "A (resumed) needs A to be an earlier line that says 'retired'"
+  expect resumptions(["A | retired", other, again]).is_empty()
+  expect resumptions([other, again]).is_empty()
+  expect resumptions(["A | {each("retired out", "run out", "not out")}", other, again])
+    == ["3: {needs}"]
+  expect resumptions([again, other, "A | retired"]) == ["1: {needs}"]
+  expect resumptions(["A | retired", again])
+    == ["2: A (resumed) can't be the next in after A, who has to miss a delivery"]
+}
+
 test "only one over may be unfinished" {
   found = after_slip(". 4 . 1 . 2", ". 4 .\n  1 . 2")
   expect found == [12, 13].map(line => {

@@ -143,6 +143,7 @@ fn Progress.each_exit(
   for who in Role.all {
     out = @due_dismissal(book, play, who) else continue
     if not allows(mark, play.bowler, who, out) { continue }
+    if not @may_come_in(book, @situation.next_batter()) { continue }
     exit = Exit { who, how: out.how }
     var on_score = @on_score(ledger, able, play, out)
     if out.how.needs_a_live_ball() {
@@ -157,6 +158,7 @@ fn Progress.each_exit(
 
     partner = @due_dismissal(book, play, who.other()) else continue
     if not @may_take_along(exit, partner.how) { continue }
+    if not @may_come_in(book, @situation.next_batter() + 1) { continue }
     both_on_score = @on_score(ledger, on_score, play, partner)
     for has_crossed in [false, true] {
       visit(
@@ -165,6 +167,13 @@ fn Progress.each_exit(
       )
     }
   }
+}
+
+// Whether a batter may come in after this ball. One who resumes has to have been away for it. The
+// audit has checked that their first line says `retired`, and is early enough to have come in.
+fn Progress.may_come_in(self, book: Book, batter: Size) -> Bool {
+  first = book.first_line_of(batter) else return true
+  first != @situation.striker and first != @situation.non_striker
 }
 
 // Those of `tallies` with which `play` brings the score to the one that the batter left on.

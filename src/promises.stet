@@ -118,10 +118,6 @@ pub spec fn dismissed_stay_out(records: [Record]) -> Bool {
   }
 }
 
-pub spec fn is_same_person(first: Batter, again: Batter) -> Bool {
-  again.name == first.name + " (resumed)"
-}
-
 pub spec fn leaves(name: Str, how: How, record: Record) -> Bool {
   (record.out is some(out) and out.batter == name and out.how == how)
     or (also_out(record) is some(also) and also.batter == name and also.how == how)
@@ -132,6 +128,14 @@ pub spec fn resumes_after_a_break(records: [Record], first: Batter, again: Batte
   any missed in 1..records.size {
     leaves(first.name, :retired, records[missed - 1])
       and every at in 0..missed + 1 { not is_at_crease(again.name, records[at]) }
+  }
+}
+
+pub spec fn all_resume_after_a_break(records: [Record], book: Book) -> Bool {
+  every again in book.batters {
+    every first in book.batters {
+      if again.name == first.name + " (resumed)" { resumes_after_a_break(records, first, again) }
+    }
   }
 }
 

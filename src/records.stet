@@ -50,14 +50,7 @@ pub fn report(book: Book, found: Reconstruction) -> Report {
   claim promises.dismissed_stay_out(result.deliveries)
   claim every each in result.deliveries { promises.leaver_was_in(each) }
   claim every each in result.deliveries { promises.names_leavers(each, book) }
-  claim every again in book.batters {
-    every first in book.batters {
-      if promises.is_same_person(first, again) {
-        promises.resumes_after_a_break(result.deliveries, first, again)
-      }
-    }
-  }
-
+  claim promises.all_resume_after_a_break(result.deliveries, book)
   claim every each in result.deliveries { promises.is_within_chase(each, book) }
   claim every each in result.deliveries { promises.is_out_to_a_live_ball(each, book) }
   claim promises.bowlers_take_turns(result.deliveries)
@@ -85,6 +78,7 @@ pub fn report(book: Book, found: Reconstruction) -> Report {
 
   proof extras_carry_over(book, deliveries, found.innings.deliveries)
   proof total_carries_over(book, deliveries, found.innings.deliveries)
+  proof resumptions_carry_over(book, deliveries, found.innings.deliveries)
   prove every index, batter in book.batters { promises.give_runs(deliveries, batter) } by {
     runs_carry_over(book, deliveries, found.innings.deliveries, index)
   }

@@ -84,6 +84,12 @@ pub spec fn Book.has_distinct_names(self) -> Bool {
     })
 }
 
+// The place of NAME, if the batter at `index` is "NAME (resumed)" and the book lists both.
+pub fn Book.first_line_of(self, index: Int) -> Size? {
+  name = try (try @batters.get(index)).name.strip_suffix(" (resumed)")
+  @batters.find_where(batter => batter.name == name)
+}
+
 pub fn Book.over_count(self) -> Int { @bowlers.sum(bowler => bowler.overs.size) }
 
 // Every mark in the book, bowler by bowler.

@@ -1,6 +1,6 @@
 // The final check, which keeps the score afresh from the deliveries. It shares no code with the
 // audit or the search.
-import ./cricket { Credit, Delivery, Innings, Play, Runs, Situation }
+import ./cricket { Credit, Delivery, How, Innings, Play, Runs, Situation }
 import ./scorebook { Batter, Book, Bowler, Figures, Mark, Over }
 
 pub fn reproduces(book: Book, innings: Innings) -> Bool {
@@ -47,6 +47,7 @@ pub fn reproduces(book: Book, innings: Innings) -> Bool {
     and deliveries.all(each => is_in_play(book, each.before))
     and deliveries.all(each => not is_run_out_after_winning(book, each))
     and everyone_comes_in_order(book, innings)
+    and everyone_resumes_in_time(book, deliveries)
     and scores_of(:byes, deliveries) == book.byes
     and scores_of(:leg_byes, deliveries) == book.leg_byes
     and deliveries.map(each => each.play.award).filter(runs => runs > 0) == book.penalties
@@ -70,6 +71,24 @@ pub spec fn adds_up(book: Book, deliveries: [Delivery]) -> Bool {
     and (every index, bowler in book.bowlers {
       come_to(deliveries.filter(each => each.play.bowler == index), bowler.figures)
     })
+    and all_resume_after_a_break(book, deliveries)
+}
+
+pub spec fn all_resume_after_a_break(book: Book, deliveries: [Delivery]) -> Bool {
+  every again, later in book.batters {
+    every first, earlier in book.batters {
+      if later.name == earlier.name + " (resumed)" {
+        resumes_after_a_break(first, again, deliveries)
+      }
+    }
+  }
+}
+
+pub spec fn resumes_after_a_break(first: Int, again: Int, deliveries: [Delivery]) -> Bool {
+  any missed in 1..deliveries.size {
+    how_left(first, deliveries[missed - 1]) == :retired
+      and every at in 0..missed + 1 { deliveries[at].before.next_batter() <= again }
+  }
 }
 
 pub spec fn are_scores_of(credit: Credit, deliveries: [Delivery], listed: [Runs]) -> Bool {
@@ -134,6 +153,36 @@ fn everyone_comes_in_order(book: Book, innings: Innings) -> Bool {
     and Set.of(innings.deliveries.map(each => each.play.bowler)).keys().is_sorted()
 }
 
+// Where a book lists both NAME and "NAME (resumed)", they're one person.
+fn everyone_resumes_in_time(book: Book, deliveries: [Delivery]) -> Bool {
+  claim if result { all_resume_after_a_break(book, deliveries) }
+
+  for again, later in book.batters {
+    name = later.name.strip_suffix(" (resumed)") else continue
+    for first, earlier in book.batters {
+      if earlier.name == name and not resumes_in_time(first, again, deliveries) { return false }
+    }
+  }
+
+  true
+}
+
+// Whether `first` retires, and another ball is bowled before `again` comes in.
+fn resumes_in_time(first: Int, again: Int, deliveries: [Delivery]) -> Bool {
+  claim if result { resumes_after_a_break(first, again, deliveries) }
+
+  left = deliveries.find_where(each => how_left(first, each) == :retired) else return false
+  until_missed = deliveries.slice(0, left + 2) else return false
+  until_missed.all(each => each.before.next_batter() <= again)
+}
+
+// How the batter's innings ended, if it did on this delivery.
+pub fn how_left(batter: Int, delivery: Delivery) -> How? {
+  exit = try delivery.play.exit
+  if delivery.departed() == batter { return exit.how }
+  if delivery.also_departed() == batter { exit.partner } else { none }
+}
+
 // Whether the runs and the dismissal could come from such a ball at all.
 pub fn is_lawful(book: Book, play: Play) -> Bool {
   can_score = match play.credit {
@@ -183,8 +232,7 @@ fn follows_line(index: Int, batter: Batter, deliveries: [Delivery]) -> Bool {
 
   last = deliveries.first_where(each => each.sees_off(index)) else return batter.out is none
   out = batter.out else return false
-  how = if last.departed() == index { last.play.exit?.how } else { last.play.exit?.partner }
-  how == out.how
+  how_left(index, last) == out.how
     and (out.bowler is none or out.bowler == last.play.bowler)
     and (out.fell_at is none or out.fell_at == last.before.runs + last.play.team_runs())
 }

@@ -144,6 +144,19 @@ test "the final check has two batters who retire together named in batting order
   expect reproduces(book, innings) == (who == :striker)
 }
 
+test "the final check has a resumed line come in only after a retirement and a missed delivery" {
+  how = each("retired", "retired out")
+  text = "batter A | {how} | | 0 | fell at 0\nbatter B | run out | | 0 | fell at 1\n"
+    + "batter C | not out | | 0\nbatter D | not out | | 0\n"
+    + "bowler X | 0.1-0-1-0\n  . wd\ntotal 1/{1 + Int(how != "retired")}"
+  expect passes_after_change(text, "batter D", "batter A (resumed)") == (how == "retired")
+  expect passes_after_change(text, "batter D", "batter E (resumed)")
+  expect not passes_after_change(text, "batter C", "batter A (resumed)")
+  expect not passes_after_change(text, "batter B", "batter A (resumed)")
+  expect not passes_after_change(text, "batter D", "batter B (resumed)")
+  expect not passes_after_change(text, "batter A", "batter D (resumed)")
+}
+
 test "a play is lawful just if the made-up scorer thinks it possible" {
   book = Book { ..parse.book(village), may_cross_on_catch: each(false, true) }
   (call, call_mark) = each((Call.fair, ""), (Call.wide, "wd"), (Call.no_ball, "nb"))
