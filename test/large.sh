@@ -90,3 +90,26 @@ if grep -qF '"inferred":["' out; then exit 1; fi
 
 sed 's/^batter .*/& | 60000 balls/' long > counted
 timeout 60 "$PROGRAM" --at all counted | cmp - out
+
+# A batter retires after each of 3,000 balls, and half the lines are those of one who comes back.
+# Three lines later is as soon as that can be, and two is too soon.
+comebacks() {
+  awk -v gap="$1" 'BEGIN {
+    for (n = 0; n < 3002; n++) {
+      name = n % (2 * gap) < gap ? n : (n - gap) " (resumed)"
+      print "batter " name " | " (n < 3000 ? "retired | | 0 | fell at " 2 * (n + 1) : "not out | | 0")
+    }
+    for (n = 1; n <= 2; n++) {
+      print "bowler " n " | 250-250-0-0"
+      for (i = 0; i < 250; i++) print "  b2 b2 b2 b2 b2 b2"
+    }
+    printf "byes"
+    for (i = 0; i < 3000; i++) printf " 2"
+    print "\ntotal 6000/0"
+  }'
+}
+
+comebacks 3 | timeout 30 "$PROGRAM" > out
+[ "$(count_records)" = 3000 ]
+if comebacks 2 | timeout 30 "$PROGRAM" > out 2> err; then exit 1; fi
+grep -q 'no sequence of deliveries fits' err
