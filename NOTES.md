@@ -1,10 +1,7 @@
 # Notes
 
 ## Open questions
-- **Should a book be refused if no sequence gives a batter its balls faced?** It is, with exit code 1,
-  even if that batter is not out and `--at` isn't given. Showing the number anyway would break rule 10,
-  and showing another would break rule 12. So a card whose scorer miscounted, or counted wides, has to
-  have that number corrected or left off.
+None.
 
 ## Rules that must always hold
 1. An accepted innings gives every batter their runs and any balls faced, every bowler their figures
@@ -30,6 +27,7 @@
 ## Other rules
 - Only the last over of the innings may be unfinished.
 - An over with no valid ball needs its number even if it's the only over, or the last wicket fell in it.
+- A book whose balls faced fit no sequence is refused, even if that batter is not out.
 - A maiden is a complete over with nothing charged to the bowler, so byes don't spoil one.
 - Only a stumping or a hit wicket can be the bowler's wicket from a wide.
 - After a run out or an obstruction, the new batter may be at either end.

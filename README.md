@@ -41,7 +41,7 @@ error says which line doesn't add up, or how far the best attempt got. `--at 18.
   that they faced in their whole innings, with no-balls and without wides, as a whole number from 0 and
   then `balls` or `ball`. Only a sequence that gives them just that many fits, with or without `--at`.
   So it can change the records and settle what would otherwise be marked, and a miscounted number can
-  get the book refused. Correct it, or leave it off.
+  get the book refused or give [wrong records](#limits). Correct it, or leave it off.
 
       batter Ede   | bowled  | Ames | 5 | fell at 10 | 4 balls
       batter Frost | not out |      | 8 | 6 balls
@@ -117,6 +117,16 @@ Nobody is `run out`, or out `obstructing the field`, on a ball that was dead by 
   - a short run
   - an over of five balls, which is put last if it fits there
   - a batter who leaves without being at the crease for a ball
+  - a run out or an obstruction on an all-run four
+- **A non-striker who is run out backing up, straight after a wicket or a boundary,** can give **wrong
+  records that aren't marked as inferred,** or get the book refused. Every dismissal has to come on a
+  ball, and that ball can't have this one, so it's put on another. With the over `W .` and both openers
+  out at 0, record 2 still has the second opener in, at 0/1 and not 0/2. The book can't tell that from a
+  run out on the second ball. The same goes for `4 .` with a fall at 4.
+- **A miscounted number of balls faced is trusted.** If no sequence fits it, the book is refused. But
+  another sequence may, and then the **records are wrong, and needn't be marked as inferred.** When one
+  ball was moved to the next batter in 400 made-up 50-over books with falls, 53 came out that way. Leave
+  off a number that you doubt.
 
 ## The records
 [examples/village.json](examples/village.json) is the whole output for that book. It has the `total`,
@@ -315,6 +325,11 @@ The other fitting sequences, from which the marks come, aren't checked.
 - What the balls faced settle or rule out, and that they aren't marked once the batter has certainly
   left. The records are compared with the models on 164 innings of up to 50 overs, each also with a ball
   miscounted, and the situations on 60 of up to 70 deliveries.
+- What the rules for dead balls and resumed batters settle or rule out. The records are compared with the
+  models on 200 more short chases that are full of run outs, and on 220 innings of up to 60 deliveries in
+  which batters come back, each also with a line misnamed. The situations are compared on 80 of up to 14.
+- That an over with no valid ball needs its number or the target, and that a shared over is refused.
+  That's tried on innings of four overs, with the bowler taken off at each point.
 - That every moment that was asked for gets a situation.
 - Reading the moment, and reading the book, apart from a proof that no two batters or two bowlers
   share a name.

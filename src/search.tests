@@ -88,6 +88,17 @@ test "a batter may have retired just as the other was bowled, or after any later
   expect inferred(text) == ["out", "score non_striker out", "score non_striker out"]
 }
 
+test "a run out that can't be on a wicket or a boundary is put on the next ball, with no mark" {
+  (opener, over, total) = each(
+    ("bowled | X | 0", "0.2-0-0-1\n  W .", "0/2"),
+    ("not out | | 4\n  4", "0.2-0-4-0\n  4 .", "4/1"),
+  )
+  text = "batter A | {opener}\nbatter B | run out | | 0\nbatter C | not out | | 0\n"
+    + "bowler X | {over}\ntotal {total}"
+  expect choices(parse.book(text))[1].delivery.departed() == 1
+  expect inferred(text) == ["", ""]
+}
+
 test "two maidens that could change places put only the bowler in doubt" {
   maiden = "  . . . . . .\n"
   text = "batter A | not out | | 0\nbatter B | not out | | 0\ntotal 0/0\n"
