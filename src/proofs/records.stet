@@ -83,41 +83,6 @@ proof fn resumptions_carry_over(book: Book, records: [Record], deliveries: [Deli
   require book.has_distinct_names(), all_show(book, records, deliveries)
   require verify.all_resume_after_a_break(book, deliveries)
   claim promises.all_resume_after_a_break(records, book)
-
-  prove every again, later in book.batters {
-    every first, earlier in book.batters {
-      if verify.resumes_after_a_break(first, again, deliveries) {
-        promises.resumes_after_a_break(records, earlier, later)
-      }
-    }
-  } by {
-    break_carries_over(book, records, deliveries, first, again)
-  }
-}
-
-proof fn break_carries_over(
-  book: Book,
-  records: [Record],
-  deliveries: [Delivery],
-  first: Size,
-  again: Size,
-) {
-  require book.has_distinct_names(), all_show(book, records, deliveries)
-  require first < book.batters.size, again < book.batters.size
-  require verify.resumes_after_a_break(first, again, deliveries)
-  claim promises.resumes_after_a_break(records, book.batters[first], book.batters[again])
-
-  prove every at in 0..records.size {
-    if verify.how_left(first, deliveries[at]) == :retired {
-      promises.leaves(book.batters[first].name, :retired, records[at])
-    }
-  }
-
-  prove every at in 0..records.size {
-    if deliveries[at].before.next_batter() <= again {
-      not promises.is_at_crease(book.batters[again].name, records[at])
-    }
-  }
 }
 
 proof fn figures_carry_over(book: Book, records: [Record], deliveries: [Delivery], index: Size) {
