@@ -261,8 +261,8 @@ marked as inferred: both are only tested. [src/promises.stet](src/promises.stet)
 the records' own fields.
 
 **Proved** of the records:
-- A batter who has left, as `out` or as `also_out`, is never at the crease again, and one who hasn't
-  is still in for the next ball.
+- A batter who has left, as `out` or as `also_out`, is never at the crease again under that name, and
+  one who hasn't is still in for the next ball.
 - A wide or a no-ball never counts toward the six, and an over ends on its sixth valid ball.
 - The batters change ends after odd runs or at the end of the over, and stay if both or neither
   happen.
@@ -328,8 +328,8 @@ The other fitting sequences, from which the marks come, aren't checked.
 - What the rules for dead balls and resumed batters settle or rule out. The records are compared with the
   models on 200 more short chases that are full of run outs, and on 220 innings of up to 60 deliveries in
   which batters come back, each also with a line misnamed. The situations are compared on 80 of up to 14.
-- That an over with no valid ball needs its number or the target, and that a shared over is refused.
-  That's tried on innings of four overs, with the bowler taken off at each point.
+- That an over with no valid ball needs its number or the target, and that a shared over is refused
+  except as "Limits" says. That's tried on innings of four overs, with the bowler taken off at each point.
 - That every moment that was asked for gets a situation.
 - Reading the moment, and reading the book, apart from a proof that no two batters or two bowlers
   share a name.
