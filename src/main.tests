@@ -3,6 +3,11 @@ import server/scenarios { CommandResult, run_command, start_command }
 
 const village: Str = embed "../examples/village.txt"
 const village_json: Str = embed "../examples/village.json"
+const village_at_2: Str = embed "../test/village.at-2.json"
+const short_chase: Str = embed "../test/cases/short-chase.txt"
+const balls_faced: Str = embed "../test/cases/balls-faced.txt"
+
+// The book NAME.txt prints NAME.json, or NAME.at-MOMENT.json if it's given `--at MOMENT`.
 const cases = embed "../test/cases/"
 
 fn with_tool(scene: fn()) {
@@ -21,12 +26,23 @@ test "a book is read from a file or from standard input" with scenarios {
   })
 }
 
-test "each book in test/cases gives the JSON that's beside it" with scenarios {
-  (name, book) = cases[each(0..cases.size)]
-  stem = name.strip_suffix(".txt") else return
-  (_, printed) = cases.first_where(((other, _)) => other == "{stem}.json") else panic("no JSON")
+fn name_of_case(file: Str) -> Str { file.cut('.').0 }
+
+test "each file in test/cases is a book with some JSON beside it, or that JSON" {
+  (file, _) = cases[each(0..cases.size)]
+  expect file.ends_with(".json")
+    or (file == "{name_of_case(file)}.txt"
+      and cases.any(((other, _)) => other != file and name_of_case(other) == name_of_case(file)))
+}
+
+test "each JSON file in test/cases is what its book prints" with scenarios {
+  (file, printed) = cases[each(0..cases.size)]
+  stem = file.strip_suffix(".json") else return
+  (name, moment) = stem.cut_text(".at-")
+  options = if moment is some(at) { "--at {at}" } else { "" }
+  (_, book) = cases.first_where(((other, _)) => other == "{name}.txt") else panic("no book")
   with_tool(() => {
-    expect run_command("", input: book.utf8_lossy())
+    expect run_command(options, input: book.utf8_lossy())
       == CommandResult { stdout: printed.utf8_lossy() }
   })
 }
@@ -151,9 +167,6 @@ test "a batter who resumes after being dismissed exits with 1, and names that li
   })
 }
 
-const short_chase: Str = embed "../test/situations/short-chase.txt"
-const situation_cases = embed "../test/situations/"
-
 test "a delivery after the allowed overs exits with 1, and names that line" with scenarios {
   with_tool(() => {
     expect run_command("", input: short_chase.replace("overs 2\ntarget 13", "overs 1"))
@@ -169,32 +182,6 @@ test "a book that plays on after its target exits with 1" with scenarios {
     ])
   })
 }
-
-fn situation_case(file: Str) -> Text {
-  (_, contents) =
-    situation_cases.first_where(((name, _)) => name == file) else panic("no such case")
-  contents.utf8_lossy()
-}
-
-test "each book in test/situations gives the JSON that's beside it" with scenarios {
-  (stem, at) = each(
-    ("short-chase", "1.2"),
-    ("two-leave-in-a-chase", "all"),
-    ("swappable-overs", "3.0"),
-    ("balls-faced", "0.3"),
-    ("faced-no-balls", "0.1"),
-    ("run-out-without-facing", "0.2"),
-    ("balls-faced-in-a-chase", "all"),
-    ("retired-after-one-ball", "0.2"),
-    ("run-out-before-the-win", "0.1"),
-  )
-  with_tool(() => {
-    expect run_command("--at {at}", input: situation_case("{stem}.txt"))
-      == CommandResult { stdout: situation_case("{stem}.json") }
-  })
-}
-
-const balls_faced: Str = embed "../test/situations/balls-faced.txt"
 
 test "badly written balls faced exit with 2, and name their line" with scenarios {
   with_tool(() => {
@@ -234,8 +221,7 @@ test "the balls faced aren't blamed for a book that doesn't fit without them" wi
 
 test "a figure may be a guess though the next record isn't marked" with scenarios {
   with_tool(() => {
-    expect run_command("--at 2 village.txt")
-      == CommandResult { stdout: situation_case("village.json") }
+    expect run_command("--at 2 village.txt") == CommandResult { stdout: village_at_2 }
   })
 }
 
