@@ -35,15 +35,17 @@ test "each file in test/cases is a book with some JSON beside it, or that JSON" 
       and cases.any(((other, _)) => other != file and name_of_case(other) == name_of_case(file)))
 }
 
-test "each JSON file in test/cases is what its book prints" with scenarios {
+test "each JSON file in test/cases is what its book prints, from a file or not" with scenarios {
   (file, printed) = cases[each(0..cases.size)]
   stem = file.strip_suffix(".json") else return
   (name, moment) = stem.cut_text(".at-")
   options = if moment is some(at) { "--at {at}" } else { "" }
   (_, book) = cases.first_where(((other, _)) => other == "{name}.txt") else panic("no book")
   with_tool(() => {
-    expect run_command(options, input: book.utf8_lossy())
-      == CommandResult { stdout: printed.utf8_lossy() }
+    expected = CommandResult { stdout: printed.utf8_lossy() }
+    expect run_command(options, input: book.utf8_lossy()) == expected
+    scenarios.write_file("book.txt", book)
+    expect run_command("book.txt {options}") == expected
   })
 }
 
@@ -167,6 +169,23 @@ test "a batter who resumes after being dismissed exits with 1, and names that li
   })
 }
 
+test "a resumed line straight after its first line exits with 1, and names it" with scenarios {
+  book = """
+    batter Ames | not out |  | 1
+      1
+    batter Birch | retired |  | 0
+    batter Birch (resumed) | not out |  | 0
+    bowler Khan | 0.3-0-1-0
+      . . 1
+    total 1/0
+    """
+  with_tool(() => {
+    expect run_command("", input: book) == refusal(1, [
+      "line 4: Birch (resumed) can't be the next in after Birch, who has to miss a delivery",
+    ])
+  })
+}
+
 test "a delivery after the allowed overs exits with 1, and names that line" with scenarios {
   with_tool(() => {
     expect run_command("", input: short_chase.replace("overs 2\ntarget 13", "overs 1"))
@@ -208,6 +227,24 @@ test "balls faced that no sequence gives exit with 1, even for a batter who is n
       == refusal(1, ["{attempt} bowls every ball"])
     expect run_command(options, input: balls_faced.replace("3 balls", "4 balls"))
       == refusal(1, ["the balls faced come to 7, and the deliveries other than wides to 6"])
+  })
+}
+
+test "balls faced that add up, but are down to the wrong batters, exit with 1" with scenarios {
+  book = """
+    batter Ames | not out |  | 1 | 2 balls
+      1
+    batter Birch | not out |  | 4 | 1 ball
+      4
+    bowler Khan | 0.3-0-5-0
+      1 . 4
+    total 5/0
+    """
+  with_tool(() => {
+    expect run_command("", input: book) == refusal(1, [
+      "no sequence of deliveries fits the book unless the balls faced are left out: the best "
+        + "attempt stops at over 1, ball 3, on 1/0, with Birch on strike and Ames at the other end",
+    ])
   })
 }
 
