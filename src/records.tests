@@ -1,9 +1,10 @@
 import random { Rng }
 import ./byes
+import ./made_up { Conditions }
 import ./model
 import ./parse
 import ./record_rows
-import ./scorer { Conditions, Page }
+import ./scorer { Page }
 import ./search
 
 fn report_for(text: Str) -> Report {
@@ -21,8 +22,8 @@ test "a real innings is accepted, and whatever isn't marked is what really happe
     Conditions { deliveries: 125, side: 11, bowlers: 6, dots: 0.35, wicket: 12, extra: 15 },
     Conditions { deliveries: 250, side: 11, bowlers: 5, dots: 0.55, wicket: 25, extra: 35 },
   )
-  var played = scorer.play(edit rng, conditions)
-  played.page.forget(edit rng, each(0.0, 0.5, 1.0))
+  var played = made_up.play(edit rng, conditions)
+  made_up.forget(edit played.page, edit rng, each(0.0, 0.5, 1.0))
 
   expect_true_unless_marked(convert(played.page), played.rows)
 }
@@ -48,26 +49,11 @@ test "a two-day innings with dozens of unmarked byes and no over numbers isn't a
     extra: 18,
   }
 
-  var played = scorer.play(edit rng, conditions)
-  played.page.forget(edit rng, 1.0)
+  var played = made_up.play(edit rng, conditions)
+  made_up.forget(edit played.page, edit rng, 1.0)
   book = parse.book(played.page.text())
   found = reconstruct.from_book(book, () => panic("the search is long"))
   expect_true_unless_marked(report(book, found).deliveries, played.rows)
-}
-
-// Makes a slip that leaves the sums right, so that only the search can tell whether the page fits.
-fn miscopy(edit page: Page, edit rng: Rng) {
-  edit line = page.batters[rng.below(page.batters.size)]
-  match rng.below(6) {
-    0 => rng.shuffle(edit line.scores)
-    1 => if line.how != "not out" { line.fell_at = rng.below(page.runs + 1) }
-    2 => rng.shuffle(edit page.leg_byes)
-    3 => rng.shuffle(edit page.batters)
-    4 => rng.shuffle(edit page.bowlers[rng.below(page.bowlers.size)])
-    else => page.may_cross = not page.may_cross
-  }
-
-  if page.penalties.size > 1 and rng.chance(0.5) { rng.shuffle(edit page.penalties) }
 }
 
 test "the records are a fitting sequence, marked just where the model's sequences differ" {
@@ -77,9 +63,9 @@ test "the records are a fitting sequence, marked just where the model's sequence
     Conditions { deliveries: 32, side: 4, bowlers: 4, dots: 0.5, wicket: 15, extra: 30 },
   )
   conditions.deliveries -= rng.below(8)
-  var page = scorer.play(edit rng, conditions).page
-  page.forget(edit rng, 0.8)
-  if each(false, true) { miscopy(edit page, edit rng) }
+  var page = made_up.play(edit rng, conditions).page
+  made_up.forget(edit page, edit rng, 0.8)
+  if each(false, true) { made_up.make_slip(edit page, edit rng, :miscopy) }
   expect_as_listed(page)
 }
 
@@ -128,8 +114,8 @@ fn expect_as_modeled(page: Page) {
 }
 
 fn made_up_page(edit rng: Rng, conditions: Conditions, forgotten: F64) -> Page {
-  var page = scorer.play(edit rng, conditions).page
-  page.forget(edit rng, forgotten)
+  var page = made_up.play(edit rng, conditions).page
+  made_up.forget(edit page, edit rng, forgotten)
   page
 }
 
@@ -141,19 +127,25 @@ test "a whole side's short innings is marked, or refused, just as the model has 
     Conditions { deliveries: 125, side: 11, bowlers: 6, dots: 0.35, wicket: 10, extra: 15 },
   )
   var page = made_up_page(edit rng, conditions, each(0.5, 1.0))
-  if each(false, true) { miscopy(edit page, edit rng) }
+  if each(false, true) { made_up.make_slip(edit page, edit rng, :miscopy) }
   expect_as_modeled(page)
 }
 
-// Plays an innings. Its book has to be accepted, with nothing false left unmarked, and both the
-// book and a miscopied one have to come out as `compare` expects.
-fn try_innings<E>(seed: Int, conditions: Conditions, forgotten: F64, compare: fn(Page) fails E) {
+// Plays an innings. Its book has to be accepted, with nothing false left unmarked, and has to come
+// out as `compare` expects both before and after the `slip`.
+fn try_innings<E>(
+  seed: Int,
+  conditions: Conditions,
+  forgotten: F64,
+  slip: made_up.Slip,
+  compare: fn(Page) fails E,
+) {
   var rng = random.new(seed)
-  var played = scorer.play(edit rng, conditions)
-  played.page.forget(edit rng, forgotten)
+  var played = made_up.play(edit rng, conditions)
+  made_up.forget(edit played.page, edit rng, forgotten)
   expect_true_unless_marked(convert(played.page), played.rows)
   compare(played.page)
-  miscopy(edit played.page, edit rng)
+  made_up.make_slip(edit played.page, edit rng, slip)
   compare(played.page)
 }
 
@@ -168,7 +160,7 @@ test "a few balls in which batters leave together are marked just where the sequ
     together: 2,
   }
 
-  try_innings(each(0..40), conditions, 0.7, expect_as_listed)
+  try_innings(each(0..40), conditions, 0.7, :miscopy, expect_as_listed)
 }
 
 test "a whole side whose batters often leave together is marked just as the model has it" {
@@ -183,7 +175,7 @@ test "a whole side whose batters often leave together is marked just as the mode
     together: 2,
   }
 
-  try_innings(each(0..15), conditions, each(0.3, 1.0), expect_as_modeled)
+  try_innings(each(0..15), conditions, each(0.3, 1.0), :miscopy, expect_as_modeled)
 }
 
 test "a few balls with penalty runs are marked just where the sequences differ" {
@@ -198,7 +190,7 @@ test "a few balls with penalty runs are marked just where the sequences differ" 
     award: each(2, 5),
   }
 
-  try_innings(each(0..50), conditions, 0.5, expect_as_listed)
+  try_innings(each(0..50), conditions, 0.5, :miscopy, expect_as_listed)
 }
 
 test "a whole side's innings with penalty runs is marked just as the model has it" {
@@ -214,7 +206,7 @@ test "a whole side's innings with penalty runs is marked just as the model has i
     award: 15,
   }
 
-  try_innings(each(0..10), conditions, each(0.3, 1.0), expect_as_modeled)
+  try_innings(each(0..10), conditions, each(0.3, 1.0), :miscopy, expect_as_modeled)
 }
 
 test "a short chase is marked, or refused, just where the sequences that stop in time differ" {
@@ -231,7 +223,7 @@ test "a short chase is marked, or refused, just where the sequences that stop in
   }
 
   var page = made_up_page(edit rng, conditions, each(0.3, 1.0))
-  page.make_chase(edit rng)
+  made_up.make_chase(edit page, edit rng)
   expect_as_listed(page)
 }
 
@@ -240,7 +232,7 @@ test "a whole side's chase is marked, or refused, just as the model has it" {
   var rng = random.new(each(0..20))
   conditions = Conditions { deliveries: 90, side: 11, bowlers: 5, dots: 0.6, wicket: 15, extra: 8 }
   var page = made_up_page(edit rng, conditions, each(0.5, 1.0))
-  page.make_chase(edit rng)
+  made_up.make_chase(edit page, edit rng)
   expect_as_modeled(page)
 }
 
@@ -259,7 +251,7 @@ test "a short chase has its run outs only on balls that were live, and is marked
   }
 
   var page = made_up_page(edit rng, conditions, 0.8)
-  page.make_chase(edit rng)
+  made_up.make_chase(edit page, edit rng)
   expect_as_listed(page)
 }
 
@@ -278,12 +270,12 @@ test "an over that two bowlers shared is refused, wherever the first was taken o
   // The innings stops at the end of its fourth over, or just before.
   var rehearsal = copy rng
   overs =
-    scorer.play(edit rehearsal, conditions).rows.chunks_by(row => row[0]).map(over => over.size)
+    made_up.play(edit rehearsal, conditions).rows.chunks_by(row => row[0]).map(over => over.size)
   conditions.deliveries = overs[..4].sum() - each(0, 1)
 
-  var page = scorer.play(edit rng, conditions).page
+  var page = made_up.play(edit rng, conditions).page
   if page.over_lines() == 4 { return }  // The change of bowler came between two overs.
-  page.forget(edit rng, each(0.3, 1.0))
+  made_up.forget(edit page, edit rng, each(0.3, 1.0))
   expect convert(page) fails reconstruct.DoesNotAddUp { .. } | search.NoFit { .. }
 }
 
@@ -291,27 +283,15 @@ test "an innings may end in an over with no valid ball, if that's numbered or wi
   var rng = random.new(each(0..20))
   deliveries = each(1, 2, 9, 10, 11)
   conditions = Conditions { deliveries, side: 4, bowlers: 2, dots: 0.3, wicket: 20, extra: 3 }
-  var page = scorer.play(edit rng, conditions).page
+  var page = made_up.play(edit rng, conditions).page
   for edit boxes in page.bowlers {
     for edit box in boxes {
       if rng.chance(0.7) { box.number = none }
     }
   }
 
-  if each(false, true) { page.make_chase(edit rng) }
+  if each(false, true) { made_up.make_chase(edit page, edit rng) }
   expect_as_listed(page)
-}
-
-// As `try_innings`, but the slip is in who came back.
-fn try_resumed<E>(seed: Int, conditions: Conditions, compare: fn(Page) fails E) {
-  var rng = random.new(seed)
-  var played =
-    scorer.play(edit rng, Conditions { ..conditions, usual_how: "retired", resumes: 0.7 })
-  played.page.forget(edit rng, 0.8)
-  expect_true_unless_marked(convert(played.page), played.rows)
-  compare(played.page)
-  played.page.misname(edit rng)
-  compare(played.page)
 }
 
 test "a few balls in which batters come back are marked, or refused, just as the sequences have it" {
@@ -324,9 +304,11 @@ test "a few balls in which batters come back are marked, or refused, just as the
     extra: 4,
     together: 4,
     counted: 0.2,
+    usual_how: "retired",
+    resumes: 0.7,
   }
 
-  try_resumed(each(0..100), conditions, expect_as_listed)
+  try_innings(each(0..100), conditions, 0.8, :misname, expect_as_listed)
 }
 
 test "a whole side whose batters come back is marked, or refused, just as the model has it" {
@@ -339,20 +321,11 @@ test "a whole side whose batters come back is marked, or refused, just as the mo
     wicket: 5,
     extra: 12,
     together: 4,
+    usual_how: "retired",
+    resumes: 0.7,
   }
 
-  try_resumed(each(0..20), conditions, expect_as_modeled)
-}
-
-// As `try_innings`, but the slip is in the balls faced.
-fn try_counted<E>(seed: Int, conditions: Conditions, forgotten: F64, compare: fn(Page) fails E) {
-  var rng = random.new(seed)
-  var played = scorer.play(edit rng, conditions)
-  played.page.forget(edit rng, forgotten)
-  expect_true_unless_marked(convert(played.page), played.rows)
-  compare(played.page)
-  played.page.miscount(edit rng)
-  compare(played.page)
+  try_innings(each(0..20), conditions, 0.8, :misname, expect_as_modeled)
 }
 
 test "a few balls are marked, or refused, just where the sequences with the balls faced differ" {
@@ -368,7 +341,7 @@ test "a few balls are marked, or refused, just where the sequences with the ball
     counted: each(0.4, 1.0),
   }
 
-  try_counted(each(0..30), conditions, 0.7, expect_as_listed)
+  try_innings(each(0..30), conditions, 0.7, :miscount, expect_as_listed)
 }
 
 test "a whole side's innings with balls faced is marked, or refused, just as the model has it" {
@@ -385,10 +358,11 @@ test "a whole side's innings with balls faced is marked, or refused, just as the
     },
     Conditions { deliveries: 50, side: 11, bowlers: 4, dots: 0.9, wicket: 15, extra: 15 },
   )
-  try_counted(
+  try_innings(
     each(0..10),
     Conditions { ..conditions, counted: each(0.4, 1.0) },
     0.7,
+    :miscount,
     expect_as_modeled,
   )
 }
@@ -405,7 +379,7 @@ test "an innings of 50 overs with balls faced is marked, or refused, just as the
     counted: each(0.5, 1.0),
   }
 
-  try_counted(each(0..2), conditions, 0.3, expect_as_modeled)
+  try_innings(each(0..2), conditions, 0.3, :miscount, expect_as_modeled)
 }
 
 test "penalty runs that are marked change the score, and nothing else about any record" {
@@ -475,7 +449,7 @@ test "a miscopied innings of 50 overs is marked, or refused, just as the model h
   }
 
   var page = made_up_page(edit rng, conditions, 0.7)
-  miscopy(edit page, edit rng)
+  made_up.make_slip(edit page, edit rng, :miscopy)
   expect_as_modeled(page)
 }
 
@@ -484,7 +458,7 @@ test "an innings that's full of unmarked byes is marked, or refused, just as the
   var rng = random.new(each(0..6))
   conditions = Conditions { deliveries: 110, side: 11, bowlers: 3, dots: 0.1, wicket: 30, extra: 2 }
   var page = made_up_page(edit rng, conditions, 0.7)
-  if each(false, true) { miscopy(edit page, edit rng) }
+  if each(false, true) { made_up.make_slip(edit page, edit rng, :miscopy) }
 
   // The tallies go past a bit set's first word.
   expect byes.Ledger.new(parse.book(page.text())).final_tally() >= 64
@@ -539,8 +513,8 @@ fn made_up_report(seed: Int, name: Str = "Batter") -> Report {
     award: 30,
   }
 
-  var page = scorer.play(edit rng, conditions).page
-  page.forget(edit rng, 0.5)
+  var page = made_up.play(edit rng, conditions).page
+  made_up.forget(edit page, edit rng, 0.5)
   report_for(page.text().replace("Batter", name))
 }
 

@@ -1,7 +1,6 @@
-// A made-up match and its scorer, for tests. It's written from the laws and README.md, and calls
+// A match and its scorer, for tests. It's written from the laws and README.md, and calls
 // none of the program's code: it follows the two ends of the pitch, where the program follows the
 // striker.
-import random { Rng }
 
 // One ball as it really happened. `call` is "", "wd" or "nb", and `kind` is "bat", "extra", "b" or
 // "lb". `is_shown` says that the scorer marks its byes in the bowler's analysis. `partner_how` is
@@ -58,9 +57,7 @@ pub fn Page.name(self, batter: Int) -> Text { @batters[batter].name else "Batter
 // The line that this batter would have if they came back.
 pub fn Page.resumed_name(self, batter: Int) -> Text { "{@name(batter)} (resumed)" }
 
-fn Page.has_resumed(self, batter: Int) -> Bool {
-  @batters.any(line => line.name == @resumed_name(batter))
-}
+pub fn Page.over_lines(self) -> Int { @bowlers.sum(boxes => boxes.size) }
 
 pub data Match {
   page: Page,
@@ -238,158 +235,3 @@ pub fn Page.text(self) -> Text {
 }
 
 fn spaced(numbers: [Int]) -> Text { numbers.map(number => "{number}").join(" ") }
-
-// The odds are one in so many balls. `together` is the odds that the other batter retires as one
-// leaves, and `award` the odds of penalty runs, if those ever happen. `counted` is the probability
-// that a batter's balls faced are written down, if any are. Half the batters leave in the
-// `usual_how`, if there is one. If an over is under way after `taken_off` deliveries, a new bowler
-// finishes it. `resumes` is the probability that a batter who can come back does so at each chance.
-pub data Conditions {
-  deliveries: Int,
-  side: Int,
-  bowlers: Int,
-  dots: F64,
-  wicket: Int,
-  extra: Int,
-  together: Int? = none,
-  award: Int? = none,
-  counted: F64? = none,
-  usual_how: Text? = none,
-  taken_off: Int? = none,
-  resumes: F64? = none,
-}
-
-// A finished innings, and the true record of each ball.
-pub data Played { page: Page, rows: List<List<Text>> }
-
-const hows: List<Text> = [
-  "bowled",
-  "caught",
-  "caught",
-  "caught",
-  "caught",
-  "lbw",
-  "stumped",
-  "hit wicket",
-  "run out",
-  "run out",
-  "obstructing the field",
-  "retired",
-  "retired out",
-]
-
-fn random_ball(edit rng: Rng, conditions: Conditions) -> Ball {
-  var ball = Ball {}
-  if not rng.chance(conditions.dots) {
-    ball.runs = [1, 1, 1, 1, 1, 1, 2, 2, 3, 4, 4, 6][rng.below(12)]
-  }
-
-  if rng.below(conditions.extra) == 0 {
-    ball.call = if rng.chance(0.5) { "wd" } else { "nb" }
-  }
-
-  if rng.below(conditions.extra) == 0 {
-    ball.kind = ["extra", "b", "lb"][rng.below(3)]
-    ball.runs = [1, 1, 2, 4][rng.below(4)]
-    ball.is_shown = rng.chance(0.2)
-  }
-
-  if rng.below(conditions.wicket) == 0 {
-    ball.how = hows[rng.below(hows.size)]
-    if conditions.usual_how is some(how) and rng.chance(0.5) { ball.how = how }
-    ball.is_striker_out = rng.chance(0.8)
-    ball.has_crossed = rng.chance(0.3)
-    if conditions.together is some(odds) and rng.below(odds) == 0 {
-      ball.partner_how = if rng.chance(0.5) { "retired" } else { "retired out" }
-    }
-  }
-
-  // An award is nearly always five, but a book may list any number, and then their order matters.
-  if conditions.award is some(odds) and rng.below(odds) == 0 {
-    ball.award = [5, 5, 5, 10, 1][rng.below(5)]
-    ball.is_award_shown = rng.chance(0.5)
-  }
-
-  ball
-}
-
-pub fn play(edit rng: Rng, conditions: Conditions) -> Played {
-  var game = Match { page: Page { may_cross: rng.chance(0.7) }, side: conditions.side }
-  var rows = List<List<Text>>(), attack = [0, 1]
-  while rows.size < conditions.deliveries and not game.is_all_out {
-    if not game.is_over_begun and game.over > 2 and rng.chance(0.3) {
-      change = rng.below(min(game.page.bowlers.size + 1, conditions.bowlers))
-      if change != game.last_bowler { attack[game.facing] = change }
-    }
-
-    if game.is_over_begun and rows.size == conditions.taken_off {
-      attack[game.facing] = game.page.bowlers.size
-    }
-
-    ball = Ball { ..random_ball(edit rng, conditions), bowler: attack[game.facing] }
-    if not ball.is_possible(game.page.may_cross) { continue }
-    rows.push(game.row(ball, game.page))
-    newcomer = game.page.batters.size
-    game.bowl(ball)
-    if conditions.resumes is some(probability) {
-      for line in newcomer..game.page.batters.size { game.page.recall(line, edit rng, probability) }
-    }
-  }
-
-  for edit line in game.page.batters {
-    if not (conditions.counted is some(probability) and rng.chance(probability)) {
-      line.balls = none
-    }
-  }
-
-  Played { page: game.page, rows }
-}
-
-// May give a new batter's line to one who retired, and has been away for a ball.
-fn Page.recall(edit self, line: Int, edit rng: Rng, probability: F64) {
-  for batter in 0..line {
-    if @batters[batter].has_missed_a_ball and not @has_resumed(batter) and rng.chance(probability) {
-      @batters[line].name = @resumed_name(batter)
-      return
-    }
-  }
-}
-
-pub fn Page.over_lines(self) -> Int { @bowlers.sum(boxes => boxes.size) }
-
-// Rubs out each of the things that a book may omit, with the given probability. A last over with no
-// valid ball needs its number.
-pub fn Page.forget(edit self, edit rng: Rng, probability: F64) {
-  for edit line in @batters {
-    if rng.chance(probability) { line.fell_at = none }
-    if rng.chance(probability / 2.0) { line.bowler = none }
-  }
-
-  last = @over_lines()
-  for edit boxes in @bowlers {
-    for edit box in boxes {
-      if rng.chance(probability) and (box.balls > 0 or box.number != last) { box.number = none }
-    }
-  }
-}
-
-// Puts a ball down to the wrong batter. The page may still fit, though with other sequences.
-pub fn Page.miscount(edit self, edit rng: Rng) {
-  for change in [1, -1] {
-    edit line = @batters[rng.below(@batters.size)]
-    line.balls = line.balls.map(count => max(count + change, 0))
-  }
-}
-
-// Says that any one line is any batter coming back, however and whenever they left. If that's the
-// batter's own line, nobody has their name any more.
-pub fn Page.misname(edit self, edit rng: Rng) {
-  (batter, line) = (rng.below(@batters.size), rng.below(@batters.size))
-  if not @has_resumed(batter) { @batters[line].name = @resumed_name(batter) }
-}
-
-// Gives the innings a target and a last over that are near its end. Some then play on too long.
-pub fn Page.make_chase(edit self, edit rng: Rng) {
-  @target = max(1, @runs + [1, 0, 0, 0, -1, -3][rng.below(6)])
-  @overs = max(1, @over_lines() + [2, 0, 0, 0, 0, -1][rng.below(6)])
-}

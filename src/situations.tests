@@ -1,9 +1,10 @@
 import random
+import ./made_up { Conditions }
 import ./model
 import ./parse
 import ./reconstruct
 import ./record_rows
-import ./scorer { Conditions, Page }
+import ./scorer { Page }
 
 fn convert(text: Str, asked: moments.Asked = :all) -> (List<Record>, List<Playable>) {
   book = parse.book(text)
@@ -58,7 +59,7 @@ test "playing on from any situation ends with the book's own figures" {
     award: 30,
   }
 
-  text = scorer.play(edit rng, conditions).page.text()
+  text = made_up.play(edit rng, conditions).page.text()
   book = parse.book(text)
   (deliveries, found) = convert(text)
   for now in found {
@@ -119,8 +120,8 @@ fn Playable.figures(self) -> model.Sightings {
 // if a batter was run out or obstructing on it.
 fn made_up_page(seed: Int, conditions: Conditions, forgotten: F64) -> Page {
   var rng = random.new(seed)
-  var played = scorer.play(edit rng, conditions)
-  played.page.forget(edit rng, forgotten)
+  var played = made_up.play(edit rng, conditions)
+  made_up.forget(edit played.page, edit rng, forgotten)
   if seed % 2 == 0 {
     last = played.rows[played.rows.size - 1]
     before = last[2].cut('/').0.to_int() else panic("not a score")
