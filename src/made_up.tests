@@ -143,6 +143,14 @@ pub fn forget(edit page: Page, edit rng: Rng, probability: F64) {
   }
 }
 
+// Plays an innings, and rubs out each thing that its book may omit with the probability
+// `forgotten`.
+pub fn innings(edit rng: Rng, conditions: Conditions, forgotten: F64) -> Played {
+  var played = play(edit rng, conditions)
+  forget(edit played.page, edit rng, forgotten)
+  played
+}
+
 // Gives the innings a target and a last over that are near its end. Some then play on too long.
 pub fn make_chase(edit page: Page, edit rng: Rng) {
   page.target = max(1, page.runs + [1, 0, 0, 0, -1, -3][rng.below(6)])

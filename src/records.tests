@@ -1,502 +1,6 @@
-import random { Rng }
-import ./byes
+import random
+import ./convert
 import ./made_up { Conditions }
-import ./model
-import ./parse
-import ./record_rows
-import ./scorer { Page }
-import ./search
-
-fn report_for(text: Str) -> Report {
-  book = parse.book(text)
-  report(book, reconstruct.from_book(book, () => {}))
-}
-
-fn convert(page: Page) -> List<Record> { report_for(page.text()).deliveries }
-
-fn Record.row(self) -> List<Text> { record_rows.of(self) }
-
-test "a real innings is accepted, and whatever isn't marked is what really happened" {
-  var rng = random.new(each(0..20))
-  conditions = each(
-    Conditions { deliveries: 125, side: 11, bowlers: 6, dots: 0.35, wicket: 12, extra: 15 },
-    Conditions { deliveries: 250, side: 11, bowlers: 5, dots: 0.55, wicket: 25, extra: 35 },
-  )
-  var played = made_up.play(edit rng, conditions)
-  made_up.forget(edit played.page, edit rng, each(0.0, 0.5, 1.0))
-
-  expect_true_unless_marked(convert(played.page), played.rows)
-}
-
-fn expect_true_unless_marked(found: [Record], rows: [List<Text>]) {
-  expect found.size == rows.size
-  for at, each in found {
-    for field in Field.all {
-      if not each.inferred.has(field) { expect each.row()[Int(field)] == rows[at][Int(field)] }
-    }
-  }
-}
-
-test "a two-day innings with dozens of unmarked byes and no over numbers isn't a long search" {
-  set_time_limit(120s)
-  var rng = random.new(each(0..6))
-  conditions = Conditions {
-    deliveries: 1000,
-    side: 11,
-    bowlers: 5,
-    dots: 0.7,
-    wicket: 110,
-    extra: 18,
-  }
-
-  var played = made_up.play(edit rng, conditions)
-  made_up.forget(edit played.page, edit rng, 1.0)
-  book = parse.book(played.page.text())
-  found = reconstruct.from_book(book, () => panic("the search is long"))
-  expect_true_unless_marked(report(book, found).deliveries, played.rows)
-}
-
-test "the records are a fitting sequence, marked just where the model's sequences differ" {
-  var rng = random.new(each(0..150))
-  var conditions = each(
-    Conditions { deliveries: 10, side: 4, bowlers: 2, dots: 0.5, wicket: 3, extra: 4 },
-    Conditions { deliveries: 32, side: 4, bowlers: 4, dots: 0.5, wicket: 15, extra: 30 },
-  )
-  conditions.deliveries -= rng.below(8)
-  var page = made_up.play(edit rng, conditions).page
-  made_up.forget(edit page, edit rng, 0.8)
-  if each(false, true) { made_up.make_slip(edit page, edit rng, :miscopy) }
-  expect_as_listed(page)
-}
-
-// Compares the records with the model that lists every sequence.
-fn expect_as_listed(page: Page) {
-  fits = model.all_fits(page)
-  expect_links_of(fits, model.fitting_links(page))
-  if fits.is_empty() {
-    expect convert(page) fails reconstruct.DoesNotAddUp { .. } | search.NoFit { .. }
-    return
-  }
-
-  found = convert(page)
-  expect fits.has(found.map(each => each.row()))
-  for at, each in found {
-    expect each.inferred == Field.all.filter(field => {
-      fits.any(rows => rows[at][Int(field)] != fits[0][at][Int(field)])
-    })
-  }
-}
-
-// The model for full innings has to agree with the one that lists every sequence.
-fn expect_links_of(fits: [List<List<Text>>], found: List<List<model.Link>>?) {
-  expect (found is none) == fits.is_empty()
-  layers = found else return
-  expect fits.all(rows => model.is_path(layers, rows))
-  for at, links in layers {
-    expect Set.of(links.map(link => link.row)) == Set.of(fits.map(rows => rows[at]))
-  }
-}
-
-fn expect_as_modeled(page: Page) {
-  layers = model.fitting_links(page) else {
-    expect convert(page) fails reconstruct.DoesNotAddUp { .. } | search.NoFit { .. }
-    return
-  }
-
-  found = convert(page)
-  expect model.is_path(layers, found.map(each => each.row()))
-  for at, each in found {
-    row = each.row()
-    expect each.inferred == Field.all.filter(field => {
-      layers[at].any(link => link.row[Int(field)] != row[Int(field)])
-    })
-  }
-}
-
-fn made_up_page(edit rng: Rng, conditions: Conditions, forgotten: F64) -> Page {
-  var page = made_up.play(edit rng, conditions).page
-  made_up.forget(edit page, edit rng, forgotten)
-  page
-}
-
-test "a whole side's short innings is marked, or refused, just as the model has it" {
-  set_time_limit(120s)
-  var rng = random.new(each(0..25))
-  conditions = each(
-    Conditions { deliveries: 60, side: 11, bowlers: 4, dots: 0.5, wicket: 3, extra: 6 },
-    Conditions { deliveries: 125, side: 11, bowlers: 6, dots: 0.35, wicket: 10, extra: 15 },
-  )
-  var page = made_up_page(edit rng, conditions, each(0.5, 1.0))
-  if each(false, true) { made_up.make_slip(edit page, edit rng, :miscopy) }
-  expect_as_modeled(page)
-}
-
-// Plays an innings. Its book has to be accepted, with nothing false left unmarked, and has to come
-// out as `compare` expects both before and after the `slip`.
-fn try_innings<E>(
-  seed: Int,
-  conditions: Conditions,
-  forgotten: F64,
-  slip: made_up.Slip,
-  compare: fn(Page) fails E,
-) {
-  var rng = random.new(seed)
-  var played = made_up.play(edit rng, conditions)
-  made_up.forget(edit played.page, edit rng, forgotten)
-  expect_true_unless_marked(convert(played.page), played.rows)
-  compare(played.page)
-  made_up.make_slip(edit played.page, edit rng, slip)
-  compare(played.page)
-}
-
-test "a few balls in which batters leave together are marked just where the sequences differ" {
-  conditions = Conditions {
-    deliveries: 8,
-    side: each(2, 3, 4, 6),
-    bowlers: 2,
-    dots: 0.5,
-    wicket: 3,
-    extra: 5,
-    together: 2,
-  }
-
-  try_innings(each(0..40), conditions, 0.7, :miscopy, expect_as_listed)
-}
-
-test "a whole side whose batters often leave together is marked just as the model has it" {
-  set_time_limit(120s)
-  conditions = Conditions {
-    deliveries: 100,
-    side: 11,
-    bowlers: 5,
-    dots: 0.45,
-    wicket: 10,
-    extra: 15,
-    together: 2,
-  }
-
-  try_innings(each(0..15), conditions, each(0.3, 1.0), :miscopy, expect_as_modeled)
-}
-
-test "a few balls with penalty runs are marked just where the sequences differ" {
-  conditions = Conditions {
-    deliveries: 7,
-    side: 4,
-    bowlers: 2,
-    dots: 0.5,
-    wicket: 4,
-    extra: 4,
-    together: 3,
-    award: each(2, 5),
-  }
-
-  try_innings(each(0..50), conditions, 0.5, :miscopy, expect_as_listed)
-}
-
-test "a whole side's innings with penalty runs is marked just as the model has it" {
-  set_time_limit(120s)
-  conditions = Conditions {
-    deliveries: 80,
-    side: 11,
-    bowlers: 4,
-    dots: 0.45,
-    wicket: 10,
-    extra: 10,
-    together: 4,
-    award: 15,
-  }
-
-  try_innings(each(0..10), conditions, each(0.3, 1.0), :miscopy, expect_as_modeled)
-}
-
-test "a short chase is marked, or refused, just where the sequences that stop in time differ" {
-  var rng = random.new(each(0..100))
-  conditions = Conditions {
-    deliveries: 5,
-    side: 4,
-    bowlers: 2,
-    dots: 0.6,
-    wicket: 6,
-    extra: 3,
-    together: 3,
-    award: 12,
-  }
-
-  var page = made_up_page(edit rng, conditions, each(0.3, 1.0))
-  made_up.make_chase(edit page, edit rng)
-  expect_as_listed(page)
-}
-
-test "a whole side's chase is marked, or refused, just as the model has it" {
-  set_time_limit(120s)
-  var rng = random.new(each(0..20))
-  conditions = Conditions { deliveries: 90, side: 11, bowlers: 5, dots: 0.6, wicket: 15, extra: 8 }
-  var page = made_up_page(edit rng, conditions, each(0.5, 1.0))
-  made_up.make_chase(edit page, edit rng)
-  expect_as_modeled(page)
-}
-
-test "a short chase has its run outs only on balls that were live, and is marked to match" {
-  var rng = random.new(each(0..100))
-  conditions = Conditions {
-    deliveries: 5,
-    side: 5,
-    bowlers: 2,
-    dots: 0.4,
-    wicket: 3,
-    extra: 3,
-    together: 4,
-    award: 8,
-    usual_how: each("run out", "obstructing the field"),
-  }
-
-  var page = made_up_page(edit rng, conditions, 0.8)
-  made_up.make_chase(edit page, edit rng)
-  expect_as_listed(page)
-}
-
-test "an over that two bowlers shared is refused, wherever the first was taken off" {
-  var rng = random.new(each(0..30))
-  var conditions = Conditions {
-    deliveries: 50,
-    side: 11,
-    bowlers: 4,
-    dots: 0.6,
-    wicket: 15,
-    extra: 3,
-    taken_off: each(1..30),
-  }
-
-  // The innings stops at the end of its fourth over, or just before.
-  var rehearsal = copy rng
-  overs =
-    made_up.play(edit rehearsal, conditions).rows.chunks_by(row => row[0]).map(over => over.size)
-  conditions.deliveries = overs[..4].sum() - each(0, 1)
-
-  var page = made_up.play(edit rng, conditions).page
-  if page.over_lines() == 4 { return }  // The change of bowler came between two overs.
-  made_up.forget(edit page, edit rng, each(0.3, 1.0))
-  expect convert(page) fails reconstruct.DoesNotAddUp { .. } | search.NoFit { .. }
-}
-
-test "an innings may end in an over with no valid ball, if that's numbered or wins the match" {
-  var rng = random.new(each(0..20))
-  deliveries = each(1, 2, 9, 10, 11)
-  conditions = Conditions { deliveries, side: 4, bowlers: 2, dots: 0.3, wicket: 20, extra: 3 }
-  var page = made_up.play(edit rng, conditions).page
-  for edit boxes in page.bowlers {
-    for edit box in boxes {
-      if rng.chance(0.7) { box.number = none }
-    }
-  }
-
-  if each(false, true) { made_up.make_chase(edit page, edit rng) }
-  expect_as_listed(page)
-}
-
-test "a few balls in which batters come back are marked, or refused, just as the sequences have it" {
-  conditions = Conditions {
-    deliveries: 6,
-    side: each(4, 6),
-    bowlers: 2,
-    dots: 0.4,
-    wicket: 2,
-    extra: 4,
-    together: 4,
-    counted: 0.2,
-    usual_how: "retired",
-    resumes: 0.7,
-  }
-
-  try_innings(each(0..100), conditions, 0.8, :misname, expect_as_listed)
-}
-
-test "a whole side whose batters come back is marked, or refused, just as the model has it" {
-  set_time_limit(120s)
-  conditions = Conditions {
-    deliveries: 60,
-    side: 14,
-    bowlers: 4,
-    dots: 0.45,
-    wicket: 5,
-    extra: 12,
-    together: 4,
-    usual_how: "retired",
-    resumes: 0.7,
-  }
-
-  try_innings(each(0..20), conditions, 0.8, :misname, expect_as_modeled)
-}
-
-test "a few balls are marked, or refused, just where the sequences with the balls faced differ" {
-  conditions = Conditions {
-    deliveries: 8,
-    side: each(3, 5),
-    bowlers: 2,
-    dots: 0.7,
-    wicket: 4,
-    extra: 4,
-    together: 3,
-    award: 15,
-    counted: each(0.4, 1.0),
-  }
-
-  try_innings(each(0..30), conditions, 0.7, :miscount, expect_as_listed)
-}
-
-test "a whole side's innings with balls faced is marked, or refused, just as the model has it" {
-  set_time_limit(120s)
-  conditions = each(
-    Conditions {
-      deliveries: 80,
-      side: 11,
-      bowlers: 4,
-      dots: 0.5,
-      wicket: 8,
-      extra: 8,
-      together: 4,
-    },
-    Conditions { deliveries: 50, side: 11, bowlers: 4, dots: 0.9, wicket: 15, extra: 15 },
-  )
-  try_innings(
-    each(0..10),
-    Conditions { ..conditions, counted: each(0.4, 1.0) },
-    0.7,
-    :miscount,
-    expect_as_modeled,
-  )
-}
-
-test "an innings of 50 overs with balls faced is marked, or refused, just as the model has it" {
-  set_time_limit(120s)
-  conditions = Conditions {
-    deliveries: 310,
-    side: 11,
-    bowlers: 6,
-    dots: 0.55,
-    wicket: 25,
-    extra: 35,
-    counted: each(0.5, 1.0),
-  }
-
-  try_innings(each(0..2), conditions, 0.3, :miscount, expect_as_modeled)
-}
-
-test "penalty runs that are marked change the score, and nothing else about any record" {
-  var rng = random.new(each(0..30))
-  conditions = Conditions { deliveries: 60, side: 11, bowlers: 4, dots: 0.6, wicket: 10, extra: 10 }
-  var page = made_up_page(edit rng, conditions, 1.0)
-  plain = convert(page)
-
-  for edit boxes in page.bowlers {
-    for edit box in boxes {
-      box.marks[rng.below(box.marks.size)].add("+p5")
-      page.penalties.push(5)
-      page.runs += 5
-    }
-  }
-
-  awarded = convert(page)
-  expect awarded.size == plain.size
-  for at, each in awarded {
-    for field in Field.all.filter(field => field is not :score | :extras) {
-      expect each.row()[Int(field)] == plain[at].row()[Int(field)]
-      expect each.inferred.has(field) == plain[at].inferred.has(field)
-    }
-  }
-}
-
-test "a quiet innings, whose overs fit in many orders, is marked just as the model has it" {
-  set_time_limit(120s)
-  var rng = random.new(each(0..12))
-  conditions = Conditions {
-    deliveries: 130,
-    side: 11,
-    bowlers: 7,
-    dots: 0.85,
-    wicket: 40,
-    extra: 60,
-  }
-
-  expect_as_modeled(made_up_page(edit rng, conditions, 1.0))
-}
-
-test "an innings of 50 overs is marked just as the model has it" {
-  set_time_limit(120s)
-  var rng = random.new(each(0..4))
-  conditions = Conditions {
-    deliveries: 310,
-    side: 11,
-    bowlers: 6,
-    dots: 0.55,
-    wicket: 25,
-    extra: 35,
-  }
-
-  expect_as_modeled(made_up_page(edit rng, conditions, each(0.5, 1.0)))
-}
-
-test "a miscopied innings of 50 overs is marked, or refused, just as the model has it" {
-  set_time_limit(120s)
-  var rng = random.new(each(0..8))
-  conditions = Conditions {
-    deliveries: 310,
-    side: 11,
-    bowlers: 6,
-    dots: 0.55,
-    wicket: 30,
-    extra: 35,
-  }
-
-  var page = made_up_page(edit rng, conditions, 0.7)
-  made_up.make_slip(edit page, edit rng, :miscopy)
-  expect_as_modeled(page)
-}
-
-test "an innings that's full of unmarked byes is marked, or refused, just as the model has it" {
-  set_time_limit(120s)
-  var rng = random.new(each(0..6))
-  conditions = Conditions { deliveries: 110, side: 11, bowlers: 3, dots: 0.1, wicket: 30, extra: 2 }
-  var page = made_up_page(edit rng, conditions, 0.7)
-  if each(false, true) { made_up.make_slip(edit page, edit rng, :miscopy) }
-
-  // The tallies go past a bit set's first word.
-  expect byes.Ledger.new(parse.book(page.text())).final_tally() >= 64
-  expect_as_modeled(page)
-}
-
-test "an innings of 100 overs is marked just as the model has it" {
-  set_time_limit(120s)
-  var rng = random.new(each(0..4))
-  conditions = Conditions {
-    deliveries: 620,
-    side: 11,
-    bowlers: 6,
-    dots: 0.7,
-    wicket: 50,
-    extra: 60,
-  }
-
-  expect_as_modeled(made_up_page(edit rng, conditions, 0.4))
-}
-
-test "with a fifth of the over numbers and falls, 110 slow overs aren't a long search" {
-  set_time_limit(120s)
-  var rng = random.new(each(0..8))
-  conditions = Conditions {
-    deliveries: 680,
-    side: 11,
-    bowlers: 6,
-    dots: 0.75,
-    wicket: 80,
-    extra: 35,
-  }
-
-  book = parse.book(made_up_page(edit rng, conditions, 0.8).text())
-  var is_long = false
-  _ = search.find(book, () => { is_long = true })
-  expect not is_long
-}
 
 // The report of an eventful innings of up to 90 deliveries. Seed 0 gives one with none.
 fn made_up_report(seed: Int, name: Str = "Batter") -> Report {
@@ -513,9 +17,8 @@ fn made_up_report(seed: Int, name: Str = "Batter") -> Report {
     award: 30,
   }
 
-  var page = made_up.play(edit rng, conditions).page
-  made_up.forget(edit page, edit rng, 0.5)
-  report_for(page.text().replace("Batter", name))
+  page = made_up.innings(edit rng, conditions, forgotten: 0.5).page
+  convert.to_report(page.text().replace("Batter", name))
 }
 
 data Printed is Json { total: Score, deliveries: List<Record>, inferred_stretches: List<Stretch> }

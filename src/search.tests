@@ -148,7 +148,7 @@ test "given a choice, byes are spread through the innings" {
   expect with_byes.map(each => Int(each.delivery.before.valid_balls)) == [6, 12]
 }
 
-test "given a choice, so are penalty runs" {
+test "given a choice, penalty runs are spread through the innings" {
   book = Book { ..maidens([2, 1]), penalties: [5, 5] }
   awarded = choices(book).filter(each => each.delivery.play.award > 0)
   expect awarded.map(each => Int(each.delivery.before.valid_balls)) == [6, 12]

@@ -1,0 +1,242 @@
+// Compares the situations of made-up innings, and what's marked in them, with the models.
+import json
+import random
+import ./convert
+import ./made_up { Conditions }
+import ./model
+import ./record_rows
+import ./scorer { Page }
+import ./situations { Playable }
+
+// A made-up book that fits. Half of them are chases that end on the winning ball, or one run short
+// if a batter was run out or obstructing on it.
+fn page_that_fits(seed: Int, conditions: Conditions, forgotten: F64) -> Page {
+  var rng = random.new(seed)
+  var played = made_up.innings(edit rng, conditions, forgotten)
+  if seed % 2 == 0 {
+    last = played.rows[played.rows.size - 1]
+    before = last[2].cut('/').0.to_int() else panic("not a score")
+    is_lost = last[9].contains("run out") or last[9].contains("obstructing")
+    played.page.target = 1 + if is_lost { played.page.runs } else { before }
+    played.page.overs = played.page.over_lines() + rng.below(2)
+  }
+
+  played.page
+}
+
+// A situation's figures, as the model names and writes them.
+fn figures_of(now: Playable) -> model.Sightings {
+  var found: List<(Text, Text)> = [
+    ("at", now.at),
+    ("next", "{now.next}"),
+    ("score", "{now.score.runs}/{now.score.wickets}"),
+    ("needed", json.encode(now.needed)),
+    ("balls_left", json.encode(now.balls_left)),
+    ("bowler", now.bowler),
+    ("striker", now.striker),
+    ("non_striker", now.non_striker),
+  ]
+  for line in now.batters {
+    found.push(("{line.name} status", line.status))
+    found.push(("{line.name} runs", "{line.runs}"))
+    found.push(("{line.name} balls", "{line.balls}"))
+  }
+
+  for line in now.bowlers {
+    found.push(("{line.name} balls", "{line.balls}"))
+    found.push(("{line.name} maidens", "{line.maidens}"))
+    found.push(("{line.name} runs", "{line.runs}"))
+    found.push(("{line.name} wickets", "{line.wickets}"))
+  }
+
+  Map.of(found, ((figure, value)) => (figure, Set.of([value])))
+}
+
+fn expect_marked_as_seen(found: [Playable], seen: [model.Sightings]) {
+  expect found.size == seen.size
+  for moment, now in found {
+    for line in now.batters {
+      expect line.inferred.map(field => Text(field.name))
+        == varying(seen[moment], "{line.name} ", "status runs balls")
+    }
+
+    for line in now.bowlers {
+      expect line.inferred.map(field => Text(field.name))
+        == varying(seen[moment], "{line.name} ", "balls maidens runs wickets")
+    }
+
+    var keys =
+      varying(seen[moment], "", "at next score needed balls_left bowler striker non_striker")
+    if now.batters.any(line => not line.inferred.is_empty()) { keys.push("batters") }
+    if now.bowlers.any(line => not line.inferred.is_empty()) { keys.push("bowlers") }
+    expect now.inferred.map(key => Text(key.name)) == keys
+  }
+}
+
+fn varying(seen: model.Sightings, owner: Str, fields: Str) -> List<Text> {
+  fields.words().map(field => Text(field)).filter(field => seen[owner + field].size > 1)
+}
+
+fn modeled(page: Page) -> List<model.Sightings> {
+  model.sightings(page, model.fitting_links(page) else panic("a real innings fits"))
+}
+
+fn expect_situations_as_modeled(page: Page) {
+  expect_marked_as_seen(convert.to_situations(page.text()), modeled(page))
+}
+
+test "each situation is what the model makes of the records before it" {
+  conditions = Conditions {
+    deliveries: 60,
+    side: 11,
+    bowlers: 4,
+    dots: each(0.4, 0.9),
+    wicket: 8,
+    extra: 12,
+    together: 3,
+    award: 30,
+  }
+
+  page = page_that_fits(each(0..15), conditions, 0.5)
+  (deliveries, found) = convert.to_records_and_situations(page.text())
+  expect found.map(figures_of) == model.sightings_in(page, deliveries.map(record_rows.of))
+}
+
+test "a few balls' situations are marked just where the listed sequences differ" {
+  conditions = each(
+    Conditions { deliveries: 6, side: 5, bowlers: 2, dots: 0.6, wicket: 4, extra: 4, together: 3 },
+    Conditions { deliveries: 4, side: 4, bowlers: 2, dots: 0.6, wicket: 4, extra: 3, award: 5 },
+    Conditions { deliveries: 28, side: 4, bowlers: 4, dots: 0.4, wicket: 15, extra: 40 },
+  )
+  page = page_that_fits(each(0..40), conditions, 0.8)
+  var seen = List<model.Sightings>()
+  for rows in model.all_fits(page) {
+    for moment, figures in model.sightings_in(page, rows) {
+      seen.grow_to(moment + 1, Map())
+      for figure, values in figures { seen[moment].get_or_insert(figure, Set()).add_all(values) }
+    }
+  }
+
+  expect_marked_as_seen(convert.to_situations(page.text()), seen)
+
+  // The model for full innings has to agree with the one that lists every sequence.
+  expect modeled(page) == seen
+}
+
+test "the situations of an eventful innings are marked just as the model has them" {
+  set_time_limit(120s)
+  conditions = each(
+    Conditions {
+      deliveries: 60,
+      side: 11,
+      bowlers: 4,
+      dots: 0.5,
+      wicket: 4,
+      extra: 6,
+      together: 3,
+    },
+    Conditions {
+      deliveries: 40,
+      side: 11,
+      bowlers: 4,
+      dots: 0.45,
+      wicket: 10,
+      extra: 10,
+      award: 20,
+    },
+    Conditions { deliveries: 125, side: 11, bowlers: 6, dots: 0.35, wicket: 12, extra: 15 },
+  )
+  expect_situations_as_modeled(page_that_fits(each(0..10), conditions, each(0.5, 1.0)))
+}
+
+test "situations among many run outs, or batters who come back, are marked as the model has them" {
+  conditions = Conditions {
+    deliveries: 14,
+    side: 6,
+    bowlers: 3,
+    dots: 0.4,
+    wicket: 4,
+    extra: 5,
+    together: 4,
+    award: 15,
+    usual_how: each("run out", "retired"),
+    resumes: 0.7,
+  }
+
+  expect_situations_as_modeled(page_that_fits(each(0..40), conditions, 0.8))
+}
+
+test "situations in a quiet innings, whose overs fit in many orders, are marked as in the model" {
+  set_time_limit(120s)
+  conditions = Conditions {
+    deliveries: 56,
+    side: 11,
+    bowlers: 5,
+    dots: 0.92,
+    wicket: 20,
+    extra: 15,
+  }
+
+  expect_situations_as_modeled(page_that_fits(each(0..20), conditions, 1.0))
+}
+
+test "situations in an innings that's full of unmarked byes are marked as the model has them" {
+  set_time_limit(120s)
+  conditions = Conditions { deliveries: 80, side: 11, bowlers: 3, dots: 0.15, wicket: 20, extra: 2 }
+  expect_situations_as_modeled(page_that_fits(each(0..8), conditions, 0.7))
+}
+
+test "situations in an innings of 50 overs are marked as the model has them" {
+  set_time_limit(120s)
+  conditions = Conditions {
+    deliveries: 310,
+    side: 11,
+    bowlers: 6,
+    dots: 0.55,
+    wicket: 25,
+    extra: 35,
+  }
+
+  expect_situations_as_modeled(page_that_fits(each(0..4), conditions, 1.0))
+}
+
+test "a batter who has left has the book's balls faced, and the marks are the model's" {
+  set_time_limit(120s)
+  conditions = each(
+    Conditions { deliveries: 12, side: 5, bowlers: 2, dots: 0.7, wicket: 4, extra: 4, together: 3 },
+    Conditions { deliveries: 70, side: 11, bowlers: 4, dots: 0.6, wicket: 8, extra: 10 },
+  )
+  page = page_that_fits(each(0..15), Conditions { ..conditions, counted: each(0.4, 1.0) }, 0.7)
+  (deliveries, found) = convert.to_records_and_situations(page.text())
+  expect_marked_as_seen(found, modeled(page))
+  expect found.map(figures_of) == model.sightings_in(page, deliveries.map(record_rows.of))
+
+  for now in found {
+    for index, line in now.batters {
+      balls = page.batters[index].balls else continue
+      if line.status is "in" | "to_come" { continue }
+      expect line.balls == balls
+      expect line.inferred.has(:status) or not line.inferred.has(:balls)
+    }
+  }
+}
+
+test "one moment's situation is the same as when all are asked for" {
+  conditions = Conditions {
+    deliveries: 30,
+    side: 11,
+    bowlers: 4,
+    dots: 0.7,
+    wicket: 6,
+    extra: 8,
+    together: 3,
+  }
+
+  text = page_that_fits(each(0..8), conditions, 1.0).text()
+  (deliveries, found) = convert.to_records_and_situations(text)
+  for moment, now in found {
+    expect convert.to_records_and_situations(text, :only(moment)) == (deliveries, [now])
+  }
+
+  expect convert.to_situations(text, :only(found.size)).is_empty()
+}
