@@ -2,7 +2,10 @@
 import json
 import random
 import ./convert
-import ./made_up { Conditions }
+import ./made_up {
+  Conditions, collapse, comebacks, eventful, few_balls, fifty_overs, five_overs, full_of_byes,
+  quiet, scrappy_over, ten_overs, twelve_overs, twenty_overs,
+}
 import ./model
 import ./record_rows
 import ./scorer { Page }
@@ -86,17 +89,7 @@ fn expect_situations_as_modeled(page: Page) {
 }
 
 test "each situation is what the model makes of the records before it" {
-  conditions = Conditions {
-    deliveries: 60,
-    side: 11,
-    bowlers: 4,
-    dots: each(0.4, 0.9),
-    wicket: 8,
-    extra: 12,
-    together: 3,
-    award: 30,
-  }
-
+  conditions = Conditions { ..eventful, dots: each(0.4, 0.9), extra: 12 }
   page = page_that_fits(each(0..15), conditions, 0.5)
   (deliveries, found) = convert.to_records_and_situations(page.text())
   expect found.map(figures_of) == model.sightings_in(page, deliveries.map(record_rows.of))
@@ -104,9 +97,9 @@ test "each situation is what the model makes of the records before it" {
 
 test "a few balls' situations are marked just where the listed sequences differ" {
   conditions = each(
-    Conditions { deliveries: 6, side: 5, bowlers: 2, dots: 0.6, wicket: 4, extra: 4, together: 3 },
-    Conditions { deliveries: 4, side: 4, bowlers: 2, dots: 0.6, wicket: 4, extra: 3, award: 5 },
-    Conditions { deliveries: 28, side: 4, bowlers: 4, dots: 0.4, wicket: 15, extra: 40 },
+    Conditions { ..few_balls, deliveries: 6, side: 5, dots: 0.6, together: 3 },
+    Conditions { ..scrappy_over, deliveries: 4, award: 5 },
+    Conditions { ..five_overs, deliveries: 28, dots: 0.4, extra: 40 },
   )
   page = page_that_fits(each(0..40), conditions, 0.8)
   var seen = List<model.Sightings>()
@@ -126,41 +119,22 @@ test "a few balls' situations are marked just where the listed sequences differ"
 test "the situations of an eventful innings are marked just as the model has them" {
   set_time_limit(120s)
   conditions = each(
-    Conditions {
-      deliveries: 60,
-      side: 11,
-      bowlers: 4,
-      dots: 0.5,
-      wicket: 4,
-      extra: 6,
-      together: 3,
-    },
-    Conditions {
-      deliveries: 40,
-      side: 11,
-      bowlers: 4,
-      dots: 0.45,
-      wicket: 10,
-      extra: 10,
-      award: 20,
-    },
-    Conditions { deliveries: 125, side: 11, bowlers: 6, dots: 0.35, wicket: 12, extra: 15 },
+    Conditions { ..collapse, together: 3 },
+    Conditions { ..twelve_overs, deliveries: 40, award: 20 },
+    twenty_overs,
   )
   expect_situations_as_modeled(page_that_fits(each(0..10), conditions, each(0.5, 1.0)))
 }
 
 test "situations among many run outs, or batters who come back, are marked as the model has them" {
   conditions = Conditions {
+    ..comebacks,
     deliveries: 14,
     side: 6,
     bowlers: 3,
-    dots: 0.4,
-    wicket: 4,
     extra: 5,
-    together: 4,
     award: 15,
     usual_how: each("run out", "retired"),
-    resumes: 0.7,
   }
 
   expect_situations_as_modeled(page_that_fits(each(0..40), conditions, 0.8))
@@ -168,43 +142,26 @@ test "situations among many run outs, or batters who come back, are marked as th
 
 test "situations in a quiet innings, whose overs fit in many orders, are marked as in the model" {
   set_time_limit(120s)
-  conditions = Conditions {
-    deliveries: 56,
-    side: 11,
-    bowlers: 5,
-    dots: 0.92,
-    wicket: 20,
-    extra: 15,
-  }
-
+  conditions = Conditions { ..quiet, deliveries: 56, bowlers: 5, dots: 0.92, wicket: 20 }
   expect_situations_as_modeled(page_that_fits(each(0..20), conditions, 1.0))
 }
 
 test "situations in an innings that's full of unmarked byes are marked as the model has them" {
   set_time_limit(120s)
-  conditions = Conditions { deliveries: 80, side: 11, bowlers: 3, dots: 0.15, wicket: 20, extra: 2 }
+  conditions = Conditions { ..full_of_byes, deliveries: 80, dots: 0.15, wicket: 20 }
   expect_situations_as_modeled(page_that_fits(each(0..8), conditions, 0.7))
 }
 
 test "situations in an innings of 50 overs are marked as the model has them" {
   set_time_limit(120s)
-  conditions = Conditions {
-    deliveries: 310,
-    side: 11,
-    bowlers: 6,
-    dots: 0.55,
-    wicket: 25,
-    extra: 35,
-  }
-
-  expect_situations_as_modeled(page_that_fits(each(0..4), conditions, 1.0))
+  expect_situations_as_modeled(page_that_fits(each(0..4), fifty_overs, 1.0))
 }
 
 test "a batter who has left has the book's balls faced, and the marks are the model's" {
   set_time_limit(120s)
   conditions = each(
-    Conditions { deliveries: 12, side: 5, bowlers: 2, dots: 0.7, wicket: 4, extra: 4, together: 3 },
-    Conditions { deliveries: 70, side: 11, bowlers: 4, dots: 0.6, wicket: 8, extra: 10 },
+    Conditions { ..few_balls, deliveries: 12, side: 5, dots: 0.7, together: 3 },
+    Conditions { ..ten_overs, deliveries: 70, wicket: 8 },
   )
   page = page_that_fits(each(0..15), Conditions { ..conditions, counted: each(0.4, 1.0) }, 0.7)
   (deliveries, found) = convert.to_records_and_situations(page.text())
@@ -223,9 +180,8 @@ test "a batter who has left has the book's balls faced, and the marks are the mo
 
 test "one moment's situation is the same as when all are asked for" {
   conditions = Conditions {
+    ..ten_overs,
     deliveries: 30,
-    side: 11,
-    bowlers: 4,
     dots: 0.7,
     wicket: 6,
     extra: 8,

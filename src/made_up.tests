@@ -3,24 +3,73 @@
 import random { Rng }
 import ./scorer { Ball, Match, Page }
 
-// The odds are one in so many balls. `together` is the odds that the other batter retires as one
-// leaves, and `award` the odds of penalty runs, if those ever happen. `counted` is the probability
-// that a batter's balls faced are written down, if any are. Half the batters leave in the
-// `usual_how`, if there is one. If an over is under way after `taken_off` deliveries, a new bowler
-// finishes it. `resumes` is the probability that a batter who can come back does so at each chance.
+// How an innings goes. A number of odds means one time in so many, and none means never.
 pub data Conditions {
-  deliveries: Int,
-  side: Int,
+  deliveries: Int,  // unless the side is all out sooner
+  side: Int = 11,
   bowlers: Int,
-  dots: F64,
-  wicket: Int,
-  extra: Int,
-  together: Int? = none,
-  award: Int? = none,
-  counted: F64? = none,
-  usual_how: Text? = none,
-  taken_off: Int? = none,
-  resumes: F64? = none,
+  dots: F64,                // the probability that a ball isn't scored from
+  wicket: Int,              // the odds that a batter leaves on a ball
+  extra: Int,               // the odds of a wide or a no-ball, and also of byes or the like
+  together: Int? = none,    // the odds that the other batter retires as one leaves
+  award: Int? = none,       // the odds of penalty runs on a ball
+  counted: F64? = none,     // the probability that a batter's balls faced are written down
+  usual_how: Text? = none,  // how half the batters leave
+  taken_off: Int? = none,   // after so many deliveries, a new bowler finishes the over
+  resumes: F64? = none,     // the probability that a retired batter comes back, at each chance
+}
+
+// These are small enough for the model that lists every sequence.
+pub const few_balls = Conditions {
+  deliveries: 8,
+  side: 4,
+  bowlers: 2,
+  dots: 0.5,
+  wicket: 4,
+  extra: 4,
+}
+
+pub const five_overs = Conditions { ..few_balls, deliveries: 32, bowlers: 4, wicket: 15, extra: 30 }
+pub const scrappy_over = Conditions { ..few_balls, deliveries: 5, dots: 0.6, extra: 3 }
+
+pub const comebacks = Conditions {
+  ..few_balls,
+  dots: 0.4,
+  together: 4,
+  usual_how: "retired",
+  resumes: 0.7,
+}
+
+// These have a whole side.
+pub const ten_overs = Conditions { deliveries: 60, bowlers: 4, dots: 0.6, wicket: 10, extra: 10 }
+pub const twelve_overs = Conditions { ..ten_overs, deliveries: 80, dots: 0.45 }
+pub const collapse = Conditions { ..ten_overs, dots: 0.5, wicket: 4, extra: 6 }
+pub const eventful = Conditions { ..ten_overs, dots: 0.4, wicket: 8, together: 3, award: 30 }
+pub const quiet = Conditions { deliveries: 50, bowlers: 4, dots: 0.9, wicket: 15, extra: 15 }
+pub const full_of_byes = Conditions { deliveries: 110, bowlers: 3, dots: 0.1, wicket: 30, extra: 2 }
+
+pub const twenty_overs = Conditions {
+  deliveries: 125,
+  bowlers: 6,
+  dots: 0.35,
+  wicket: 12,
+  extra: 15,
+}
+
+pub const fifty_overs = Conditions {
+  deliveries: 310,
+  bowlers: 6,
+  dots: 0.55,
+  wicket: 25,
+  extra: 35,
+}
+
+pub const hundred_overs = Conditions {
+  deliveries: 620,
+  bowlers: 6,
+  dots: 0.7,
+  wicket: 50,
+  extra: 60,
 }
 
 // A finished innings, and the true record of each ball.

@@ -1,22 +1,12 @@
 import random
 import ./convert
-import ./made_up { Conditions }
+import ./made_up { Conditions, eventful }
 
 // The report of an eventful innings of up to 90 deliveries. Seed 0 gives one with none.
 fn made_up_report(seed: Int, name: Str = "Batter") -> Report {
   var rng = random.new(seed)
   deliveries = if seed == 0 { 0 } else { rng.below(90) }
-  conditions = Conditions {
-    deliveries,
-    side: 11,
-    bowlers: 4,
-    dots: 0.4,
-    wicket: 8,
-    extra: 10,
-    together: 4,
-    award: 30,
-  }
-
+  conditions = Conditions { ..eventful, deliveries, together: 4 }
   page = made_up.innings(edit rng, conditions, forgotten: 0.5).page
   convert.to_report(page.text().replace("Batter", name))
 }

@@ -1,6 +1,6 @@
 import random
 import ./convert
-import ./made_up { Conditions }
+import ./made_up { Conditions, eventful }
 import ./parse
 
 const idle_batters = "batter A | not out | | 0\nbatter B | not out | | 0\n"
@@ -54,14 +54,11 @@ fn charged(record: Record) -> Int {
 test "playing on from any situation ends with the book's own figures" {
   var rng = random.new(each(0..30))
   conditions = Conditions {
+    ..eventful,
     deliveries: 70,
-    side: 11,
-    bowlers: 4,
     dots: each(0.4, 0.9),
     wicket: 10,
     extra: 20,
-    together: 3,
-    award: 30,
   }
 
   text = made_up.play(edit rng, conditions).page.text()
