@@ -13,15 +13,15 @@ import ./parse
 import ./reconstruct
 import ./record_rows
 import ./records { Record }
-import ./scorer { Page }
+import ./scorer { Page, Row }
 import ./search
 
-fn expect_true_unless_marked(found: [Record], rows: [List<Text>]) {
+fn expect_true_unless_marked(found: [Record], rows: [Row]) {
   expect found.size == rows.size
   for at, each in found {
     for field in Field.all {
       if not each.inferred.has(field) {
-        expect record_rows.of(each)[Int(field)] == rows[at][Int(field)]
+        expect record_rows.agree(field, record_rows.of(each), rows[at])
       }
     }
   }
@@ -44,13 +44,13 @@ fn expect_records_as_listed(page: Page) {
   expect fits.has(found.map(record_rows.of))
   for at, each in found {
     expect each.inferred == Field.all.filter(field => {
-      fits.any(rows => rows[at][Int(field)] != fits[0][at][Int(field)])
+      fits.any(rows => not record_rows.agree(field, rows[at], fits[0][at]))
     })
   }
 }
 
 // The model for full innings has to agree with the one that lists every sequence.
-fn expect_links_of(fits: [List<List<Text>>], found: List<List<model.Link>>?) {
+fn expect_links_of(fits: [List<Row>], found: List<List<model.Link>>?) {
   expect (found is none) == fits.is_empty()
   layers = found else return
   expect fits.all(rows => model.is_path(layers, rows))
@@ -71,7 +71,7 @@ fn expect_records_as_modeled(page: Page) {
   for at, each in found {
     row = record_rows.of(each)
     expect each.inferred == Field.all.filter(field => {
-      layers[at].any(link => link.row[Int(field)] != row[Int(field)])
+      layers[at].any(link => not record_rows.agree(field, link.row, row))
     })
   }
 }
@@ -252,7 +252,7 @@ test "penalty runs that are marked change the score, and nothing else about any 
   expect awarded.size == plain.size
   for at, each in awarded {
     for field in Field.all.filter(field => field is not :score | :extras) {
-      expect record_rows.of(each)[Int(field)] == record_rows.of(plain[at])[Int(field)]
+      expect record_rows.agree(field, record_rows.of(each), record_rows.of(plain[at]))
       expect each.inferred.has(field) == plain[at].inferred.has(field)
     }
   }
@@ -309,7 +309,7 @@ test "an over that two bowlers shared is refused, wherever the first was taken o
   // The innings stops at the end of its fourth over, or just before.
   var rehearsal = copy rng
   overs =
-    made_up.play(edit rehearsal, conditions).rows.chunks_by(row => row[0]).map(over => over.size)
+    made_up.play(edit rehearsal, conditions).rows.chunks_by(row => row.over).map(over => over.size)
   conditions.deliveries = overs[..4].sum() - each(0, 1)
 
   var page = made_up.play(edit rng, conditions).page

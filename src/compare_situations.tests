@@ -18,9 +18,8 @@ fn page_that_fits(seed: Int, conditions: Conditions, forgotten: F64) -> Page {
   var played = made_up.innings(edit rng, conditions, forgotten)
   if seed % 2 == 0 {
     last = played.rows[played.rows.size - 1]
-    before = last[2].cut('/').0.to_int() else panic("not a score")
-    is_lost = last[9].contains("run out") or last[9].contains("obstructing")
-    played.page.target = 1 + if is_lost { played.page.runs } else { before }
+    is_lost = last.leavers.any(leaver => scorer.needs_a_live_ball(leaver.how))
+    played.page.target = 1 + if is_lost { played.page.runs } else { last.score.runs }
     played.page.overs = played.page.over_lines() + rng.below(2)
   }
 

@@ -1,7 +1,7 @@
 // Makes up innings at random for the scorer to write down, and slips to copy them with. Like the
 // scorer, it calls none of the program's code.
 import random { Rng }
-import ./scorer { Ball, Match, Page }
+import ./scorer { Ball, Match, Page, Row }
 
 // How an innings goes. A number of odds means one time in so many, and none means never.
 pub data Conditions {
@@ -73,7 +73,7 @@ pub const hundred_overs = Conditions {
 }
 
 // A finished innings, and the true record of each ball.
-pub data Played { page: Page, rows: List<List<Text>> }
+pub data Played { page: Page, rows: List<Row> }
 
 const hows: List<Text> = [
   "bowled",
@@ -128,7 +128,7 @@ fn random_ball(edit rng: Rng, conditions: Conditions) -> Ball {
 
 pub fn play(edit rng: Rng, conditions: Conditions) -> Played {
   var game = Match { page: Page { may_cross: rng.chance(0.7) }, side: conditions.side }
-  var rows = List<List<Text>>(), attack = [0, 1]
+  var rows = List<Row>(), attack = [0, 1]
   while rows.size < conditions.deliveries and not game.is_all_out {
     if not game.is_over_begun and game.over > 2 and rng.chance(0.3) {
       change = rng.below(min(game.page.bowlers.size + 1, conditions.bowlers))

@@ -1,10 +1,10 @@
 // A slow, plain model of the search. It plays every possible match, and keeps those for which the
 // scorer would have written the given page. It calls none of the program's code.
-import ./scorer { Ball, Match, Page }
+import ./scorer { Ball, Match, Page, Row }
 
 // The records of each fitting sequence.
-pub fn all_fits(given: Page) -> List<List<List<Text>>> {
-  var fits = List<List<List<Text>>>(), rows = List<List<Text>>()
+pub fn all_fits(given: Page) -> List<List<Row>> {
+  var fits = List<List<Row>>(), rows = List<Row>()
   game = Match { page: Page { may_cross: given.may_cross }, side: given.batters.size }
   play_on(given, balls_by_mark(given), game, edit rows, edit fits)
   fits
@@ -14,8 +14,8 @@ fn play_on(
   given: Page,
   by_mark: Map<Text, List<Ball>>,
   game: Match,
-  edit rows: List<List<Text>>,
-  edit fits: List<List<List<Text>>>,
+  edit rows: List<Row>,
+  edit fits: List<List<Row>>,
 ) {
   if not is_start_of(given, game.page) { return }
   if is_all_of(given, game.page) { fits.push(rows) }
@@ -54,7 +54,7 @@ fn next_balls(given: Page, by_mark: Map<Text, List<Ball>>, game: Match) -> List<
 }
 
 // A ball with this record takes one match to another. Each is numbered among those of its length.
-pub data Link { from: Int, row: List<Text>, to: Int }
+pub data Link { from: Int, row: Row, to: Int }
 
 // For each delivery, the links that are in some fitting sequence, or none if nothing fits. A full
 // innings has too many sequences to list, so this plays all the matches a ball at a time, and
@@ -98,7 +98,7 @@ pub fn fitting_links(given: Page) -> List<List<Link>>? {
 }
 
 // Whether the rows are one whole sequence, and not parts of several.
-pub fn is_path(layers: [List<Link>], rows: [List<Text>]) -> Bool {
+pub fn is_path(layers: [List<Link>], rows: [Row]) -> Bool {
   if rows.size != layers.size { return false }
   var games: List<Int> = [0]
   for at, row in rows {
@@ -255,14 +255,14 @@ pub fn sightings(given: Page, layers: [List<Link>]) -> List<Sightings> {
     for link in links {
       cards = games[link.from]
       if cards.is_moment {
-        moment = (number(link.row[0]) - 1) * 6 + number(link.row[1]) - 1
+        moment = (link.row.over - 1) * 6 + link.row.ball - 1
         seen.grow_to(moment + 1, Sightings())
         for (figure, value) in figures(given, moment, at + 1, link.row, cards) {
           seen[moment].get_or_insert(figure, Set()).add(value)
         }
       }
 
-      edit next = reached.get_or_insert(link.to, Cards { is_moment: link.row[6] == "fair" })
+      edit next = reached.get_or_insert(link.to, Cards { is_moment: link.row.call == :fair })
       for name, possible in cards.by_name {
         edit later = next.by_name.get_or_insert(name, Set())
         for card in possible { later.add(card.after(name, link.row)) }
@@ -276,32 +276,26 @@ pub fn sightings(given: Page, layers: [List<Link>]) -> List<Sightings> {
 }
 
 // The same for one sequence.
-pub fn sightings_in(given: Page, rows: [List<Text>]) -> List<Sightings> {
+pub fn sightings_in(given: Page, rows: [Row]) -> List<Sightings> {
   sightings(given, rows.map(row => List.filled(1, Link { from: 0, row, to: 0 })))
 }
 
-fn number(text: Str) -> Int { text.trim().to_int() else panic("not a number") }
-
-fn Card.after(self, name: Str, row: [Text]) -> Card {
+fn Card.after(self, name: Str, row: Row) -> Card {
   var card = copy self
-  if row[4] == name {
-    card.runs += number(row[7])
-    card.balls += Int(row[6] != "wide")
+  if row.striker == name {
+    card.runs += row.bat_runs
+    card.balls += Int(row.call != :wide)
   }
 
-  for leaver in row[9].split_text(" and ") {
-    how = leaver.strip_prefix("{name} ") else continue
-    if not how.starts_with("(resumed)") { card.how_out = how }
+  for leaver in row.leavers {
+    if leaver.batter == name { card.how_out = leaver.how }
   }
 
-  if row[3] == name {
-    extras = row[8].trim_prefix("[").split(',').list()
-    card.runs += number(row[7]) + number(extras[0]) + number(extras[1])
-    card.balls += Int(row[6] == "fair")
-    card.wickets += ["bowled", "caught", "lbw", "stumped", "hit wicket"].count(
-      how => row[9].contains(how)
-    )
-    if row[6] == "fair" and row[1] == "6" {
+  if row.bowler == name {
+    card.runs += row.bat_runs + row.extras.wides + row.extras.no_balls
+    card.balls += Int(row.call == :fair)
+    card.wickets += row.leavers.count(leaver => scorer.is_bowlers(leaver.how))
+    if row.call == :fair and row.ball == 6 {
       card.maidens += Int(card.runs == card.runs_before_over)
       card.runs_before_over = card.runs
     }
@@ -311,17 +305,17 @@ fn Card.after(self, name: Str, row: [Text]) -> Card {
 }
 
 // `row` is the record of the delivery that comes next.
-fn figures(given: Page, moment: Int, next: Int, row: [Text], cards: Cards) -> List<(Text, Text)> {
-  runs = number(row[2].cut('/').0)
+fn figures(given: Page, moment: Int, next: Int, row: Row, cards: Cards) -> List<(Text, Text)> {
+  runs = row.score.runs
   var found: List<(Text, Text)> = [
-    ("at", "{number(row[0]) - 1}.{number(row[1]) - 1}"),
+    ("at", "{row.over - 1}.{row.ball - 1}"),
     ("next", "{next}"),
-    ("score", row[2]),
+    ("score", "{runs}/{row.score.wickets}"),
     ("needed", if given.target is some(target) { "{target - runs}" } else { "null" }),
     ("balls_left", if given.overs is some(overs) { "{overs * 6 - moment}" } else { "null" }),
-    ("bowler", row[3]),
-    ("striker", row[4]),
-    ("non_striker", row[5]),
+    ("bowler", row.bowler),
+    ("striker", row.striker),
+    ("non_striker", row.non_striker),
   ]
   for name, possible in cards.by_name {
     for card in possible {
@@ -333,7 +327,8 @@ fn figures(given: Page, moment: Int, next: Int, row: [Text], cards: Cards) -> Li
       } else if card.how_out != "" {
         found.push(("{name} status", card.how_out.replace(" the field", "").replace(" ", "_")))
       } else {
-        found.push(("{name} status", if row[4..6].has(name) { "in" } else { "to_come" }))
+        is_in = name == row.striker or name == row.non_striker
+        found.push(("{name} status", if is_in { "in" } else { "to_come" }))
       }
     }
   }

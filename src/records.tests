@@ -27,6 +27,11 @@ test "each way out has its name in the JSON" {
   expect json.encode(out).contains(`"how":"` + names.words().list()[Int(how)] + `"`)
 }
 
+test "inferred fields are named in the order that a record has them" {
+  expect Field.all.map(field => field.name).join(" ")
+    == "over ball score bowler striker non_striker call bat_runs extras out"
+}
+
 test "the stretches are the unbroken runs of records with something inferred" {
   found = made_up_report(each(0..60))
   var expected = List<Stretch>()

@@ -71,7 +71,7 @@ pub data Match {
   is_all_out: Bool = false,
 }
 
-fn is_bowlers(how: Str) -> Bool {
+pub fn is_bowlers(how: Str) -> Bool {
   how is "bowled" | "caught" | "lbw" | "stumped" | "hit wicket"
 }
 
@@ -130,35 +130,54 @@ fn Match.leavers(self, ball: Ball) -> List<(Int, Text)> {
   ].filter(((_, how)) => how != "")
 }
 
-// The values of the ball's record, in the order of its fields, with the names that `page` has.
-pub fn Match.row(self, ball: Ball, page: Page) -> List<Text> {
+// The record that the program should print for one ball, with the score as the bowler runs in.
+pub data Row {
+  over: Int,
+  ball: Int,
+  score: Score,
+  bowler: Text,
+  striker: Text,
+  non_striker: Text,
+  call: Call,
+  bat_runs: Int,
+  extras: Extras,
+  leavers: List<Leaver>,  // `out`, and then `also_out`
+}
+
+pub data Score { runs: Int, wickets: Int }
+pub type Call = fair | wide | no_ball
+pub data Extras { wides: Int, no_balls: Int, byes: Int, leg_byes: Int, penalties: Int }
+
+// `how` is in the book's words.
+pub data Leaver { batter: Text, how: Text }
+
+// The ball's record, with the names that `page` has.
+pub fn Match.row(self, ball: Ball, page: Page) -> Row {
   taken = if ball.kind == "extra" { ball.runs } else { 0 }
-  extras = [
-    if ball.call == "wd" { 1 + taken } else { 0 },
-    if ball.call == "nb" { 1 + taken } else { 0 },
-    if ball.kind == "b" { ball.runs } else { 0 },
-    if ball.kind == "lb" { ball.runs } else { 0 },
-    ball.award,
-  ]
-  [
-    "{@over}",
-    "{@balls + 1}",
-    "{@page.runs}/{@page.wickets}",
-    "Bowler {ball.bowler}",
-    page.name(@batter(true)),
-    page.name(@batter(false)),
-    match ball.call {
-      "wd" => "wide"
-      "nb" => "no_ball"
-      else => "fair"
+  Row {
+    over: @over,
+    ball: @balls + 1,
+    score: Score { runs: @page.runs, wickets: @page.wickets },
+    bowler: "Bowler {ball.bowler}",
+    striker: page.name(@batter(true)),
+    non_striker: page.name(@batter(false)),
+    call: match ball.call {
+      "wd" => :wide
+      "nb" => :no_ball
+      else => :fair
     },
-    "{if ball.kind == "bat" { ball.runs } else { 0 }}",
-    "{extras}",
-    @leavers(ball)
+    bat_runs: if ball.kind == "bat" { ball.runs } else { 0 },
+    extras: Extras {
+      wides: if ball.call == "wd" { 1 + taken } else { 0 },
+      no_balls: if ball.call == "nb" { 1 + taken } else { 0 },
+      byes: if ball.kind == "b" { ball.runs } else { 0 },
+      leg_byes: if ball.kind == "lb" { ball.runs } else { 0 },
+      penalties: ball.award,
+    },
+    leavers: @leavers(ball)
       .sorted_by(((batter, how)) => (is_retirement(how), batter))
-      .map(((batter, how)) => "{page.name(batter)} {how}")
-      .join(" and "),
-  ]
+      .map(((batter, how)) => Leaver { batter: page.name(batter), how }),
+  }
 }
 
 pub fn Match.bowl(edit self, ball: Ball) {
