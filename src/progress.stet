@@ -8,12 +8,20 @@ import ./scorebook { Book, Dismissal, Mark }
 // search holds millions of positions, and a wider count would slow it.
 pub type Count = u32
 
+// One of the two batters who are in.
+pub data AtCrease {
+  batter: Size,
+  strokes: Count = 0,  // how many of their scores they've made
+  balls: Count = 0,    // how many they've faced, or 0 if the book doesn't give their balls
+}
+
+// The team's score isn't here, since it depends on the tally too.
 pub type Progress {
-  situation: Situation = Situation {},  // its runs leave out all byes, leg byes and penalty runs
-  striker_strokes: Count = 0,           // how many of their scores each batter has made
-  non_striker_strokes: Count = 0,
-  striker_balls: Count = 0,  // how many they've faced, or 0 if the book doesn't give their balls
-  non_striker_balls: Count = 0,
+  pub readonly valid_balls: Size = 0,
+  conceded: Int = 0,  // the runs that are charged to the bowlers
+  pub readonly wickets: Int = 0,
+  pub readonly striker: AtCrease = AtCrease { batter: 0 },
+  pub readonly non_striker: AtCrease = AtCrease { batter: 1 },
   marked: Marked = Marked {},
   no_ball_extras: Int,  // the runs still to come from no-balls that are in no batter's scores
 }
@@ -25,50 +33,71 @@ pub fn Progress.new(book: Book) -> Progress {
   }
 }
 
-fn Progress.score(self, ledger: Ledger, tally: Tally) -> Int {
-  @situation.runs + ledger.runs(@marked, tally)
+pub fn Progress.score(self, ledger: Ledger, tally: Tally) -> Int {
+  @conceded + ledger.runs(@marked, tally)
 }
 
 pub fn Progress.situation_at(self, ledger: Ledger, tally: Tally) -> Situation {
-  Situation { ..@situation, runs: @score(ledger, tally) }
+  @situation_with(@score(ledger, tally))
 }
 
-pub fn Progress.strokes_made(self, batter: Size) -> Count {
-  if batter == @situation.striker { return @striker_strokes }
-  if batter == @situation.non_striker { return @non_striker_strokes }
-  0  // They're still to come in.
+fn Progress.situation_with(self, runs: Int) -> Situation {
+  Situation {
+    valid_balls: @valid_balls,
+    runs,
+    wickets: @wickets,
+    striker: @striker.batter,
+    non_striker: @non_striker.batter,
+  }
 }
 
-fn Progress.balls_counted(self, batter: Size) -> Count {
-  if batter == @situation.striker { return @striker_balls }
-  if batter == @situation.non_striker { return @non_striker_balls }
-  0
+fn Progress.in_role(self, who: Role) -> AtCrease {
+  match who {
+    :striker => @striker
+    :non_striker => @non_striker
+  }
 }
+
+// None if the batter has left, or is still to come in.
+pub fn Progress.at_crease(self, batter: Size) -> AtCrease? {
+  if batter == @striker.batter { return @striker }
+  if batter == @non_striker.batter { return @non_striker }
+  none
+}
+
+// Batters come in in order, so the latest to arrive is one of the two at the crease.
+pub fn Progress.next_batter(self) -> Size { max(@striker.batter, @non_striker.batter) + 1 }
 
 // Where the same sequence would be in a book that gave no balls faced.
 pub fn Progress.without_balls(self) -> Progress {
-  Progress { ..self, striker_balls: 0, non_striker_balls: 0 }
+  Progress {
+    ..self,
+    striker: AtCrease { ..@striker, balls: 0 },
+    non_striker: AtCrease { ..@non_striker, balls: 0 },
+  }
+}
+
+fn AtCrease.after_facing(self, book: Book, play: Play) -> AtCrease {
+  var next = self
+  if play.runs_for(:bat) > 0 { next.strokes += 1 }
+  if play.call != :wide and book.batters[@batter].balls is not none { next.balls += 1 }
+  next
 }
 
 // `play` has to be one of the readings of `mark`.
 pub fn Progress.after(self, book: Book, mark: Mark, play: Play) -> Progress {
-  var next = self
-  if play.call != :wide and book.batters[@situation.striker].balls is not none {
-    next.striker_balls += 1
-  }
+  faced = Progress { ..self, striker: @striker.after_facing(book, play) }
 
-  if play.runs_for(:bat) > 0 { next.striker_strokes += 1 }
-  if play.call == :no_ball { next.no_ball_extras -= play.runs_for(:call) }
-
-  situation = Situation { ..@situation.after(play), runs: @situation.runs + play.runs_conceded() }
+  // The score has no say in the ends, the over or the wickets.
+  Situation { valid_balls, wickets, striker, non_striker, .. } = @situation_with(0).after(play)
   Progress {
-    ..next,
-    situation,
-    striker_strokes: next.strokes_made(situation.striker),
-    non_striker_strokes: next.strokes_made(situation.non_striker),
-    striker_balls: next.balls_counted(situation.striker),
-    non_striker_balls: next.balls_counted(situation.non_striker),
+    valid_balls,
+    conceded: @conceded + play.runs_conceded(),
+    wickets,
+    striker: faced.at_crease(striker) else AtCrease { batter: striker },
+    non_striker: faced.at_crease(non_striker) else AtCrease { batter: non_striker },
     marked: @marked.after(mark),
+    no_ball_extras: @no_ball_extras - if play.call == :no_ball { play.runs_for(:call) } else { 0 },
   }
 }
 
@@ -76,12 +105,12 @@ pub fn Progress.after(self, book: Book, mark: Mark, play: Play) -> Progress {
 // ended an innings or two, the batters at the crease may be newcomers who aren't in the book.
 pub fn Progress.is_complete(self, book: Book, ledger: Ledger, tally: Tally) -> Bool {
   tally == ledger.final_tally()
-    and @situation.next_batter() >= book.batters.size
-    and [@situation.striker, @situation.non_striker].all(index => {
-      batter = book.batters.get(index) else return true
+    and @next_batter() >= book.batters.size
+    and [@striker, @non_striker].all(each => {
+      batter = book.batters.get(each.batter) else return true
       batter.out is none
-        and @strokes_made(index) == batter.strokes.size
-        and (batter.balls is none or batter.balls == @balls_counted(index))
+        and each.strokes == batter.strokes.size
+        and (batter.balls is none or batter.balls == each.balls)
     })
 }
 
@@ -96,8 +125,8 @@ pub fn Progress.each_reading(
   mark: Mark,
   visit: fn(Play, Tallies),
 ) {
-  if @situation.next_batter() > book.batters.size { return }
-  if mark.call != :wide and book.batters[@situation.striker].balls == @striker_balls { return }
+  if @next_batter() > book.batters.size { return }
+  if mark.call != :wide and book.batters[@striker.batter].balls == @striker.balls { return }
 
   in_time = if @highest_score(book, ledger) is some(highest) {
     byes.only(tallies, tally => @score(ledger, tally) <= highest)
@@ -124,8 +153,8 @@ fn Progress.highest_score(self, book: Book, ledger: Ledger) -> Int? {
 
 // The lower of the scores on which the two batters leave, of those that the book gives.
 fn Progress.next_fall(self, book: Book) -> Runs? {
-  striker = book.batters[@situation.striker].out?.fell_at
-  partner = book.batters[@situation.non_striker].out?.fell_at
+  striker = book.batters[@striker.batter].out?.fell_at
+  partner = book.batters[@non_striker.batter].out?.fell_at
   if striker is some(a) and partner is some(b) { min(a, b) } else { striker else partner }
 }
 
@@ -143,7 +172,7 @@ fn Progress.each_exit(
   for who in Role.all {
     out = @due_dismissal(book, play, who) else continue
     if not allows(mark, play.bowler, who, out) { continue }
-    if not @may_come_in(book, @situation.next_batter()) { continue }
+    if not @may_come_in(book, @next_batter()) { continue }
     exit = Exit { who, how: out.how }
     var on_score = @on_score(ledger, able, play, out)
     if out.how.needs_a_live_ball() {
@@ -158,7 +187,7 @@ fn Progress.each_exit(
 
     partner = @due_dismissal(book, play, who.other()) else continue
     if not @may_take_along(exit, partner.how) { continue }
-    if not @may_come_in(book, @situation.next_batter() + 1) { continue }
+    if not @may_come_in(book, @next_batter() + 1) { continue }
     both_on_score = @on_score(ledger, on_score, play, partner)
     for has_crossed in [false, true] {
       visit(
@@ -173,7 +202,7 @@ fn Progress.each_exit(
 // audit has checked that their first line says `retired`, and is early enough to have come in.
 fn Progress.may_come_in(self, book: Book, batter: Size) -> Bool {
   first = book.first_line_of(batter) else return true
-  first != @situation.striker and first != @situation.non_striker
+  @at_crease(first) is none
 }
 
 // Those of `tallies` with which `play` brings the score to the one that the batter left on.
@@ -199,7 +228,7 @@ fn Progress.keep_short_of(self, target: Runs, ledger: Ledger, play: Play, edit t
 // The other batter can leave too, but only by retiring. If both retire, the exit is that of the
 // earlier in the batting order, so that there's just one way to say so.
 fn Progress.may_take_along(self, exit: Exit, partner: How) -> Bool {
-  is_earlier = @situation.batter(exit.who) < @situation.batter(exit.who.other())
+  is_earlier = @in_role(exit.who).batter < @in_role(exit.who.other()).batter
   partner.is_retirement() and (is_earlier or not exit.how.is_retirement())
 }
 
@@ -216,7 +245,7 @@ fn Progress.each_score(
     able = byes.only(tallies, tally => ledger.next(kind, @marked, tally) == mark.runs)
     visit(mark.runs, credit, able)
   } else if mark.runs > 0 {
-    stroke = book.batters[@situation.striker].strokes.get(@striker_strokes)
+    stroke = book.batters[@striker.batter].strokes.get(@striker.strokes)
     if mark.may_be_stroke() and stroke == mark.runs { visit(mark.runs, :bat, tallies) }
     if mark.call == :wide or (mark.call == :no_ball and mark.runs <= @no_ball_extras) {
       visit(mark.runs, :call, tallies)
@@ -258,17 +287,15 @@ pub fn Progress.rank(self, ledger: Ledger, tally: Tally, play: Play) -> Int {
 }
 
 fn Progress.timing(self, ledger: Ledger, tally: Tally, kind: Kind) -> Int {
-  if ledger.is_due(kind, @marked, tally, @situation.valid_balls) { -1 } else { 1 }
+  if ledger.is_due(kind, @marked, tally, @valid_balls) { -1 } else { 1 }
 }
 
 // A batter's dismissal, if after `play` they've made all their scores and faced all their balls.
 fn Progress.due_dismissal(self, book: Book, play: Play, who: Role) -> Dismissal? {
-  index = @situation.batter(who)
-  batter = book.batters[index]
-  made = @strokes_made(index) + Int(who == :striker and play.runs_for(:bat) > 0)
-  if made < batter.strokes.size { return none }
-  faced = @balls_counted(index) + Int(who == :striker and play.call != :wide)
-  if batter.balls is some(balls) and faced < balls { none } else { batter.out }
+  counts = if who == :striker { @striker.after_facing(book, play) } else { @non_striker }
+  batter = book.batters[counts.batter]
+  if counts.strokes < batter.strokes.size { return none }
+  if batter.balls is some(balls) and counts.balls < balls { none } else { batter.out }
 }
 
 // A bowler's wicket needs a W, and any other exit needs there to be none.

@@ -13,9 +13,9 @@ fn Faced.merge(edit self, other: Faced) {
 }
 
 // A batter who isn't at the crease is still to come in.
-fn Faced.by(self, situation: Situation, batter: Size) -> Seen {
-  if batter == situation.striker { return @striker }
-  if batter == situation.non_striker { return @non_striker }
+fn Faced.by(self, progress: Progress, batter: Size) -> Seen {
+  if batter == progress.striker.batter { return @striker }
+  if batter == progress.non_striker.batter { return @non_striker }
   :always(0)
 }
 
@@ -98,7 +98,7 @@ fn Survey.follow_over(edit self, turn: Turn, behind: Size, steps: [Step], edit a
   over = @book.bowlers[turn.bowler].overs[turn.over]
   earlier = copy arrival.bowlers[turn.bowler]
   for ball, same_ball in steps.chunks_by(step => step.ball).reversed() {
-    moment = same_ball[0].from.situation_at(@ledger, 0).valid_balls
+    moment = same_ball[0].from.valid_balls
     if (ball == 0 or over.marks[ball - 1].call == :fair) and @asked.has(moment) {
       @compare(moment, behind + ball + 1, turn.bowler, arrival)
     }
@@ -115,26 +115,24 @@ fn Survey.follow_over(edit self, turn: Turn, behind: Size, steps: [Step], edit a
 }
 
 fn Survey.follow(edit self, step: Step, mark: Mark, groups: Groups, edit next: Ways) {
-  progress = step.from.after(@book, mark, step.play)
-  (before, after) = (step.from.situation_at(@ledger, 0), progress.situation_at(@ledger, 0))
+  (before, after) = (step.from, step.from.after(@book, mark, step.play))
   rise = @ledger.rise(mark, step.play)
-  edit reached = next.get_or_insert(progress, Map())
+  edit reached = next.get_or_insert(after, Map())
   var overall = Faced {}
   for earlier, tallies in groups {
     if not tallies.has_any(step.tallies) { continue }
     faced = Faced { ..earlier, striker: earlier.striker.plus(Int(mark.call != :wide)) }
     overall.merge(faced)
     at_new_ends = Faced {
-      striker: faced.by(before, after.striker),
-      non_striker: faced.by(before, after.non_striker),
+      striker: faced.by(before, after.striker.batter),
+      non_striker: faced.by(before, after.non_striker.batter),
     }
 
     add_way(edit reached, at_new_ends, byes.raised(byes.common(tallies, step.tallies), rise))
   }
 
-  delivery = Delivery { before, play: step.play }
-  for leaver in [delivery.departed(), delivery.also_departed()] {
-    batter = leaver else continue
+  for batter in [before.striker.batter, before.non_striker.batter] {
+    if after.at_crease(batter) is not none { continue }
     moment = before.valid_balls + 1  // A wide or a no-ball also comes before the next moment.
     @leavers.grow_to(moment + 1, Map())
     @leavers[moment].get_or_insert(batter, :nothing).merge(overall.by(before, batter))
@@ -153,19 +151,18 @@ fn Survey.compare(edit self, moment: moments.Index, next: Int, bowler: Size, arr
     for faced, tallies in groups {
       for tally in tallies.iter() {
         overall.merge(faced)
-        seen.runs.add(progress.situation_at(@ledger, tally).runs)
+        seen.runs.add(progress.score(@ledger, tally))
         if seen.runs == :several { break }
       }
     }
 
-    now = progress.situation_at(@ledger, 0)
-    seen.wickets.add(now.wickets)
-    seen.striker.add(now.striker)
-    seen.non_striker.add(now.non_striker)
+    seen.wickets.add(progress.wickets)
+    seen.striker.add(progress.striker.batter)
+    seen.non_striker.add(progress.non_striker.batter)
     for index, edit batter in seen.batters {
-      if index == now.striker or index == now.non_striker {
-        batter.add(:at_crease, progress.strokes_made(index), overall.by(now, index))
-      } else if index >= now.next_batter() {
+      if progress.at_crease(index) is some(counts) {
+        batter.add(:at_crease, counts.strokes, overall.by(progress, index))
+      } else if index >= progress.next_batter() {
         batter.add(:to_come, 0, :always(0))
       } else {
         // `doubts` adds their balls.
