@@ -1,5 +1,7 @@
 // How far a sequence has got through the batters' scores and the marked extras, and so what the
 // next mark in a bowler's analysis can mean. The hidden extras are counted apart, in a Tally.
+part exits
+
 import ./byes { Kind, Ledger, Marked, Tallies, Tally }
 import ./cricket { Credit, Exit, How, Play, Role, Runs, Situation }
 import ./scorebook { Book, Dismissal, Mark }
@@ -125,8 +127,7 @@ pub fn Progress.each_reading(
   mark: Mark,
   visit: fn(Play, Tallies),
 ) {
-  if @next_batter() > book.batters.size { return }
-  if mark.call != :wide and book.batters[@striker.batter].balls == @striker.balls { return }
+  if not @can_face(book, mark) { return }
 
   in_time = if @highest_score(book, ledger) is some(highest) {
     byes.only(tallies, tally => @score(ledger, tally) <= highest)
@@ -142,13 +143,27 @@ pub fn Progress.each_reading(
   })
 }
 
+// Whether the batters who are in can take the ball that `mark` stands for.
+fn Progress.can_face(self, book: Book, mark: Mark) -> Bool {
+  is_all_out = @next_batter() > book.batters.size
+  if is_all_out { return false }
+
+  // A striker who has had all the balls that the book gives them can only be bowled a wide.
+  mark.call == :wide or book.batters[@striker.batter].balls != @striker.balls
+}
+
 // Play can't go on with a batter who should have been out by now, or once the target is reached.
-// To save trying each tally, the target is left out until the last of them would reach it.
 fn Progress.highest_score(self, book: Book, ledger: Ledger) -> Int? {
   fall = @next_fall(book)
-  target = book.target else return fall
-  if @score(ledger, ledger.final_tally()) < target { return fall }
+  target = @target_in_reach(book, ledger, more: 0) else return fall
   if fall is some(score) { min(score, target - 1) } else { target - 1 }
+}
+
+// The book's target, if `more` runs would reach it with some tally. The final tally has the most
+// runs, so for most of a chase this saves trying each of them.
+fn Progress.target_in_reach(self, book: Book, ledger: Ledger, more: Int) -> Runs? {
+  target = try book.target
+  if @score(ledger, ledger.final_tally()) + more >= target { target } else { none }
 }
 
 // The lower of the scores on which the two batters leave, of those that the book gives.
@@ -158,80 +173,7 @@ fn Progress.next_fall(self, book: Book) -> Runs? {
   if striker is some(a) and partner is some(b) { min(a, b) } else { striker else partner }
 }
 
-// Passes `visit` each way for `play` to end, with nobody, one batter or both leaving.
-fn Progress.each_exit(
-  self,
-  book: Book,
-  ledger: Ledger,
-  able: Tallies,
-  mark: Mark,
-  play: Play,
-  visit: fn(Play, Tallies),
-) {
-  if not mark.is_wicket { visit(play, able) }
-  for who in Role.all {
-    out = @due_dismissal(book, play, who) else continue
-    if not allows(mark, play.bowler, who, out) { continue }
-    if not @may_come_in(book, @next_batter()) { continue }
-    exit = Exit { who, how: out.how }
-    var on_score = @on_score(ledger, able, play, out)
-    if out.how.needs_a_live_ball() {
-      if play.runs >= cricket.boundary { continue }
-      if book.target is some(target) { @keep_short_of(target, ledger, play, edit on_score) }
-    }
-
-    visit(Play { ..play, exit }, on_score)
-    if may_cross(book, out.how) {
-      visit(Play { ..play, exit: Exit { ..exit, has_crossed: true } }, on_score)
-    }
-
-    partner = @due_dismissal(book, play, who.other()) else continue
-    if not @may_take_along(exit, partner.how) { continue }
-    if not @may_come_in(book, @next_batter() + 1) { continue }
-    both_on_score = @on_score(ledger, on_score, play, partner)
-    for has_crossed in [false, true] {
-      visit(
-        Play { ..play, exit: Exit { ..exit, has_crossed, partner: partner.how } },
-        both_on_score,
-      )
-    }
-  }
-}
-
-// Whether a batter may come in after this ball. One who resumes has to have been away for it. The
-// audit has checked that their first line says `retired`, and is early enough to have come in.
-fn Progress.may_come_in(self, book: Book, batter: Size) -> Bool {
-  first = book.first_line_of(batter) else return true
-  @at_crease(first) is none
-}
-
-// Those of `tallies` with which `play` brings the score to the one that the batter left on.
-fn Progress.on_score(
-  self,
-  ledger: Ledger,
-  tallies: Tallies,
-  play: Play,
-  out: Dismissal,
-) -> Tallies {
-  fall = out.fell_at else return tallies
-  byes.only(tallies, tally => @score(ledger, tally) + play.team_runs() == fall)
-}
-
-// Leaves those of `tallies` with which `play` doesn't bring the score to `target`. As above,
-// they're only tried if the last of them would.
-fn Progress.keep_short_of(self, target: Runs, ledger: Ledger, play: Play, edit tallies: Tallies) {
-  needed = target - play.team_runs()
-  if @score(ledger, ledger.final_tally()) < needed { return }
-  tallies = byes.only(tallies, tally => @score(ledger, tally) < needed)
-}
-
-// The other batter can leave too, but only by retiring. If both retire, the exit is that of the
-// earlier in the batting order, so that there's just one way to say so.
-fn Progress.may_take_along(self, exit: Exit, partner: How) -> Bool {
-  is_earlier = @in_role(exit.who).batter < @in_role(exit.who.other()).batter
-  partner.is_retirement() and (is_earlier or not exit.how.is_retirement())
-}
-
+// Passes `visit` each number of runs that `mark` could stand for, and where they go.
 fn Progress.each_score(
   self,
   book: Book,
@@ -258,6 +200,7 @@ fn Progress.each_score(
   }
 }
 
+// Passes `visit` each award of penalty runs that could come with `mark`, with 0 for none.
 fn Progress.each_award(
   self,
   ledger: Ledger,
@@ -288,29 +231,4 @@ pub fn Progress.rank(self, ledger: Ledger, tally: Tally, play: Play) -> Int {
 
 fn Progress.timing(self, ledger: Ledger, tally: Tally, kind: Kind) -> Int {
   if ledger.is_due(kind, @marked, tally, @valid_balls) { -1 } else { 1 }
-}
-
-// A batter's dismissal, if after `play` they've made all their scores and faced all their balls.
-fn Progress.due_dismissal(self, book: Book, play: Play, who: Role) -> Dismissal? {
-  counts = if who == :striker { @striker.after_facing(book, play) } else { @non_striker }
-  batter = book.batters[counts.batter]
-  if counts.strokes < batter.strokes.size { return none }
-  if batter.balls is some(balls) and counts.balls < balls { none } else { batter.out }
-}
-
-// A bowler's wicket needs a W, and any other exit needs there to be none.
-fn allows(mark: Mark, bowler: Size, who: Role, out: Dismissal) -> Bool {
-  if not out.how.is_bowlers { return not mark.is_wicket }
-  mark.is_wicket
-    and who == :striker
-    and (out.bowler is none or out.bowler == bowler)
-    and (mark.call == :fair or out.how is :stumped | :hit_wicket)
-}
-
-fn may_cross(book: Book, how: How) -> Bool {
-  match how {
-    :run_out | :obstructing => true
-    :caught => book.may_cross_on_catch
-    :bowled | :lbw | :stumped | :hit_wicket | :retired_out | :retired => false
-  }
 }
