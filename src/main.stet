@@ -40,21 +40,28 @@ fn warn_of_long_search() {
   complain(none, "still searching, which may take a lot of memory: numbering some overs would help")
 }
 
-fn explain(book: Book, furthest: search.NoFit) -> Text {
-  at = furthest.situation
-  attempt = if furthest.blames_balls {
-    "no sequence of deliveries fits the book unless the balls faced are left out: the best attempt"
+fn explain_no_fit(book: Book, no_fit: search.NoFit) -> Text {
+  (unless, unused) = match no_fit.blame {
+    :book => ("", ", but leaves {possible_leftovers(book)} unused")
+    :balls_faced => (" unless the balls faced are left out", Text(""))
+  }
+
+  outcome = if no_fit.best.deliveries == book.marks().size {
+    "bowls every ball{unused}"
   } else {
-    "no sequence of deliveries fits the book: the best attempt"
+    explain_stop(book, no_fit.best.situation)
   }
 
-  if furthest.deliveries == book.marks().size {
-    if furthest.blames_balls { return "{attempt} bowls every ball" }
-    rest = if book.penalties.is_empty() { " or a bye" } else { ", a bye or a penalty" }
-    return "{attempt} bowls every ball, but leaves a batter, a score, a dismissal{rest} unused"
-  }
+  "no sequence of deliveries fits the book{unless}: the best attempt {outcome}"
+}
 
-  stop = "{attempt} stops at over {at.over()}, ball {at.ball()}, on {at.runs}/{at.wickets}"
+fn possible_leftovers(book: Book) -> Text {
+  extras = if book.penalties.is_empty() { " or a bye" } else { ", a bye or a penalty" }
+  "a batter, a score, a dismissal{extras}"
+}
+
+fn explain_stop(book: Book, at: cricket.Situation) -> Text {
+  stop = "stops at over {at.over()}, ball {at.ball()}, on {at.runs}/{at.wickets}"
   if book.target is some(target) and at.runs >= target {
     return "{stop}, having reached the target of {target}"
   }
@@ -117,7 +124,7 @@ fn main() -> u8 {
       reconstruct.DoesNotAddUp(sums) => for each in sums.mismatches {
         complain(each.line, each.message)
       }
-      search.NoFit(furthest) => complain(none, explain(book, furthest))
+      search.NoFit(no_fit) => complain(none, explain_no_fit(book, no_fit))
     }
 
     return exit_no_fit

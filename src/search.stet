@@ -16,9 +16,14 @@ import ./spread { Doubts, Seen, Spread }
 // This many positions take a few seconds.
 const long_search = 5_000_000
 
-// The furthest that any attempt got. `blames_balls` says that the book fits without its balls
-// faced.
-pub data NoFit { deliveries: Int, situation: Situation, blames_balls: Bool = false }
+// The start of a sequence: how many deliveries it has, and what they come to.
+pub data Attempt { deliveries: Int, situation: Situation }
+
+// `balls_faced` says that the book fits once those are left out.
+pub type Blame = book | balls_faced
+
+// `best` is the attempt that got furthest.
+pub data NoFit { blame: Blame, best: Attempt }
 
 // The chosen sequence, and the doubts at each moment that was asked for and has a delivery after
 // it.
@@ -42,14 +47,19 @@ type Search {
   openings: Map<StageId, Opening>,         // each comes after all those that lead to it
   outline: Map<StageId, Opening>? = none,  // those that fit if the balls faced are left out
   work: Int = 0,                           // how many positions have been reached
+  best: Attempt = Attempt { deliveries: 0, situation: Situation {} },
 }
 
 // Returns the likeliest sequence that fits, marked wherever another differs from it. The book has
 // to have passed the audit. `on_long_search` is called once, if that turns out to be a lot of work.
 pub fn find(book: Book, on_long_search: fn(), asked: Asked? = none) -> Found {
   var search = Search.new(book)
-  if book.batters.any(batter => batter.balls is not none) { search.draw_outline(on_long_search) }
-  noted = search.run(on_long_search)
+  noted = if book.batters.any(batter => batter.balls is not none) {
+    search.draw_outline(on_long_search)
+    search.run(:balls_faced, on_long_search)
+  } else {
+    search.run(:book, on_long_search)
+  }
 
   var choices = noted.map(choice => choice else panic("a fitting sequence has every delivery"))
   for at, delivery in search.likeliest() { choices[at].prefer(delivery) }
@@ -71,14 +81,11 @@ fn Search.new(book: Book) -> Search {
 }
 
 // Leaves each opening just the positions that fit, and compares the deliveries that lead on from
-// them.
-fn Search.run(edit self, on_long_search: fn()) -> List<Choice?> {
-  furthest = @go_forward(on_long_search)
+// them. If there are none, it fails with `blame`.
+fn Search.run(edit self, blame: Blame, on_long_search: fn()) -> List<Choice?> {
+  @go_forward(on_long_search)
   noted = @backtrack()
-  if @openings[rota.start].positions.is_empty() {
-    fail NoFit { ..furthest, blames_balls: @outline is not none }
-  }
-
+  if @openings[rota.start].positions.is_empty() { fail NoFit { blame, best: @best } }
   noted
 }
 
@@ -87,7 +94,7 @@ fn Search.run(edit self, on_long_search: fn()) -> List<Choice?> {
 fn Search.draw_outline(edit self, on_long_search: fn()) {
   book = Book { ..@book, batters: @book.batters.map(batter => Batter { ..batter, balls: none }) }
   var first = Search.new(book)
-  _ = first.run(on_long_search)
+  _ = first.run(:book, on_long_search)
   (@order, @outline, @work) = (first.order, first.openings, first.work)
 }
 
@@ -114,41 +121,49 @@ fn has(positions: Positions, progress: Progress, tally: Tally) -> Bool {
 }
 
 // Gives each opening the positions that can be reached there.
-fn Search.go_forward(edit self, on_long_search: fn()) -> NoFit {
-  var furthest = NoFit { deliveries: 0, situation: Situation {} }, at = 0
-  while at < @openings.size {
-    stage = @openings.key_at(at)
+fn Search.go_forward(edit self, on_long_search: fn()) {
+  var at = 0
+  while at < @openings.size {  // Each opening may add more.
     behind = @openings.value_at(at).behind
     reached = @play_over(@openings.value_at(at))
     for bowled, positions in reached {
-      if @work < long_search <= @work + positions.size { on_long_search() }
-      @work += positions.size
-      if behind + bowled > furthest.deliveries and not positions.is_empty() {
-        tally = positions.value_at(0).first_from(0) else panic("a position has a tally")
-        situation = positions.key_at(0).situation_at(@ledger, tally)
-        furthest = NoFit { deliveries: behind + bowled, situation }
-      }
+      @count_work(positions.size, on_long_search)
+      @note_attempt(behind + bowled, positions)
     }
 
     closing = reached[reached.size - 1]
     if closing.is_empty() {
       @openings.value_at(at).positions = Map()  // Most overs lead nowhere, so this saves memory.
     } else {
-      for turn in @order.turns_after(@book, stage) {
-        edit next =
-          @openings.get_or_insert(turn.stage, Opening { turn, behind: behind + reached.size - 1 })
-        if @outline is some(outline) {
-          add_within(edit next.positions, closing, outline[turn.stage].positions)
-        } else {
-          for progress, tallies in closing { add(edit next.positions, progress, tallies) }
-        }
-      }
+      @open_next_overs(@openings.key_at(at), behind + reached.size - 1, closing)
     }
 
     at += 1
   }
+}
 
-  furthest
+fn Search.count_work(edit self, positions: Size, on_long_search: fn()) {
+  if @work < long_search <= @work + positions { on_long_search() }
+  @work += positions
+}
+
+// Keeps one of `positions`, which are reached after so many deliveries, if none has got as far.
+fn Search.note_attempt(edit self, deliveries: Int, positions: Positions) {
+  if deliveries <= @best.deliveries or positions.is_empty() { return }
+  tally = positions.value_at(0).first_from(0) else panic("a position has a tally")
+  @best = Attempt { deliveries, situation: positions.key_at(0).situation_at(@ledger, tally) }
+}
+
+// Hands the positions that close an over to each over that can follow it, within any outline.
+fn Search.open_next_overs(edit self, stage: StageId, behind: Size, closing: Positions) {
+  for turn in @order.turns_after(@book, stage) {
+    edit next = @openings.get_or_insert(turn.stage, Opening { turn, behind })
+    if @outline is some(outline) {
+      add_within(edit next.positions, closing, outline[turn.stage].positions)
+    } else {
+      for progress, tallies in closing { add(edit next.positions, progress, tallies) }
+    }
+  }
 }
 
 // The positions that can be reached before each of the over's deliveries, and after the last.

@@ -160,8 +160,10 @@ test "an innings may have no deliveries" {
 
 test "a book that doesn't fit says how far the best attempt got" {
   expect choices(parse.book(village.replace("2 6 4 1", "2 6 1 4"))) fails NoFit {
-    deliveries: 12,
-    situation: Situation { valid_balls: 10, runs: 18, striker: 1, .. },
-    blames_balls: false,
+    blame: :book,
+    best: Attempt {
+      deliveries: 12,
+      situation: Situation { valid_balls: 10, runs: 18, striker: 1, .. },
+    },
   }
 }
