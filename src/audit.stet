@@ -2,7 +2,7 @@
 // deliveries, so a book that fails one has no fitting sequence, and can be told exactly why.
 import ./cricket { Credit, Runs }
 import ./rota
-import ./scorebook { Book, Figures, Over }
+import ./scorebook { Book }
 
 // `line` is none if no one line is to blame.
 pub data Mismatch { line: Int?, message: Text }
@@ -84,23 +84,9 @@ fn in_allowance(book: Book) -> List<Mismatch> {
   [Mismatch { line: allowance.line, message }]
 }
 
-// Byes and leg byes that are marked in the analysis aren't charged to the bowler.
-fn runs_conceded(over: Over) -> Int {
-  over.marks.sum(mark => mark.call.penalty + if mark.credit is none { mark.runs } else { 0 })
-}
-
-pub fn figures_from_marks(overs: [Over]) -> Figures {
-  Figures {
-    valid_balls: overs.sum(over => over.valid_balls()),
-    maidens: overs.count(over => over.is_complete() and runs_conceded(over) == 0),
-    runs: overs.sum(runs_conceded),
-    wickets: overs.sum(over => over.marks.count(mark => mark.is_wicket)),
-  }
-}
-
 fn in_figures(book: Book) -> List<Mismatch> {
   book.bowlers.filter_map(bowler => {
-    marked = figures_from_marks(bowler.overs)
+    marked = bowler.marked_figures()
     if marked == bowler.figures { return none }
     message = "{bowler.name}'s deliveries come to {marked}, not {bowler.figures}"
     Mismatch { line: bowler.line, message }

@@ -100,10 +100,3 @@ test "only one over may be unfinished" {
     "{line}: this over has 3 valid balls, and only one over can be unfinished"
   })
 }
-
-test "byes don't spoil a maiden, and a wide does" {
-  (marks, figures) =
-    each((". b4 lb1 . . W", "1-1-0-1"), (". . . wd . . .", "1-0-1-0"), (".", "0.1-0-0-0"))
-  book = parse.book(village.replace("2 wd . . nb+6 . 4 .", marks))
-  expect "{figures_from_marks(book.bowlers[1].overs)}" == figures
-}

@@ -36,6 +36,8 @@ pub data Bowler { line: Int, name: Text, figures: Figures, overs: List<Over> }
 
 pub data Figures { valid_balls: Int, maidens: Int, runs: Int, wickets: Int }
 
+pub const no_figures = Figures { valid_balls: 0, maidens: 0, runs: 0, wickets: 0 }
+
 pub fn Figures.plus(self, more: Figures) -> Figures {
   Figures {
     valid_balls: @valid_balls + more.valid_balls,
@@ -73,6 +75,29 @@ pub fn Mark.may_be_stroke(self) -> Bool { @runs > 0 and @credit is none and @cal
 pub fn Over.valid_balls(self) -> Int { @marks.count(mark => mark.call == :fair) }
 
 pub fn Over.is_complete(self) -> Bool { @valid_balls() == cricket.balls_per_over }
+
+// Byes and leg byes that are marked in the analysis aren't charged to the bowler.
+fn Mark.runs_conceded(self) -> Int {
+  @call.penalty + if @credit is none { @runs } else { 0 }
+}
+
+// What the over's marks add to its bowler's figures.
+pub fn Over.figures(self) -> Figures {
+  runs = @marks.sum(mark => mark.runs_conceded())
+  Figures {
+    valid_balls: @valid_balls(),
+    maidens: Int(@is_complete() and runs == 0),
+    runs,
+    wickets: @marks.count(mark => mark.is_wicket),
+  }
+}
+
+// What the bowler's marks come to, which needn't be the `figures` that the book gives.
+pub fn Bowler.marked_figures(self) -> Figures {
+  var total = no_figures
+  for over in @overs { total = total.plus(over.figures()) }
+  total
+}
 
 // The records name players, so they mean nothing if two batters or two bowlers share a name.
 pub spec fn Book.has_distinct_names(self) -> Bool {

@@ -3,7 +3,6 @@
 // lead nowhere. Every sequence has the same length, which is the number of marks in the book.
 part survey
 
-import ./audit
 import ./byes { Ledger, Tallies, Tally }
 import ./cricket { Delivery, Play, Situation }
 import ./doubt { Choice, Field }

@@ -57,7 +57,7 @@ type Survey {
 // `backtrack`.
 fn Search.compare_moments(edit self, asked: Asked) -> Map<moments.Index, Doubts> {
   var survey = Survey { book: @book, ledger: @ledger, asked }
-  var first = Arrival { bowlers: @book.bowlers.map(_ => audit.figures_from_marks([])) }
+  var first = Arrival { bowlers: @book.bowlers.map(_ => scorebook.no_figures) }
   first.ways[Progress.new(@book)] =
     Map.of_pairs([(Faced { striker: :always(0), non_striker: :always(0) }, Tallies.of([0]))])
 
@@ -110,7 +110,7 @@ fn Survey.follow_over(edit self, turn: Turn, behind: Size, steps: [Step], edit a
 
     arrival.ways = next
     arrival.bowlers[turn.bowler] =
-      earlier.plus(audit.figures_from_marks([Over { ..over, marks: over.marks[..=ball] }]))
+      earlier.plus(Over { ..over, marks: over.marks[..=ball] }.figures())
   }
 }
 
