@@ -1,9 +1,9 @@
 // Tries the search on made-up innings, and compares its records with what really happened and with
 // the models.
 import random
-import ./byes
 import ./convert
 import ./doubt { Field }
+import ./hidden_extras
 import ./made_up {
   Conditions, collapse, comebacks, few_balls, fifty_overs, five_overs, full_of_byes, hundred_overs,
   quiet, scrappy_over, ten_overs, twelve_overs, twenty_overs,
@@ -143,7 +143,7 @@ test "an innings that's full of unmarked byes is marked, or refused, just as the
   if each(false, true) { made_up.make_slip(edit page, edit rng, :miscopy) }
 
   // The tallies go past a bit set's first word.
-  expect byes.Ledger.new(parse.book(page.text())).final_tally() >= 64
+  expect hidden_extras.Ledger.new(parse.book(page.text())).final_tally() >= 64
   expect_records_as_modeled(page)
 }
 

@@ -1,4 +1,4 @@
-// What the fitting sequences disagree about.
+// What the fitting sequences disagree about, in a record or in a situation.
 import ./cricket { Delivery }
 
 // The fields of a delivery's record that can be inferred. The names appear in the output. `out`
@@ -65,4 +65,16 @@ pub fn Choice.prefer(edit self, delivery: Delivery) {
 pub proof fn agreement_is_shared(field: Field, first: Delivery, a: Delivery, b: Delivery) {
   require not differs(field, first, a), not differs(field, first, b)
   claim not differs(field, a, b)
+}
+
+// The parts of a situation that can be inferred. The names appear in the output.
+pub type Key = next | score | needed | bowler | striker | non_striker | batters | bowlers
+pub type BatterField = status | runs | balls
+pub type BowlerField = balls | maidens | runs | wickets
+
+// What's inferred in one situation. The players are in the book's order.
+pub data Doubts {
+  keys: List<Key>,
+  batters: List<List<BatterField>>,
+  bowlers: List<List<BowlerField>>,
 }

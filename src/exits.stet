@@ -63,7 +63,7 @@ fn Progress.on_score(
   out: Dismissal,
 ) -> Tallies {
   fall = out.fell_at else return tallies
-  byes.only(tallies, tally => @score(ledger, tally) + play.team_runs() == fall)
+  tally_sets.only(tallies, tally => @score(ledger, tally) + play.team_runs() == fall)
 }
 
 // Leaves those of `tallies` with which `play` is neither a boundary nor the winning ball.
@@ -71,7 +71,7 @@ fn Progress.keep_live(self, book: Book, ledger: Ledger, play: Play, edit tallies
   if play.runs >= cricket.boundary {
     tallies.clear()
   } else if @target_in_reach(book, ledger, more: play.team_runs()) is some(target) {
-    tallies = byes.only(tallies, tally => @score(ledger, tally) + play.team_runs() < target)
+    tallies = tally_sets.only(tallies, tally => @score(ledger, tally) + play.team_runs() < target)
   }
 }
 

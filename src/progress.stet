@@ -2,9 +2,10 @@
 // next mark in a bowler's analysis can mean. The hidden extras are counted apart, in a Tally.
 part exits
 
-import ./byes { Kind, Ledger, Marked, Tallies, Tally }
 import ./cricket { Credit, Exit, How, Play, Role, Runs, Situation }
+import ./hidden_extras { Kind, Ledger, Marked }
 import ./scorebook { Book, Dismissal, Mark }
+import ./tally_sets { Tallies, Tally }
 
 // A count of one batter's scores or balls, which can't pass their runs or balls in the book. The
 // search holds millions of positions, and a wider count would slow it.
@@ -130,7 +131,7 @@ pub fn Progress.each_reading(
   if not @can_face(book, mark) { return }
 
   in_time = if @highest_score(book, ledger) is some(highest) {
-    byes.only(tallies, tally => @score(ledger, tally) <= highest)
+    tally_sets.only(tallies, tally => @score(ledger, tally) <= highest)
   } else {
     tallies
   }
@@ -184,7 +185,7 @@ fn Progress.each_score(
 ) {
   if mark.credit is some(credit) {
     kind = Kind.from_credit(credit)
-    able = byes.only(tallies, tally => ledger.next(kind, @marked, tally) == mark.runs)
+    able = tally_sets.only(tallies, tally => ledger.next(kind, @marked, tally) == mark.runs)
     visit(mark.runs, credit, able)
   } else if mark.runs > 0 {
     stroke = book.batters[@striker.batter].strokes.get(@striker.strokes)
@@ -209,7 +210,7 @@ fn Progress.each_award(
   visit: fn(Runs, Tallies),
 ) {
   if mark.award > 0 {
-    able = byes.only(tallies, tally => ledger.next(:penalties, @marked, tally) == mark.award)
+    able = tally_sets.only(tallies, tally => ledger.next(:penalties, @marked, tally) == mark.award)
     visit(mark.award, able)
   } else {
     visit(0, tallies)

@@ -2,11 +2,10 @@
 // and accepted only if it reproduces the book.
 import ./audit { Mismatch }
 import ./cricket { Delivery, Innings }
-import ./doubt { Choice }
+import ./doubt { Choice, Doubts }
 import ./moments { Asked }
 import ./scorebook { Book }
 import ./search { Found }
-import ./spread { Doubts }
 import ./verify { reproduces }
 
 pub data DoesNotAddUp { mismatches: List<Mismatch> }

@@ -47,7 +47,7 @@ pub fn report(book: Book, found: Reconstruction) -> Report {
   claim every bowler in book.bowlers { promises.give_figures(result.deliveries, bowler) }
   claim promises.give_extras(result.deliveries, book)
   claim result.total.runs == book.total.runs and result.total.wickets == book.total.wickets
-  claim promises.dismissed_stay_out(result.deliveries)
+  claim promises.leavers_stay_away(result.deliveries)
   claim every each in result.deliveries { promises.leaver_was_in(each) }
   claim every each in result.deliveries { promises.names_leavers(each, book) }
   claim promises.all_resume_after_a_break(result.deliveries, book)
@@ -133,8 +133,7 @@ fn record(book: Book, number: Int, delivery: Delivery, inferred: [Field]) -> Rec
 // A batter is never at the crease with himself, and one who was dismissed never resumes. `report`
 // is proved to give records like these.
 pub proof fn two_lines_are_one_person(book: Book, records: [Record], first: Batter, again: Batter) {
-  require promises.resumes_after_a_break(records, first, again),
-    promises.dismissed_stay_out(records)
+  require promises.resumes_after_a_break(records, first, again), promises.leavers_stay_away(records)
   require every each in records {
     promises.names_leavers(each, book) and promises.leaver_was_in(each)
   }

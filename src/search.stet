@@ -3,14 +3,15 @@
 // lead nowhere. Every sequence has the same length, which is the number of marks in the book.
 part survey
 
-import ./byes { Ledger, Tallies, Tally }
 import ./cricket { Delivery, Play, Situation }
-import ./doubt { Choice, Field }
+import ./doubt { Choice, Doubts, Field }
+import ./hidden_extras { Ledger }
 import ./moments { Asked }
 import ./progress { Progress }
 import ./rota { Rota, StageId, Turn }
 import ./scorebook { Batter, Book, Figures, Mark, Over }
-import ./spread { Doubts, Seen, Spread }
+import ./tally_sets { Tallies, Tally }
+import ./variation { Seen, Variation }
 
 // This many positions take a few seconds.
 const long_search = 5_000_000
@@ -111,7 +112,7 @@ fn add(edit positions: Positions, progress: Progress, tallies: Tallies) {
 fn add_within(edit positions: Positions, more: Positions, outline: Positions) {
   for progress, tallies in more {
     fitting = outline.get(progress.without_balls()) else continue
-    add(edit positions, progress, byes.common(tallies, fitting))
+    add(edit positions, progress, tally_sets.common(tallies, fitting))
   }
 }
 
@@ -176,7 +177,7 @@ fn Search.play_over(self, opening: Opening) -> List<Positions> {
         add(
           edit next,
           progress.after(@book, mark, play),
-          byes.raised(able, @ledger.rise(mark, play)),
+          tally_sets.raised(able, @ledger.rise(mark, play)),
         )
       })
     }
@@ -229,7 +230,7 @@ fn Search.strike_out(self, opening: Opening, turns: [Turn], visit: fn(Step)) -> 
   reached = @play_over(opening)
   if is_last {
     for progress, tallies in reached[reached.size - 1] {
-      complete = byes.only(tallies, tally => progress.is_complete(@book, @ledger, tally))
+      complete = tally_sets.only(tallies, tally => progress.is_complete(@book, @ledger, tally))
       add(edit fitting, progress, complete)
     }
   }
@@ -245,7 +246,7 @@ fn Search.strike_out(self, opening: Opening, turns: [Turn], visit: fn(Step)) -> 
         if rise == 0 {
           leading.retain_all(goal)  // Most plays hide nothing, and this spares them a second set.
         } else {
-          leading.retain_all(byes.lowered(goal, rise))
+          leading.retain_all(tally_sets.lowered(goal, rise))
         }
 
         if leading.is_empty() { return }

@@ -3,11 +3,11 @@ part proofs/situations
 
 import json { Json }
 import ./cricket { How, balls_per_over }
+import ./doubt { BatterField, BowlerField, Doubts, Key }
 import ./moments
 import ./promises
 import ./records { Record, Score }
 import ./scorebook { Book }
-import ./spread { BatterField, BowlerField, Doubts, Key }
 
 pub data BatterLine { name: Text, status: Text, runs: Int, balls: Int, inferred: List<BatterField> }
 
@@ -239,7 +239,7 @@ pub proof fn playing_on_ends_with_the_book(book: Book, records: [Record], now: P
 // A batter who has left has the book's own balls faced. Anyone else has no more than those, and
 // gets the rest by playing on.
 pub proof fn the_balls_faced_are_the_books(book: Book, records: [Record], now: Playable) {
-  require promises.sums_up(now, records, book), promises.dismissed_stay_out(records)
+  require promises.sums_up(now, records, book), promises.leavers_stay_away(records)
   require every batter in book.batters { promises.give_balls(records, batter) }
 
   spec rest = records[now.next - 1..]
@@ -260,7 +260,7 @@ pub proof fn the_balls_faced_are_the_books(book: Book, records: [Record], now: P
 
 // A game is never handed a match that's already over, or a batter at the crease who is out.
 pub proof fn a_situation_can_be_played(book: Book, records: [Record], now: Playable) {
-  require promises.sums_up(now, records, book), promises.dismissed_stay_out(records)
+  require promises.sums_up(now, records, book), promises.leavers_stay_away(records)
   require every at, each in records { promises.carries_on_from(records[..at], each) }
   require every each in records { promises.is_within_chase(each, book) }
   claim if now.needed is some(runs) { runs > 0 }

@@ -28,7 +28,7 @@ type Ways = Map<Progress, Groups>
 fn add_way(edit groups: Groups, faced: Faced, take tallies: Tallies) {
   for at in 0..groups.size {
     if not tallies.has_any(groups.value_at(at)) { continue }
-    both = byes.common(tallies, groups.value_at(at))
+    both = tally_sets.common(tallies, groups.value_at(at))
     tallies.remove_all(both)
 
     var merged = copy groups.key_at(at)
@@ -48,7 +48,7 @@ type Survey {
   book: read Book,
   ledger: read Ledger,
   asked: Asked,
-  spreads: Map<moments.Index, Spread> = Map(),
+  variations: Map<moments.Index, Variation> = Map(),
   // For each moment, the balls faced by the batters who can have left since the one before.
   leavers: List<Map<Size, Seen>> = [],
 }
@@ -88,7 +88,7 @@ fn join(edit ways: Ways, more: Ways, positions: Positions) {
     fitting = positions.get(progress) else continue
     for faced, tallies in groups {
       if not tallies.has_any(fitting) { continue }
-      add_way(edit ways.get_or_insert(progress, Map()), faced, byes.common(tallies, fitting))
+      add_way(edit ways.get_or_insert(progress, Map()), faced, tally_sets.common(tallies, fitting))
     }
   }
 }
@@ -128,7 +128,11 @@ fn Survey.follow(edit self, step: Step, mark: Mark, groups: Groups, edit next: W
       non_striker: faced.by(before, after.non_striker.batter),
     }
 
-    add_way(edit reached, at_new_ends, byes.raised(byes.common(tallies, step.tallies), rise))
+    add_way(
+      edit reached,
+      at_new_ends,
+      tally_sets.raised(tally_sets.common(tallies, step.tallies), rise),
+    )
   }
 
   for batter in [before.striker.batter, before.non_striker.batter] {
@@ -141,7 +145,7 @@ fn Survey.follow(edit self, step: Step, mark: Mark, groups: Groups, edit next: W
 
 // Adds the sequences in `arrival`, which go on with `bowler` and the record numbered `next`.
 fn Survey.compare(edit self, moment: moments.Index, next: Int, bowler: Size, arrival: Arrival) {
-  edit seen = @spreads.get_or_insert_by(moment, () => Spread.new(@book))
+  edit seen = @variations.get_or_insert_by(moment, () => Variation.new(@book))
   seen.next.add(next)
   seen.bowler.add(bowler)
   for index, figures in arrival.bowlers { seen.bowlers[index].add(figures) }
@@ -177,13 +181,13 @@ fn Survey.compare(edit self, moment: moments.Index, next: Int, bowler: Size, arr
 fn Survey.doubts(edit self) -> Map<moments.Index, Doubts> {
   var found = Map<moments.Index, Doubts>()
   var on_leaving = List.filled(@book.batters.size, Seen.nothing)
-  last = @spreads.keys().max() else return found
+  last = @variations.keys().max() else return found
   for moment in 0..=last {
     if @leavers.get(moment) is some(left) {
       for batter, balls in left { on_leaving[batter].merge(balls) }
     }
 
-    edit seen = @spreads.get(moment) else continue
+    edit seen = @variations.get(moment) else continue
     for index, balls in on_leaving { seen.batters[index].balls.merge(balls) }
     found[moment] = seen.doubts(@book)
   }

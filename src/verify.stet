@@ -1,5 +1,7 @@
 // The final check, which keeps the score afresh from the deliveries. It shares no code with the
 // audit or the search.
+part proofs/verify
+
 import ./cricket { Credit, Delivery, How, Innings, Play, Runs, Situation }
 import ./scorebook { Batter, Book, Bowler, Figures, Mark, Over }
 
@@ -55,161 +57,7 @@ pub fn reproduces(book: Book, innings: Innings) -> Bool {
     and deliveries.sum(each => each.play.wickets()) == book.total.wickets
 }
 
-// The part of the check that the records' own sums are proved from.
-pub spec fn adds_up(book: Book, deliveries: [Delivery]) -> Bool {
-  (every each in deliveries { names_players_in(book, each) and is_lawful(book, each.play) })
-    and (every each in deliveries { names_leavers_in_order(each) })
-    and (every each in deliveries { is_in_play(book, each.before) })
-    and (every each in deliveries { not is_run_out_after_winning(book, each) })
-    and deliveries.sum(each => each.play.team_runs()) == book.total.runs
-    and deliveries.sum(each => each.play.wickets()) == book.total.wickets
-    and are_scores_of(:byes, deliveries, book.byes)
-    and are_scores_of(:leg_byes, deliveries, book.leg_byes)
-    and are_awards_of(deliveries, book.penalties)
-    and (every index, batter in book.batters { runs_off_bat(index, deliveries) == batter.runs })
-    and (every index, batter in book.batters { faces_their_balls(index, batter, deliveries) })
-    and (every index, bowler in book.bowlers {
-      come_to(deliveries.filter(each => each.play.bowler == index), bowler.figures)
-    })
-    and all_resume_after_a_break(book, deliveries)
-}
-
-pub spec fn all_resume_after_a_break(book: Book, deliveries: [Delivery]) -> Bool {
-  every again, later in book.batters {
-    every first, earlier in book.batters {
-      if later.name == earlier.name + " (resumed)" {
-        resumes_after_a_break(first, again, deliveries)
-      }
-    }
-  }
-}
-
-pub spec fn resumes_after_a_break(first: Int, again: Int, deliveries: [Delivery]) -> Bool {
-  any missed in 1..deliveries.size {
-    how_left(first, deliveries[missed - 1]) == :retired
-      and every at in 0..missed + 1 { deliveries[at].before.next_batter() <= again }
-  }
-}
-
-pub spec fn are_scores_of(credit: Credit, deliveries: [Delivery], listed: [Runs]) -> Bool {
-  deliveries.map(each => each.play.runs_for(credit)).filter(runs => runs > 0) == listed
-}
-
-pub spec fn are_awards_of(deliveries: [Delivery], listed: [Runs]) -> Bool {
-  deliveries.map(each => each.play.award).filter(runs => runs > 0) == listed
-}
-
-pub spec fn runs_off_bat(batter: Int, deliveries: [Delivery]) -> Int {
-  deliveries.sum(each => if each.before.striker == batter { each.play.runs_for(:bat) } else { 0 })
-}
-
-pub spec fn faces_their_balls(index: Int, batter: Batter, deliveries: [Delivery]) -> Bool {
-  if batter.balls is some(balls) { balls_faced(index, deliveries) == balls }
-}
-
-pub spec fn come_to(bowled: [Delivery], analysis: Figures) -> Bool {
-  bowled.count(each => each.play.call == :fair) == analysis.valid_balls
-    and maidens(bowled) == analysis.maidens
-    and bowled.sum(each => each.play.runs_conceded()) == analysis.runs
-    and bowled.count(each => is_bowlers_wicket(each.play)) == analysis.wickets
-}
-
-pub spec fn maidens(bowled: [Delivery]) -> Int {
-  bowled.chunks_by(each => each.before.over()).count(concedes_nothing)
-}
-
-pub spec fn concedes_nothing(over: [Delivery]) -> Bool {
-  over.size == 6 and every each in over { each.play.runs_conceded() == 0 }
-}
-
-pub fn names_players_in(book: Book, delivery: Delivery) -> Bool {
-  delivery.play.bowler < book.bowlers.size
-    and max(delivery.before.striker, delivery.before.non_striker) < book.batters.size
-}
-
-// Of two batters who retire together, the earlier in the batting order is named first.
-pub fn names_leavers_in_order(delivery: Delivery) -> Bool {
-  exit = delivery.play.exit else return true
-  second = delivery.also_departed() else return true
-  not exit.how.is_retirement() or delivery.before.batter(exit.who) < second
-}
-
-// Whether the chase is still on, so that another ball may be bowled.
-pub fn is_in_play(book: Book, situation: Situation) -> Bool {
-  (book.allowance is not some(allowance) or situation.over() <= allowance.overs)
-    and (book.target is not some(target) or situation.runs < target)
-}
-
-// The match is over once the winning run is made, so it's too late for a run out or an obstruction.
-pub fn is_run_out_after_winning(book: Book, delivery: Delivery) -> Bool {
-  target = book.target else return false
-  exit = delivery.play.exit else return false
-  exit.how is :run_out | :obstructing and delivery.before.runs >= target - delivery.play.team_runs()
-}
-
-// Every batter who's listed comes in, and the bowlers come on as they're listed.
-fn everyone_comes_in_order(book: Book, innings: Innings) -> Bool {
-  innings.now.next_batter() >= book.batters.size
-    and Set.of(innings.deliveries.map(each => each.play.bowler)).keys().is_sorted()
-}
-
-// Where a book lists both NAME and "NAME (resumed)", they're one person.
-fn everyone_resumes_in_time(book: Book, deliveries: [Delivery]) -> Bool {
-  claim if result { all_resume_after_a_break(book, deliveries) }
-
-  for again, later in book.batters {
-    name = later.name.strip_suffix(" (resumed)") else continue
-    for first, earlier in book.batters {
-      if earlier.name == name and not resumes_in_time(first, again, deliveries) { return false }
-    }
-  }
-
-  true
-}
-
-// Whether `first` retires, and another ball is bowled before `again` comes in.
-fn resumes_in_time(first: Int, again: Int, deliveries: [Delivery]) -> Bool {
-  claim if result { resumes_after_a_break(first, again, deliveries) }
-
-  left = deliveries.find_where(each => how_left(first, each) == :retired) else return false
-  until_missed = deliveries.slice(0, left + 2) else return false
-  until_missed.all(each => each.before.next_batter() <= again)
-}
-
-// How the batter's innings ended, if it did on this delivery.
-pub fn how_left(batter: Int, delivery: Delivery) -> How? {
-  exit = try delivery.play.exit
-  if delivery.departed() == batter { return exit.how }
-  if delivery.also_departed() == batter { exit.partner } else { none }
-}
-
-// Whether the runs and the dismissal could come from such a ball at all.
-pub fn is_lawful(book: Book, play: Play) -> Bool {
-  can_score = match play.credit {
-    :call => play.call != :fair
-    :bat | :byes | :leg_byes => play.call != :wide
-  }
-
-  if play.runs > 0 and not can_score { return false }
-  exit = play.exit else return true
-  if exit.how.is_bowlers and (exit.who != :striker or play.runs > 0) { return false }
-  if exit.partner is some(how) and not how.is_retirement() { return false }
-
-  // Two new batters may take either end, however the last two left.
-  needs_crossing = exit.has_crossed and exit.partner is none
-  match exit.how {
-    :bowled | :lbw => play.call == :fair and not needs_crossing
-    :caught => play.call == :fair and (book.may_cross_on_catch or not needs_crossing)
-    :stumped | :hit_wicket => play.call != :no_ball and not needs_crossing
-    :run_out | :obstructing => play.runs < cricket.boundary
-    :retired | :retired_out => not needs_crossing
-  }
-}
-
-// What was scored in this way, in order, leaving out the balls on which nothing was.
-fn scores_of(credit: Credit, deliveries: [Delivery]) -> List<Runs> {
-  deliveries.map(each => each.play.runs_for(credit)).filter(runs => runs > 0)
-}
+// Each batter's line.
 
 fn runs_scored(batter: Int, deliveries: [Delivery]) -> Int {
   claim result == runs_off_bat(batter, deliveries)
@@ -219,10 +67,6 @@ fn runs_scored(batter: Int, deliveries: [Delivery]) -> Int {
   } else {
     0
   })
-}
-
-pub fn balls_faced(batter: Int, deliveries: [Delivery]) -> Int {
-  deliveries.count(each => each.before.striker == batter and each.play.call != :wide)
 }
 
 // Whether the batter makes the book's scores in the book's order, and leaves as it says.
@@ -236,6 +80,24 @@ fn follows_line(index: Int, batter: Batter, deliveries: [Delivery]) -> Bool {
     and (out.bowler is none or out.bowler == last.play.bowler)
     and (out.fell_at is none or out.fell_at == last.before.runs + last.play.team_runs())
 }
+
+pub fn balls_faced(batter: Int, deliveries: [Delivery]) -> Int {
+  deliveries.count(each => each.before.striker == batter and each.play.call != :wide)
+}
+
+// What was scored in this way, in order, leaving out the balls on which nothing was.
+fn scores_of(credit: Credit, deliveries: [Delivery]) -> List<Runs> {
+  deliveries.map(each => each.play.runs_for(credit)).filter(runs => runs > 0)
+}
+
+// How the batter's innings ended, if it did on this delivery.
+pub fn how_left(batter: Int, delivery: Delivery) -> How? {
+  exit = try delivery.play.exit
+  if delivery.departed() == batter { return exit.how }
+  if delivery.also_departed() == batter { exit.partner } else { none }
+}
+
+// Each bowler's analysis.
 
 fn figures(bowler: Int, deliveries: [Delivery]) -> Figures {
   claim come_to(deliveries.filter(each => each.play.bowler == bowler), result)
@@ -286,4 +148,85 @@ fn may_be_marked(play: Play, mark: Mark) -> Bool {
   if mark.award > 0 and mark.award != play.award { return false }
   if mark.credit is some(credit) { return play.credit == credit and play.runs == mark.runs }
   play.runs_for(:bat) + play.runs_for(:call) == mark.runs
+}
+
+// Each delivery.
+
+pub fn names_players_in(book: Book, delivery: Delivery) -> Bool {
+  delivery.play.bowler < book.bowlers.size
+    and max(delivery.before.striker, delivery.before.non_striker) < book.batters.size
+}
+
+// Whether the runs and the dismissal could come from such a ball at all.
+pub fn is_lawful(book: Book, play: Play) -> Bool {
+  can_score = match play.credit {
+    :call => play.call != :fair
+    :bat | :byes | :leg_byes => play.call != :wide
+  }
+
+  if play.runs > 0 and not can_score { return false }
+  exit = play.exit else return true
+  if exit.how.is_bowlers and (exit.who != :striker or play.runs > 0) { return false }
+  if exit.partner is some(how) and not how.is_retirement() { return false }
+
+  // Two new batters may take either end, however the last two left.
+  needs_crossing = exit.has_crossed and exit.partner is none
+  match exit.how {
+    :bowled | :lbw => play.call == :fair and not needs_crossing
+    :caught => play.call == :fair and (book.may_cross_on_catch or not needs_crossing)
+    :stumped | :hit_wicket => play.call != :no_ball and not needs_crossing
+    :run_out | :obstructing => play.runs < cricket.boundary
+    :retired | :retired_out => not needs_crossing
+  }
+}
+
+// Of two batters who retire together, the earlier in the batting order is named first.
+pub fn names_leavers_in_order(delivery: Delivery) -> Bool {
+  exit = delivery.play.exit else return true
+  second = delivery.also_departed() else return true
+  not exit.how.is_retirement() or delivery.before.batter(exit.who) < second
+}
+
+// Whether the chase is still on, so that another ball may be bowled.
+pub fn is_in_play(book: Book, situation: Situation) -> Bool {
+  (book.allowance is not some(allowance) or situation.over() <= allowance.overs)
+    and (book.target is not some(target) or situation.runs < target)
+}
+
+// The match is over once the winning run is made, so it's too late for a run out or an obstruction.
+pub fn is_run_out_after_winning(book: Book, delivery: Delivery) -> Bool {
+  target = book.target else return false
+  exit = delivery.play.exit else return false
+  exit.how is :run_out | :obstructing and delivery.before.runs >= target - delivery.play.team_runs()
+}
+
+// The order in which the players appear.
+
+// Every batter who's listed comes in, and the bowlers come on as they're listed.
+fn everyone_comes_in_order(book: Book, innings: Innings) -> Bool {
+  innings.now.next_batter() >= book.batters.size
+    and Set.of(innings.deliveries.map(each => each.play.bowler)).keys().is_sorted()
+}
+
+// Where a book lists both NAME and "NAME (resumed)", they're one person.
+fn everyone_resumes_in_time(book: Book, deliveries: [Delivery]) -> Bool {
+  claim if result { all_resume_after_a_break(book, deliveries) }
+
+  for again, later in book.batters {
+    name = later.name.strip_suffix(" (resumed)") else continue
+    for first, earlier in book.batters {
+      if earlier.name == name and not resumes_in_time(first, again, deliveries) { return false }
+    }
+  }
+
+  true
+}
+
+// Whether `first` retires, and another ball is bowled before `again` comes in.
+fn resumes_in_time(first: Int, again: Int, deliveries: [Delivery]) -> Bool {
+  claim if result { resumes_after_a_break(first, again, deliveries) }
+
+  left = deliveries.find_where(each => how_left(first, each) == :retired) else return false
+  until_missed = deliveries.slice(0, left + 2) else return false
+  until_missed.all(each => each.before.next_batter() <= again)
 }

@@ -1,5 +1,6 @@
-// What the fitting sequences disagree about at one moment. Two sequences can differ in a figure
-// long after their records agree again, so each figure is compared for itself.
+// How the figures at one moment vary among the fitting sequences. Two sequences can differ in a
+// figure long after their records agree again, so each figure is compared for itself.
+import ./doubt { BatterField, BowlerField, Doubts, Key }
 import ./scorebook { Book, Figures }
 
 // The values that a figure has been seen to have.
@@ -19,30 +20,22 @@ pub fn Seen.plus(self, more: Int) -> Seen {
   if self is :always(value) { :always(value + more) } else { self }
 }
 
-// The parts of a situation that can be inferred. The names appear in the output.
-pub type Key = next | score | needed | bowler | striker | non_striker | batters | bowlers
-pub type BatterField = status | runs | balls
-pub type BowlerField = balls | maidens | runs | wickets
-
-// The players are in the book's order.
-pub data Doubts {
-  keys: List<Key>,
-  batters: List<List<BatterField>>,
-  bowlers: List<List<BowlerField>>,
-}
-
 pub type Status = to_come | at_crease | gone
 
 // A batter's runs differ just if they've made a different number of their scores.
-pub data BatterSpread { status: Seen = :nothing, strokes: Seen = :nothing, balls: Seen = :nothing }
+pub data BatterVariation {
+  status: Seen = :nothing,
+  strokes: Seen = :nothing,
+  balls: Seen = :nothing,
+}
 
-pub fn BatterSpread.add(edit self, status: Status, strokes: Size, balls: Seen) {
+pub fn BatterVariation.add(edit self, status: Status, strokes: Size, balls: Seen) {
   @status.add(Int(status))
   @strokes.add(strokes)
   @balls.merge(balls)
 }
 
-fn BatterSpread.differs(self, field: BatterField) -> Bool {
+fn BatterVariation.differs(self, field: BatterField) -> Bool {
   match field {
     :status => @status == :several
     :runs => @strokes == :several
@@ -50,21 +43,21 @@ fn BatterSpread.differs(self, field: BatterField) -> Bool {
   }
 }
 
-pub data BowlerSpread {
+pub data BowlerVariation {
   balls: Seen = :nothing,
   maidens: Seen = :nothing,
   runs: Seen = :nothing,
   wickets: Seen = :nothing,
 }
 
-pub fn BowlerSpread.add(edit self, figures: Figures) {
+pub fn BowlerVariation.add(edit self, figures: Figures) {
   @balls.add(figures.valid_balls)
   @maidens.add(figures.maidens)
   @runs.add(figures.runs)
   @wickets.add(figures.wickets)
 }
 
-fn BowlerSpread.differs(self, field: BowlerField) -> Bool {
+fn BowlerVariation.differs(self, field: BowlerField) -> Bool {
   match field {
     :balls => @balls == :several
     :maidens => @maidens == :several
@@ -73,25 +66,25 @@ fn BowlerSpread.differs(self, field: BowlerField) -> Bool {
   }
 }
 
-pub data Spread {
+pub data Variation {
   next: Seen = :nothing,
   runs: Seen = :nothing,
   wickets: Seen = :nothing,
   bowler: Seen = :nothing,
   striker: Seen = :nothing,
   non_striker: Seen = :nothing,
-  batters: List<BatterSpread>,
-  bowlers: List<BowlerSpread>,
+  batters: List<BatterVariation>,
+  bowlers: List<BowlerVariation>,
 }
 
-pub fn Spread.new(book: Book) -> Spread {
-  Spread {
-    batters: List.filled(book.batters.size, BatterSpread {}),
-    bowlers: List.filled(book.bowlers.size, BowlerSpread {}),
+pub fn Variation.new(book: Book) -> Variation {
+  Variation {
+    batters: List.filled(book.batters.size, BatterVariation {}),
+    bowlers: List.filled(book.bowlers.size, BowlerVariation {}),
   }
 }
 
-pub fn Spread.doubts(self, book: Book) -> Doubts {
+pub fn Variation.doubts(self, book: Book) -> Doubts {
   batters = @batters.map(batter => BatterField.all.filter(field => batter.differs(field)))
   bowlers = @bowlers.map(bowler => BowlerField.all.filter(field => bowler.differs(field)))
   keys = Key.all.filter(key => match key {

@@ -1,15 +1,5 @@
 import ./parse
 
-test "raising a set of tallies raises each of them" (tallies: List<u8>, rise: u8) {
-  expect raised(Tallies.of(tallies.map(tally => Size(tally))), rise).list()
-    == Tallies.of(tallies.map(tally => Size(Int(tally) + rise))).list()
-}
-
-test "lowering a set of tallies lowers each that's high enough" (tallies: List<u8>, rise: u8) {
-  expect lowered(Tallies.of(tallies.map(tally => Size(tally))), rise).list()
-    == Tallies.of(tallies.filter_map(tally => Size.of(Int(tally) - rise))).list()
-}
-
 // Each score that could be hidden next, with the tally that hiding it leads to.
 fn hidden_next(ledger: Ledger, marked: Marked, tally: Tally) -> List<(Text, Tally)> {
   var found = List<(Text, Tally)>()

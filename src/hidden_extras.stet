@@ -1,9 +1,9 @@
 // The byes, leg byes and penalty runs that no mark shows. Nearly any dot could hide one, so
 // sequences that agree in all else differ in how many they've placed, in hundreds of ways in a long
 // innings. The search follows all those ways at once, as a set of tallies.
-import bitset { BitSet }
 import ./cricket { Credit, Play, Runs }
 import ./scorebook { Book, Mark }
+import ./tally_sets { Tallies, Tally }
 
 // The extras that a book lists, and may also mark.
 pub type Kind = byes | leg_byes | penalties
@@ -15,10 +15,6 @@ pub fn Kind.from_credit(credit: Credit) -> Kind {
     :bat | :call => panic("only byes and leg byes have a list")
   }
 }
-
-// How many hidden ones of each kind have been placed, as one number.
-pub type Tally = Size
-pub type Tallies = BitSet
 
 // How many marked ones have been bowled.
 pub data Marked { byes: Size = 0, leg_byes: Size = 0, penalties: Size = 0 }
@@ -129,7 +125,7 @@ pub fn Ledger.each_hidden(
 ) {
   for runs, able in @column(kind).can_hide[marked.count(kind)] {
     if not tallies.has_any(able) { continue }
-    visit(runs, common(tallies, able))
+    visit(runs, tally_sets.common(tallies, able))
   }
 }
 
@@ -145,45 +141,4 @@ pub fn Ledger.rise(self, mark: Mark, play: Play) -> Size {
 pub fn Ledger.is_due(self, kind: Kind, marked: Marked, tally: Tally, valid_balls: Int) -> Bool {
   column = @column(kind)
   valid_balls >= (column.used(marked, tally) + 1) * (@valid_balls / (column.listed.size + 1))
-}
-
-pub fn only(tallies: Tallies, keep: fn(Tally) -> Bool) -> Tallies {
-  var kept = copy tallies
-  for tally in tallies.iter() {
-    if not keep(tally) { kept.remove(tally) }
-  }
-
-  kept
-}
-
-pub fn common(tallies: Tallies, others: Tallies) -> Tallies {
-  var both = copy tallies
-  both.retain_all(others)
-  both
-}
-
-// Adds `rise` to every tally, 64 at a time.
-pub fn raised(tallies: Tallies, rise: Size) -> Tallies {
-  words = tallies.key()
-  (whole, part) = (rise / 64, rise % 64)
-  var moved = List.filled(words.size + whole + 1, u64(0))
-  for at, word in words {
-    moved[at + whole] |= word <<% part
-    if part > 0 { moved[at + whole + 1] = word >> (64 - part) }
-  }
-
-  Tallies.of_words(moved)
-}
-
-// The tallies that `rise` would raise to one of these.
-pub fn lowered(tallies: Tallies, rise: Size) -> Tallies {
-  words = tallies.key()
-  (whole, part) = (rise / 64, rise % 64)
-  var moved = List.filled(max(words.size - whole, 0), u64(0))
-  for at, edit word in moved {
-    word = words[at + whole] >> part
-    if part > 0 and words.get(at + whole + 1) is some(above) { word |= above <<% (64 - part) }
-  }
-
-  Tallies.of_words(moved)
 }
