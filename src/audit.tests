@@ -1,6 +1,5 @@
 import ./parse
-
-const village: Str = embed "../examples/village.txt"
+import ./samples { village }
 
 // What the audit says of the example after one slip of the pen.
 fn after_slip(right: Str, wrong: Str) -> List<Text> {

@@ -1,4 +1,5 @@
 import ./parse
+import ./samples { idle_batters }
 
 // Each score that could be hidden next, with the tally that hiding it leads to.
 fn hidden_next(ledger: Ledger, marked: Marked, tally: Tally) -> List<(Text, Tally)> {
@@ -19,10 +20,7 @@ fn hidden_next(ledger: Ledger, marked: Marked, tally: Tally) -> List<(Text, Tall
 }
 
 test "hidden byes come in the book's order, after any marked ones, and leave room for the rest" {
-  book = parse.book(
-    "batter A | not out | | 0\nbatter B | not out | | 0\nbowler X | 0.1-0-0-0\n  b2\n"
-      + "byes 4 2 3\nleg-byes 1\ntotal 10/0"
-  )
+  book = parse.book("{idle_batters}bowler X | 0.1-0-0-0\n  b2\nbyes 4 2 3\nleg-byes 1\ntotal 10/0")
   ledger = Ledger.new(book)
   expect hidden_next(ledger, Marked {}, 0) == [("4 byes", 2), ("1 leg_byes", 1)]
   expect hidden_next(ledger, Marked {}, 4) == [("1 leg_byes", 5)]

@@ -1,7 +1,7 @@
 // These tests run the real main on a simulated machine.
 import server/scenarios { CommandResult, run_command, start_command }
+import ./samples { idle_batters, village }
 
-const village: Str = embed "../examples/village.txt"
 const village_json: Str = embed "../examples/village.json"
 const village_at_2: Str = embed "../test/village.at-2.json"
 const short_chase: Str = embed "../test/cases/short-chase.txt"
@@ -85,8 +85,7 @@ test "a marked award that the book doesn't list exits with 1" with scenarios {
 }
 
 test "a delivery has one award at most" with scenarios {
-  book = "batter A | not out | | 0\nbatter B | not out | | 0\n"
-    + "bowler X | 0.1-0-0-0\n  {each(".", ".+p5")}\npenalties 5 5\ntotal 10/0"
+  book = "{idle_batters}bowler X | 0.1-0-0-0\n  {each(".", ".+p5")}\npenalties 5 5\ntotal 10/0"
   with_tool(() => {
     expect run_command("", input: book) == refusal(1, [
       "no sequence of deliveries fits the book: the best attempt bowls every ball, "
@@ -287,7 +286,7 @@ test "a moment with no delivery after it exits with 2, but only if the book fits
 }
 
 test "an innings with no deliveries has no moments" with scenarios {
-  book = "batter A | not out | | 0\nbatter B | not out | | 0\ntotal 0/0"
+  book = "{idle_batters}total 0/0"
   with_tool(() => {
     expect run_command("--at all", input: book).stdout.ends_with("\"situations\": []\n}\n")
     expect run_command("--at 0", input: book)

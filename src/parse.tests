@@ -1,4 +1,4 @@
-const openers = "batter A | not out | | 0\nbatter B | not out | | 0\n"
+import ./samples { idle_batters }
 
 fn refusal(text: Str) -> Text {
   _ = book(text) catch e { return "{e.line else 0}: {e.message}" }
@@ -77,19 +77,22 @@ test "a mark that can't happen is refused" {
 test "a limit on the chase is one whole number from 1, given once" {
   keyword = each("overs", "target")
   rest = each("", "0", "-1", "+1", "2.0", "2 3", "two", "5000000000", "2\n  3", "2\n{keyword} 2")
-  expect book("{openers}total 0/0\n{keyword} {rest}") fails Unreadable { line: some(4 | 5), .. }
+  expect book("{idle_batters}total 0/0\n{keyword} {rest}") fails Unreadable {
+    line: some(4 | 5),
+    ..,
+  }
 }
 
-expect book("{openers}total 0/0\novers 20").allowance == Allowance { line: 4, overs: 20 }
-expect book("{openers}total 0/0\ntarget 151").target == 151
+expect book("{idle_batters}total 0/0\novers 20").allowance == Allowance { line: 4, overs: 20 }
+expect book("{idle_batters}total 0/0\ntarget 151").target == 151
 
 test "any batter's line may end with their balls faced, and means what it did" {
   line = each("not out | | 0", "retired | | 0", "run out | | 0 | fell at 3")
   (column, balls): (Str, Runs) =
     each(("0 balls", 0), ("1 balls", 1), ("1 ball", 1), ("120 ball", 120), ("4 \t balls", 4))
-  plain = book("{openers}batter C | {line}\ntotal 0/0").batters[2]
+  plain = book("{idle_batters}batter C | {line}\ntotal 0/0").batters[2]
   expect plain.balls is none
-  expect book("{openers}batter C | {line} | {column}\ntotal 0/0").batters[2]
+  expect book("{idle_batters}batter C | {line} | {column}\ntotal 0/0").batters[2]
     == Batter { ..plain, balls }
 }
 
@@ -97,9 +100,9 @@ test "the balls faced are one whole number and its word, given once, after any f
   line = each("not out | | 0", "run out | | 0", "run out | | 0 | fell at 3")
   number =
     each("", "-1 ", "+1 ", "2.5 ", "two ", "2 3 ", "5000000000 ", "4", "4 balls | 4 ", "| 4 ")
-  expect refusal("{openers}batter C | {line} | {number}balls\ntotal 0/0").starts_with("3: ")
+  expect refusal("{idle_batters}batter C | {line} | {number}balls\ntotal 0/0").starts_with("3: ")
   column = each("", "4", "4 Balls", "4 balls faced", "balls 4", "4 balls |", "4 balls | fell at 3")
-  expect refusal("{openers}batter C | {line} | {column}\ntotal 0/0").starts_with("3: ")
+  expect refusal("{idle_batters}batter C | {line} | {column}\ntotal 0/0").starts_with("3: ")
 }
 
 test "a refusal says where the mistake is" {
@@ -132,7 +135,7 @@ test "a refusal says where the mistake is" {
     ("bowler X | 0.6-0-0-0", "3: a part of an over"),
     ("bowler X | 0-0-0-0\n  1:", "4: this over has no deliveries"),
   )
-  expect refusal(openers + text).starts_with(expected)
+  expect refusal(idle_batters + text).starts_with(expected)
 }
 
 expect refusal("batter A | not out | | 0\ntotal 0/0") == "0: an innings needs two batters"

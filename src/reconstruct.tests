@@ -1,7 +1,6 @@
 import ./cricket { Play, Situation }
 import ./parse
-
-const village: Str = embed "../examples/village.txt"
+import ./samples { village }
 
 fn from_text(text: Str) -> Reconstruction {
   from_book(parse.book(text), () => {})

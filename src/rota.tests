@@ -1,9 +1,10 @@
 import ./parse
+import ./samples { idle_batters }
 
 // Every order for bowlers A, B and so on. Each has a word for each over: `-` for a full one, a
 // number for a numbered one, and `part` for an unfinished one.
 fn orders(bowlers: [Str]) -> List<Text> {
-  var text = "batter X | not out | | 0\nbatter Y | not out | | 0\ntotal 0/0\n"
+  var text = "{idle_batters}total 0/0\n"
   for index, overs in bowlers {
     text.add("bowler {Char(u8('A' + index))} | 0-0-0-0\n")
     for word in overs.words() {

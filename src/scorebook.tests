@@ -1,6 +1,5 @@
 import ./parse
-
-const village: Str = embed "../examples/village.txt"
+import ./samples { village }
 
 test "byes don't spoil a maiden, and a wide does" {
   (marks, figures) =

@@ -1,6 +1,5 @@
 import ./parse
-
-const village: Str = embed "../examples/village.txt"
+import ./samples { idle_batters, village }
 
 fn choices(book: Book) -> List<Choice> { find(book, () => panic("these books are small")).choices }
 
@@ -101,7 +100,7 @@ test "a run out that can't be on a wicket or a boundary is put on the next ball,
 
 test "two maidens that could change places put only the bowler in doubt" {
   maiden = "  . . . . . .\n"
-  text = "batter A | not out | | 0\nbatter B | not out | | 0\ntotal 0/0\n"
+  text = "{idle_batters}total 0/0\n"
     + "bowler X | 2-2-0-0\n{maiden}{maiden}bowler Y | 1-1-0-0\n{maiden}bowler Z | 1-1-0-0\n{maiden}"
   expect inferred(text) == List.filled(12, Text("")) + List.filled(12, Text("bowler"))
 }
@@ -127,7 +126,7 @@ test "the batters' scores settle the order of the overs" {
 
 // A book of maidens, with this many from each bowler.
 fn maidens(counts: [Int], byes: [Int] = []) -> Book {
-  var text = "batter A | not out | | 0\nbatter B | not out | | 0\ntotal {byes.sum()}/0\n"
+  var text = "{idle_batters}total {byes.sum()}/0\n"
   text.add("byes {byes.map(runs => "{runs}").join(" ")}\n")
   for index, count in counts {
     text.add("bowler {index} | {count}-{count}-0-0\n" + "  . . . . . .\n".repeat(count))
@@ -154,9 +153,7 @@ test "given a choice, penalty runs are spread through the innings" {
   expect awarded.map(each => Int(each.delivery.before.valid_balls)) == [6, 12]
 }
 
-test "an innings may have no deliveries" {
-  expect strikers("batter A | not out | | 0\nbatter B | not out | | 0\ntotal 0/0") == ""
-}
+test "an innings may have no deliveries" { expect strikers("{idle_batters}total 0/0") == "" }
 
 test "a book that doesn't fit says how far the best attempt got" {
   expect choices(parse.book(village.replace("2 6 4 1", "2 6 1 4"))) fails NoFit {

@@ -2,8 +2,7 @@ import random
 import ./convert
 import ./made_up { Conditions, eventful }
 import ./parse
-
-const idle_batters = "batter A | not out | | 0\nbatter B | not out | | 0\n"
+import ./samples { idle_batters }
 
 test "a moment comes before any wide or no-ball that follows it, even at the end of the innings" {
   found = convert.to_situations("{idle_batters}bowler X | 0.2-0-4-0\n  wd nb . wd . nb\ntotal 4/0")

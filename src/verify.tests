@@ -1,9 +1,8 @@
 import ./cricket { Call, Exit, How, Role }
 import ./parse
-import ./scorer { Ball }
 import ./reconstruct
-
-const village: Str = embed "../examples/village.txt"
+import ./samples { idle_batters, village }
+import ./scorer { Ball }
 
 // Whether the innings that's found for a book still passes once the book has been changed.
 fn passes_after_change(text: Str, right: Str, wrong: Str) -> Bool {
@@ -79,8 +78,6 @@ test "the final check has nobody run out or obstructing on the winning ball, tho
   expect passes_after_change(text, "total", "target 8\ntotal")
   expect passes_after_change(text, "total", "target {each(1, 7)}\ntotal") == (how == "retired out")
 }
-
-const idle_batters = "batter A | not out | | 0\nbatter B | not out | | 0\n"
 
 test "the final check follows marked byes, and the order of each list" {
   text = "{idle_batters}bowler X | 0.4-0-0-0\n  b2 b4 lb2 lb4\nbyes 2 4\nleg-byes 2 4\ntotal 12/0"
