@@ -1,17 +1,11 @@
 # scorebook
 
-A cricket scorebook lists each bowler's deliveries and each batter's scores separately. This command
-interleaves them into one sequence that says who faced every ball, and marks what it had to guess.
+A cricket scorebook lists each bowler's deliveries and each batter's scores separately, so it doesn't
+say who faced which ball. This command works that out, for a game that wants to replay a real innings.
+It prints a JSON record of every delivery, and marks whatever it had to guess.
 
-    stet build
-    tmp/main examples/village.txt
-
-It reads one innings, from a file or from standard input, and prints JSON. It exits with 1 if no
-sequence fits the book, with 2 if the book can't be read, and with 3 if the output was lost. Standard
-error says which line doesn't add up, or how far the best attempt got. `--at 18.3` adds the
-[situation](#situations) at that moment, for a replay to start from.
-
-## The book
+## Try it
+This is one innings, in [examples/village.txt](examples/village.txt):
 
     # Little Wold's three overs against Nether Stoke
     batter Ames  | caught  | Khan | 7  | fell at 22
@@ -32,32 +26,48 @@ error says which line doesn't add up, or how far the best attempt got. `--at 18.
     leg-byes 1
     total 28/2
 
+Build the command, and give it the book:
+
+    stet build
+    tmp/main examples/village.txt
+
+It prints the following, with a line for each of the 20 deliveries. Most of those are left out here.
+
+    {
+      "total": {"runs":28,"wickets":2},
+      "deliveries": [
+        {"number":1,"over":1,"ball":1,"score":{"runs":0,"wickets":0},"bowler":"Khan","striker":"Ames","non_striker":"Birch","call":"fair","bat_runs":0,"extras":{"wides":0,"no_balls":0,"byes":0,"leg_byes":0},"out":null,"inferred":[]},
+        ...
+      ],
+      "inferred_stretches": [
+        {"first":5,"last":10,"inferred":["score","striker","non_striker","extras"]},
+        {"first":18,"last":19,"inferred":["score","striker","out"]}
+      ]
+    }
+
+The first record is certain. The book doesn't show which ball had the leg bye, or whether Birch was run
+out on record 18 or record 19, so the fields that depend on those are named as `inferred`. Add
+`--at 2.3` to get the [situation](#situations) after two overs and three balls as well, for a replay to
+start from.
+
+With no file, the command reads standard input. It exits with 1 if no sequence fits the book, with 2 if
+the book can't be read, and with 3 if the output was lost. Standard error says which line doesn't add
+up, or how far the best attempt got.
+
+The records are checked against the book's figures on every run. It's proved that an over has six valid
+balls, that the batters change ends when they should, and that one who has left stays away. That every
+guess is marked, and that a good book is accepted, is only tested.
+[The details](#whats-proved-checked-and-tested) are below. Read the [limits](#limits) too, since a few
+kinds of book can give wrong records with no mark.
+
+## The book
+A book has a line for each batter and each bowler, and then the lines for the whole innings.
+
 - **`batter NAME | HOW OUT | BOWLER | RUNS`**, with their scores, and no dots, indented below. List
   the batters as they came in, starting with the one who faced first, and leave out any who didn't
   bat. HOW OUT is `not out`, `bowled`, `caught`, `lbw`, `stumped`, `hit wicket`, `run out`,
   `obstructing the field`, `retired` or `retired out`. The bowler may be blank if it's unknown, and
   `| fell at N`, the team's score at the time, may be left off.
-- **`| 4 balls`** may end any batter's line, after any fall, even if they're not out. It's the balls
-  that they faced in their whole innings, with no-balls and without wides, as a whole number from 0 and
-  then `balls` or `ball`. Only a sequence that gives them just that many fits, with or without `--at`.
-  So it can change the records and settle what would otherwise be marked, and a miscounted number can
-  get the book refused or give [wrong records](#limits). Correct it, or leave it off.
-
-      batter Ede   | bowled  | Ames | 5 | fell at 10 | 4 balls
-      batter Frost | not out |      | 8 | 6 balls
-
-- **A batter who retires and comes back** has a second line, `NAME (resumed)`, at the place where they
-  came back in. Where a book lists both that and NAME, they're one person. The resumed line comes in
-  only after NAME has retired and then missed at least one delivery of any kind. The book is refused if
-  NAME isn't an earlier line that says `retired`, and `retired out` won't do. The two lines keep their
-  own names and figures in the output. With no NAME listed, it's a name like any other. A third visit is
-  `NAME (resumed) (resumed)`.
-
-      batter Ames           | retired |      | 1
-      batter Birch          | caught  | Khan | 0
-      batter Cole           | run out |      | 1
-      batter Ames (resumed) | not out |      | 1
-
 - **`bowler NAME | OVERS-MAIDENS-RUNS-WICKETS`**, with an indented line for each over. List the
   bowlers as they came on. If you know an over's place in the innings, begin its line with it, as in
   `7: . . 4 . 1 .` An over with no valid ball fits only if its line is numbered, or the total reaches
@@ -77,6 +87,9 @@ error says which line doesn't add up, or how far the best attempt got. `--at 18.
   settle what would otherwise be marked. The winning ball may pass it, and the side needn't reach it.
   This line and `overs` are optional, take a whole number from 1, and apply with or without `--at`.
 
+### The bowlers' marks
+Each delivery in an over is one of these marks.
+
 | Mark | Means |
 |-|-|
 | `.` | Nothing against the bowler. It may hide byes or leg byes. |
@@ -87,6 +100,7 @@ error says which line doesn't add up, or how far the best attempt got. `--at 18.
 | `nb`, `nb+4`, `nb+b1` | A no-ball. `nb` may hide byes, and the 4 may be off the bat or extras. |
 | `.+p5`, `W+p5`, `nb+1+p5` | Any mark above, with penalty runs. A mark without `+p` may hide an award. |
 
+### Run outs and retirements
 A run out or a retirement has no mark, and may come on any ball that isn't a `W`, except as below. Both
 batters may leave after one ball, even a `W`, if at least one of them is `retired` or `retired out`.
 Both then fell at the score after that ball, and the next two may take either end, even with
@@ -99,38 +113,35 @@ Nobody is `run out`, or out `obstructing the field`, on a ball that was dead by 
   a boundary.
 - **The winning ball,** on which the score reaches the `target`.
 
-## Limits
-- **The formats** of the book and the records are this command's own, and it reads and writes no others.
-- **Wides and no-balls follow today's Laws.** Each costs one run on top of any that are taken, and is
-  charged to the bowler. A book from before 2000 may not add up until it's adjusted.
-- **The listed order is trusted,** of both batters and bowlers, and is never marked as inferred. A book
-  with the openers the wrong way round is usually refused, but may be accepted with wrong records.
-- **The search has no limit** on time or memory. See "Time and memory" below.
-- **An over that two bowlers shared** is refused, with one exception. If the first bowler sent down only
-  no-balls or wides, and the innings ended with a complete over, those balls can pass for an extra over
-  at the end. That takes a total that reaches the `target`, or their line being numbered as that extra
-  over. The records are then **wrong, and not marked as inferred.** Giving the line its true number gets
-  the book refused.
-- **Some rare events can't be written down.** A book with an over of seven balls, "hit the ball twice",
-  "handled the ball" or "timed out" is refused. A book with one of these may be refused, or
-  **accepted with wrong records that aren't marked as inferred:**
-  - a short run
-  - an over of five balls, which is put last if it fits there
-  - a batter who leaves without being at the crease for a ball
-  - a run out or an obstruction on an all-run four
-- **A non-striker who is run out backing up, straight after a wicket or a boundary,** can give **wrong
-  records that aren't marked as inferred,** or get the book refused. Every dismissal has to come on a
-  ball, and that ball can't have this one, so it's put on another. With the over `W .` and both openers
-  out at 0, record 2 still has the second opener in, at 0/1 and not 0/2. The book can't tell that from a
-  run out on the second ball. The same goes for `4 .` with a fall at 4.
-- **A miscounted number of balls faced is trusted.** If no sequence fits it, the book is refused. But
-  another sequence may, and then the **records are wrong, and needn't be marked as inferred.** When one
-  ball was moved to the next batter in 400 made-up 50-over books with falls, 53 came out that way. Leave
-  off a number that you doubt.
+### Balls faced
+Any batter's line may end with the balls that they faced, after any fall, even if they're not out.
+
+    batter Ede   | bowled  | Ames | 5 | fell at 10 | 4 balls
+    batter Frost | not out |      | 8 | 6 balls
+
+The count is for their whole innings, with no-balls and without wides. It's a whole number from 0, and
+then `balls` or `ball`. Only a sequence that gives them just that many fits, with or without `--at`. So
+it can change the records and settle what would otherwise be marked, and a miscounted number can get the
+book refused or give [wrong records](#limits). Correct it, or leave it off.
+
+### A batter who comes back
+A batter who retires and comes back has a second line, `NAME (resumed)`, at the place where they came
+back in.
+
+    batter Ames           | retired |      | 1
+    batter Birch          | caught  | Khan | 0
+    batter Cole           | run out |      | 1
+    batter Ames (resumed) | not out |      | 1
+
+Where a book lists both that and NAME, they're one person. The resumed line comes in only after NAME has
+retired and then missed at least one delivery of any kind. The book is refused if NAME isn't an earlier
+line that says `retired`, and `retired out` won't do. The two lines keep their own names and figures in
+the output. With no NAME listed, it's a name like any other. A third visit is
+`NAME (resumed) (resumed)`.
 
 ## The records
-[examples/village.json](examples/village.json) is the whole output for that book. It has the `total`,
-the `deliveries`, and the `inferred_stretches`. This is one delivery:
+[examples/village.json](examples/village.json) is the whole output for the book at the top. It
+has the `total`, the `deliveries`, and the `inferred_stretches`. This is one delivery:
 
     {"number":19,"over":3,"ball":5,"score":{"runs":25,"wickets":1},
      "bowler":"Khan","striker":"Birch","non_striker":"Cole","call":"fair","bat_runs":0,
@@ -206,53 +217,51 @@ time that Ede fell at 10, so nothing is inferred at `--at 1.2`, with 4 needed of
   and names `batters` or `bowlers` if anyone there has something inferred. So a figure can be certain
   after a marked stretch, and a guess when the next record is unmarked.
 
+## Limits
+- **The formats** of the book and the records are this command's own, and it reads and writes no others.
+- **Wides and no-balls follow today's Laws.** Each costs one run on top of any that are taken, and is
+  charged to the bowler. A book from before 2000 may not add up until it's adjusted.
+- **The listed order is trusted,** of both batters and bowlers, and is never marked as inferred. A book
+  with the openers the wrong way round is usually refused, but may be accepted with wrong records.
+- **The search has no limit** on time or memory. See [Time and memory](#time-and-memory).
+- **An over that two bowlers shared** is refused, with one exception. If the first bowler sent down only
+  no-balls or wides, and the innings ended with a complete over, those balls can pass for an extra over
+  at the end. That takes a total that reaches the `target`, or their line being numbered as that extra
+  over. The records are then **wrong, and not marked as inferred.** Giving the line its true number gets
+  the book refused.
+- **Some rare events can't be written down.** A book with an over of seven balls, "hit the ball twice",
+  "handled the ball" or "timed out" is refused. A book with one of these may be refused, or
+  **accepted with wrong records that aren't marked as inferred:**
+  - a short run
+  - an over of five balls, which is put last if it fits there
+  - a batter who leaves without being at the crease for a ball
+  - a run out or an obstruction on an all-run four
+- **A non-striker who is run out backing up, straight after a wicket or a boundary,** can give **wrong
+  records that aren't marked as inferred,** or get the book refused. Every dismissal has to come on a
+  ball, and that ball can't have this one, so it's put on another. With the over `W .` and both openers
+  out at 0, record 2 still has the second opener in, at 0/1 and not 0/2. The book can't tell that from a
+  run out on the second ball. The same goes for `4 .` with a fall at 4.
+- **A miscounted number of balls faced is trusted.** If no sequence fits it, the book is refused. But
+  another sequence may, and then the **records are wrong, and needn't be marked as inferred.** When one
+  ball was moved to the next batter in 400 made-up 50-over books with falls, 53 came out that way. Leave
+  off a number that you doubt.
+
 ## Time and memory
-The search has no limit, and its cost varies widely between books that look alike. Numbering some of
-the overs helps most. These are made-up innings with six bowlers, three dots in four, and an unmarked
-bye or leg bye every seven or eight overs. Each row has 48 books.
+An ordinary innings of 50 overs takes well under a second and about 20 MB. One of 100 to 200 overs
+with no over numbers usually takes a second or two at most, but the cost varies widely between books that
+look alike. The search has no limit, so **a hard book can take minutes and gigabytes, or run out of
+memory.** These make a book harder:
+- Overs that fit in many orders, as maidens do, are the main cause. Thirty unnumbered maidens with four
+  run outs take several seconds.
+- Many unmarked byes, leg byes or penalty runs add to the cost.
+- Balls faced can make a book fifty times slower or more, most of all if only some batters have them.
+  Even 50 overs can then take over 30 seconds, if they're also full of unmarked byes.
+- `--at` takes up to a little over twice as long, for one moment or for all.
 
-| Overs, at most | Over numbers and falls | Median | Slowest |
-|-|-|-|-|
-| 50 | none | under 0.1 s | 0.1 s, 20 MB |
-| 110 | none | under 0.1 s | 1 s, 60 MB |
-| 200 | none | 1 s | 24 s, 660 MB |
-| 200 | a fifth | under 0.1 s | 0.3 s, 20 MB |
-| 200 | all | under 0.1 s | under 0.1 s, 20 MB |
-
-The slowest isn't a limit. Overs that fit in many orders, as maidens do, can still make a book
-without over numbers take minutes, or run out of memory. Unmarked penalty runs add to the cost: three
-awards take one innings of 173 overs from 0.7 s to 1.6 s, and thirty take it to 5 s.
-
-`--at` goes once more through the sequences that fit, for one moment or for all. These are 48 other
-books of the same kind for each row, with the time that each takes without `--at` in brackets.
-
-| Overs, at most | Over numbers and falls | Median with `--at all` | Slowest with `--at all` |
-|-|-|-|-|
-| 50 | none | 0.01 s (under 0.01 s) | 0.04 s (0.03 s), 20 MB |
-| 110 | none | 0.09 s (0.07 s) | 1.6 s (1.2 s), 90 MB |
-| 200 | none | 0.7 s (0.6 s) | 7 s (4.7 s), 310 MB |
-| 200 | a fifth | 0.04 s (0.03 s) | 0.3 s (0.25 s), 20 MB |
-| 200 | all | 0.02 s (0.01 s) | 0.03 s (0.02 s), 20 MB |
-
-A book whose search is slow takes up to a little over twice as long with `--at`, so 50 overs can take
-more than a second. Among 240 harder books of that length, with many more byes, run outs or maidens, the
-slowest took 2.3 s (1.2 s). Thirty unnumbered maidens with four run outs take 9 s (4 s).
-
-A book that gives balls faced is searched without them, and then again with them, which costs most
-where it gives only some. These are 24 other books of the same kind for each row, with `--at all`. Each
-cell has the median and the slowest.
-
-| Overs, at most | Over numbers and falls | No balls faced | Every batter's | Half of the batters' |
-|-|-|-|-|-|
-| 50 | none | 0.01 s, 0.03 s | 0.01 s, 0.05 s | 0.01 s, 0.06 s |
-| 110 | none | 0.06 s, 2.3 s | 0.1 s, 7 s | 0.1 s, over 30 s |
-| 200 | none | 0.6 s, 10 s | 2 s, over 30 s | 3 s, over 30 s |
-| 200 | a fifth | 0.05 s, 0.3 s | 0.2 s, 3 s | 0.2 s, 10 s |
-| 200 | all | 0.02 s, 0.03 s | 0.06 s, 0.3 s | 0.06 s, 3 s |
-| 50, with a bye every two overs | none | 0.02 s, 1.1 s | 0.2 s, 14 s | 0.2 s, over 30 s |
-
-Ten runs were stopped at 30 s, having taken up to 3 GB. Of 2,400 versions of 400 ordinary 50-over books with
-balls faced, the slowest took 0.2 s.
+If the command says that it's still searching, stop it and **number some of the overs.** Numbering a
+fifth of them, with a fifth of the falls, brought every 200-over book that we timed down to under half a
+second, or ten seconds with balls faced. It also helps to give the falls of wicket, to mark the extras
+on their balls, and to give every batter's balls faced or nobody's.
 
 ## What's proved, checked and tested
 The proofs start from the book once it's been read, and stop at the records and situations before
@@ -312,27 +321,29 @@ The check covers these too, but that it does so rightly is only tested:
 The other fitting sequences, from which the marks come, aren't checked.
 
 **Only tested:**
-- That every guess is marked and nothing else is, and that a book is refused only if nothing fits.
-  The search is compared with a model that lists every possible match, on 1,120 books of up to 32
-  deliveries. A second model, which has to agree with the first, covers 324 innings of up to about
-  20 overs with a side of eleven, sixteen of 50 overs and four of 100. Books that may not fit are
-  only compared up to 50 overs, and books with penalty runs up to 13. The models and the search
-  share our reading of the Laws.
-- That a figure in a situation is marked just if two fitting sequences differ on it. That's compared
-  with the first model on 120 books of up to 28 deliveries, and with the second on 88 innings of up to
-  about 20 overs and four of 50. Half of them are chases. What `target` and `overs` rule out is compared
-  on 240 more books of up to 90 deliveries.
-- What the balls faced settle or rule out, and that they aren't marked once the batter has certainly
-  left. The records are compared with the models on 164 innings of up to 50 overs, each also with a ball
-  miscounted, and the situations on 60 of up to 70 deliveries.
-- What the rules for dead balls and resumed batters settle or rule out. The records are compared with the
-  models on 200 more short chases that are full of run outs, and on 220 innings of up to 60 deliveries in
-  which batters come back, each also with a line misnamed. The situations are compared on 80 of up to 14.
-- That an over with no valid ball needs its number or the target, and that a shared over is refused
-  except as "Limits" says. That's tried on innings of four overs, with the bowler taken off at each point.
-- That every moment that was asked for gets a situation.
-- Reading the moment, and reading the book, apart from a proof that no two batters or two bowlers
+- Every guess is marked and nothing else is, and a book is refused only if nothing fits. The records and
+  situations of made-up innings are compared with a model that lists every possible match, for up to
+  about five overs, and with a second model for longer ones. The innings have chases, run outs, balls
+  faced and batters who come back, and some are miscopied on purpose. The models and the search share
+  our reading of the Laws.
+- Those comparisons stop at 100 overs. They stop at 50 for situations, for balls faced and for miscopied
+  books, and by 15 for penalty runs, for batters who come back and for chases that may not fit.
+- A batter's balls faced from the book aren't marked once they've certainly left.
+- An over with no valid ball needs its number or the target, and a shared over is refused except as
+  "Limits" says.
+- Every moment that was asked for gets a situation.
+- The book and the moment are read rightly. Of this, it's only proved that no two batters or two bowlers
   share a name.
-- The JSON text, the stretches, the messages and the exit codes.
+- The JSON text, the stretches, the messages and the exit codes are right.
 
 All the books are made up. No real scorebook has been tried.
+
+## Working on it
+`stet prove` proves the claims, and `stet test --scripts` runs the tests. [NOTES.md](NOTES.md) lists the
+rules that must always hold.
+
+In src/, `parse` reads a book, `audit` checks its sums, and `search` finds a sequence and what's in doubt.
+`verify` then checks that sequence afresh, and `records` and `situations` write it out. The tests'
+`scorer` and `model` call none of that code, and `compare_records` and `compare_situations` hold the
+program to them. To add a case, put NAME.txt in test/cases, and beside it the output as NAME.json, or as
+NAME.at-18.3.json for `--at 18.3`.
