@@ -85,7 +85,8 @@ fn Progress.leaving_partner(self, book: Book, play: Play, exit: Exit) -> Dismiss
   if @may_come_in(book, @next_batter() + 1) { partner } else { none }
 }
 
-// Passes `visit` the play with `exit`, first uncrossed, and then crossed if it can be.
+// Passes `visit` the play with `exit`, first uncrossed, and then crossed if it can be. As a plain
+// call, this would slow a search that has many run outs.
 inline fn each_crossing(
   book: Book,
   play: Play,
